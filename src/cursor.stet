@@ -1,0 +1,47 @@
+// A position in a bibliography's bytes, with its line number.
+
+import ./mistakes { Fault, Mistake }
+
+pub const blanks = ascii_set(" \t\r\n\u{c}")
+pub const line_ends = ascii_set("\r\n")
+
+pub data Cursor { rest: [u8], line: Int }
+
+pub fn Cursor.is_at(self, byte: u8) -> Bool { @rest.first() == byte }
+
+pub fn Cursor.mistake(self, take fault: Fault) -> Mistake { Mistake { line: @line, fault } }
+
+pub fn Cursor.advance(edit self, size: Int) {
+  require 0 <= size <= @rest.size
+
+  @line += @rest[..size].count(byte => byte == '\n')
+  @rest = @rest[size..]
+}
+
+// Steps over the byte if it comes next.
+pub fn Cursor.accept(edit self, byte: u8) -> Bool {
+  if not @is_at(byte) { return false }
+  @advance(1)
+  true
+}
+
+// Skips white space, and comments from % to the end of the line.
+pub fn Cursor.skip_blanks(edit self) {
+  @advance(@rest.skip(0, blanks))
+  while @accept('%') {
+    @advance(@rest.find_in(line_ends) else @rest.size)
+    @advance(@rest.skip(0, blanks))
+  }
+}
+
+pub fn Cursor.read_text(edit self, size: Int) -> Text {
+  require 0 <= size <= @rest.size
+
+  text: Text = @rest[..size].utf8() else fail @mistake(:not_utf8)
+  @advance(size)
+  text
+}
+
+pub fn Cursor.read_until(edit self, ends: AsciiSet) -> Text {
+  @read_text(@rest.find_in(ends) else @rest.size)
+}

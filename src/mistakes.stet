@@ -1,0 +1,29 @@
+// What can be wrong with an entry, and how to say so to its author.
+
+pub type Fault =
+  | missing_key
+  | missing_comma
+  | missing_field_name
+  | missing_equals(Text)
+  | missing_value
+  | unclosed_value
+  | unclosed_entry
+  | repeated_field(Text)
+  | not_utf8
+
+// Lines are counted from 1.
+pub data Mistake { line: Int, fault: Fault }
+
+pub fn Fault.message(self) -> Text {
+  match self {
+    :missing_key => "the entry has no key"
+    :missing_comma => "expected a comma or the end of the entry"
+    :missing_field_name => "expected a name"
+    :missing_equals(name) => "expected = after '{name}'"
+    :missing_value => "expected a value"
+    :unclosed_value => "the braces or quotes of a value don't match"
+    :unclosed_entry => "the entry isn't closed"
+    :repeated_field(name) => "the field '{name}' has two different values"
+    :not_utf8 => "the text isn't valid UTF-8"
+  }
+}
