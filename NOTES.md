@@ -9,3 +9,11 @@ SPEC.md is a brief. Where it's silent, the format is BibTeX's.
 3. An entry's own field always beats an inherited one.
 4. A mistake costs me only the entry that it's in, and those that depend on that one. Reading goes on at the next entry.
 5. The file that I send to the journal stands alone. It needs no abbreviation or parent from my big file, and reading it gives the same records.
+
+## Other rules
+- A line that begins with `@type{` or `@type(` always begins an entry, even inside a value or an `@comment`.
+- After a mistake, entries later on the same line are still read, unless a value that was left open swallows them. Those are then missing.
+- Outside a value, `%` comments out the rest of its line. Other text between entries is ignored, but a word that begins with `@` is a mistake.
+- As in BibTeX, `\{` and `\}` count as braces, and `\"` ends a value in quotes.
+- An entry is broken if it isn't UTF-8, if it gives one field two different values, or if a field follows its closing brace.
+- Types and field names are put in lower case. White space in a value is collapsed to single spaces, and trimmed.

@@ -1,6 +1,7 @@
 // What can be wrong with an entry, and how to say so to its author.
 
 pub type Fault =
+  | missing_opener
   | missing_key
   | missing_comma
   | missing_field_name
@@ -8,6 +9,7 @@ pub type Fault =
   | missing_value
   | unclosed_value
   | unclosed_entry
+  | closed_early
   | repeated_field(Text)
   | not_utf8
 
@@ -16,6 +18,7 @@ pub data Mistake { line: Int, fault: Fault }
 
 pub fn Fault.message(self) -> Text {
   match self {
+    :missing_opener => "expected a type and an opening brace after @"
     :missing_key => "the entry has no key"
     :missing_comma => "expected a comma or the end of the entry"
     :missing_field_name => "expected a name"
@@ -23,6 +26,7 @@ pub fn Fault.message(self) -> Text {
     :missing_value => "expected a value"
     :unclosed_value => "the braces or quotes of a value don't match"
     :unclosed_entry => "the entry isn't closed"
+    :closed_early => "the entry is closed before its last field"
     :repeated_field(name) => "the field '{name}' has two different values"
     :not_utf8 => "the text isn't valid UTF-8"
   }

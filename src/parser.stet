@@ -1,71 +1,145 @@
-// Reads the entries of a bibliography.
+// Reads the entries of a bibliography, and goes on at the next one after a mistake.
 
-import ./cursor { Cursor }
-import ./mistakes { Mistake }
-import ./values { collapse_spaces, read_name, read_value }
+import ./cursor { Cursor, blanks }
+import ./mistakes { Fault, Mistake }
+import ./sections { kind_letters, next_section, starts_with_header }
+import ./values { collapse_spaces, find_closer, name_ends, read_name, read_value }
 
 // Values by their lower-case names, in the order that they were written.
 pub type Fields = Map<Text, Text>
 
 // `kind` is the word after the @, in lower case.
-pub data Entry { line: Int, kind: Text, key: Text, fields: Fields }
+pub data Entry { kind: Text, fields: Fields }
 
-pub data Source { entries: List<Entry> = [] }
+pub type Body = sound(Entry) | broken(Mistake)
+
+// One place where the file defines a key.
+pub data Definition { key: Text, line: Int, body: Body }
+
+// Everything that was read, in the file's order. `mistakes` includes those of broken definitions.
+pub data Source { definitions: List<Definition> = [], mistakes: List<Mistake> = [] }
+
+// `closer` is none if the opening brace is missing.
+data Header { line: Int, kind: Text, closer: u8? }
 
 const braced_key_ends = ascii_set(" \t\r\n\u{c},=\{}")
 const parenthesized_key_ends = ascii_set(" \t\r\n\u{c},=\{})")
+const free_word_ends = ascii_set(" \t\r\n\u{c}%")
 
 pub fn parse(text: [u8]) -> Source {
-  var source = Source {}, cursor = Cursor { rest: text, line: 1 }
+  var source = Source {}, file = Cursor { rest: text, line: 1 }
+  while not file.rest.is_empty() { source.read_section(next_section(edit file)) }
+  source
+}
+
+fn Source.read_section(edit self, take cursor: Cursor) {
   loop {
     cursor.skip_blanks()
-    if cursor.rest.is_empty() { return source }
+    if cursor.rest.is_empty() { return }
     if cursor.accept('@') {
-      source.entries.push(read_entry(edit cursor))
+      @read_item(edit cursor) catch mistake { @mistakes.push(mistake) }
     } else {
-      cursor.advance(1)
+      skip_free_word(edit cursor)
     }
   }
 }
 
-fn read_entry(edit cursor: Cursor) -> Entry {
-  line = cursor.line
-  kind = read_name(edit cursor)
-  cursor.skip_blanks()
-  closer: u8 = if cursor.accept('{') {
-    '}'
-  } else if cursor.accept('(') {
-    ')'
-  } else {
-    fail cursor.mistake(:missing_key)
+// Text between entries is a comment. It's skipped by the word, so that the @ in an e-mail address
+// isn't taken for a mistake.
+fn skip_free_word(edit cursor: Cursor) {
+  cursor.advance(1)
+  while cursor.rest.first() is some(byte) {
+    if free_word_ends.has(byte) or starts_with_header(cursor.rest) { return }
+    cursor.advance(1)
   }
-
-  key = read_key(edit cursor, closer)
-  Entry { line, kind, key, fields: read_fields(edit cursor, closer, line) }
 }
 
-fn read_key(edit cursor: Cursor, closer: u8) -> Text {
-  missing = cursor.mistake(:missing_key)
+// Reads what follows an @.
+fn Source.read_item(edit self, edit cursor: Cursor) {
+  header = read_header(edit cursor)
+  match header.kind {
+    "comment" => skip_comment(edit cursor, header)
+    else => @read_definition(edit cursor, header)
+  }
+}
+
+fn read_header(edit cursor: Cursor) -> Header {
+  line = cursor.line
   cursor.skip_blanks()
-  key = cursor.read_until(if closer == ')' { parenthesized_key_ends } else { braced_key_ends })
+  kind = cursor.read_text(cursor.rest.skip(0, kind_letters)).lower_ascii()
+  cursor.skip_blanks()
+  if cursor.accept('{') { return Header { line, kind, closer: '}' } }
+  if cursor.accept('(') { return Header { line, kind, closer: ')' } }
+  Header { line, kind, closer: none }
+}
+
+fn Header.mistake(self, take fault: Fault) -> Mistake { Mistake { line: @line, fault } }
+
+fn skip_comment(edit cursor: Cursor, header: Header) {
+  closer = header.closer else return
+  cursor.advance(find_closer(cursor.rest, closer) else cursor.rest.size)
+}
+
+// Once its key is known, an entry with a mistake is still recorded, so that a citation of it is
+// reported as broken and not as missing.
+fn Source.read_definition(edit self, edit cursor: Cursor, header: Header) {
+  key = read_key(edit cursor, header)
+  fields = read_fields(edit cursor, header) catch mistake {
+    @definitions.push(Definition { key, line: header.line, body: :broken(mistake) })
+    fail mistake
+  }
+
+  body = Body.sound(Entry { kind: header.kind, fields })
+  @definitions.push(Definition { key, line: header.line, body })
+}
+
+fn read_key(edit cursor: Cursor, header: Header) -> Text {
+  cursor.skip_blanks()
+  ends = if header.closer == ')' { parenthesized_key_ends } else { braced_key_ends }
+  key = if starts_with_header(cursor.rest) { "" } else { cursor.read_until(ends) }
   cursor.skip_blanks()
 
+  // With neither a brace before it nor a comma after it, the word is unlikely to be a key.
+  if header.closer is none and not cursor.is_at(',') { fail header.mistake(:missing_opener) }
+
   // A word before = is the first field's name.
-  if key.is_empty() or cursor.is_at('=') { fail missing }
+  if key.is_empty() or cursor.is_at('=') { fail header.mistake(:missing_key) }
   key
 }
 
-fn read_fields(edit cursor: Cursor, closer: u8, line: Int) -> Fields {
+fn read_fields(edit cursor: Cursor, header: Header) -> Fields {
+  closer = header.closer else fail header.mistake(:missing_opener)
   var fields = Fields()
   loop {
-    cursor.skip_blanks()
-    has_comma = cursor.is_at(',')
-    while cursor.accept(',') { cursor.skip_blanks() }
-    if cursor.accept(closer) { return fields }
-    if cursor.rest.is_empty() { fail Mistake { line, fault: :unclosed_entry } }
+    has_comma = skip_commas(edit cursor)
+    if cursor.accept(closer) { break }
+    if cursor.rest.is_empty() { fail header.mistake(:unclosed_entry) }
     if not has_comma { fail cursor.mistake(:missing_comma) }
     read_field(edit cursor, edit fields)
   }
+
+  // One closing brace too many would otherwise turn the remaining fields into a comment.
+  if starts_with_field(cursor.rest) { fail cursor.mistake(:closed_early) }
+  fields
+}
+
+// Free text can have an = too, so this also wants a comma before the name, or a value after it.
+fn starts_with_field(bytes: [u8]) -> Bool {
+  var ahead = Cursor { rest: bytes, line: 1 }
+  has_comma = skip_commas(edit ahead)
+  name_size = ahead.rest.find_in(name_ends) else return false
+  ahead.advance(ahead.rest.skip(name_size, blanks))
+  if name_size == 0 or not ahead.accept('=') { return false }
+  ahead.skip_blanks()
+  has_comma or ahead.rest.first() is some('{' | '"' | '0'..='9')
+}
+
+// Skips blanks and commas, and returns whether there was a comma.
+fn skip_commas(edit cursor: Cursor) -> Bool {
+  cursor.skip_blanks()
+  has_comma = cursor.is_at(',')
+  while cursor.accept(',') { cursor.skip_blanks() }
+  has_comma
 }
 
 fn read_field(edit cursor: Cursor, edit fields: Fields) {

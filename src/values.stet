@@ -2,7 +2,7 @@
 
 import ./cursor { Cursor }
 
-const name_ends = ascii_set(" \t\r\n\u{c}\"#%(),=@\{}")
+pub const name_ends = ascii_set(" \t\r\n\u{c}\"#%(),=@\{}")
 
 // Names ignore case, so this returns one in lower case. It's empty if there's no name here.
 pub fn read_name(edit cursor: Cursor) -> Text { cursor.read_until(name_ends).lower_ascii() }
@@ -30,7 +30,7 @@ fn read_delimited(edit cursor: Cursor, closer: u8) -> Text {
 
 // Finds the first `closer` that's outside all braces. A brace counts even after a backslash,
 // because the journal's BibTeX will count it.
-fn find_closer(bytes: [u8], closer: u8) -> Size? {
+pub fn find_closer(bytes: [u8], closer: u8) -> Size? {
   var depth = 0
   for at, byte in bytes {
     if depth == 0 and byte == closer { return at }

@@ -1,0 +1,31 @@
+// Cuts a bibliography at each line that begins with a header, such as `@article{`. Each section is
+// read by itself, so a brace that's left open can't swallow the entries below it, and a file full
+// of them is still read in one pass.
+
+import ./cursor { Cursor, blanks, line_ends }
+
+pub const kind_letters = ascii_set_where(c => c is 'a'..='z' | 'A'..='Z' | '0'..='9' | '_' | '-')
+
+pub fn starts_with_header(bytes: [u8]) -> Bool {
+  if not bytes.starts_with("@") { return false }
+  kind_start = bytes.skip(1, blanks)
+  kind_end = bytes.skip(kind_start, kind_letters)
+  kind_end > kind_start and bytes.get(bytes.skip(kind_end, blanks)) is some('{' | '(')
+}
+
+// Returns a cursor over the next section, and moves `file` past it.
+pub fn next_section(edit file: Cursor) -> Cursor {
+  section = Cursor { rest: file.rest[..section_size(file.rest)], line: file.line }
+  file.advance(section.rest.size)
+  section
+}
+
+fn section_size(bytes: [u8]) -> Size {
+  var at = 0
+  while bytes[at..].find_in(line_ends) is some(line_size) {
+    at = bytes.skip(at + line_size + 1, blanks)
+    if starts_with_header(bytes[at..]) { return at }
+  }
+
+  bytes.size
+}
