@@ -17,3 +17,4 @@ SPEC.md is a brief. Where it's silent, the format is BibTeX's.
 - As in BibTeX, `\{` and `\}` count as braces, and `\"` ends a value in quotes.
 - An entry is broken if it isn't UTF-8, if it gives one field two different values, or if a field follows its closing brace.
 - Types and field names are put in lower case. White space in a value is collapsed to single spaces, and trimmed.
+- An entry uses the latest `@string` of that name above it, ignoring case, and is broken if there's none or that one is broken. `jan` to `dec` start out as the months' English names.

@@ -11,6 +11,7 @@ pub type Fault =
   | unclosed_entry
   | closed_early
   | repeated_field(Text)
+  | undefined_string(Text)
   | not_utf8
 
 // Lines are counted from 1.
@@ -28,6 +29,7 @@ pub fn Fault.message(self) -> Text {
     :unclosed_entry => "the entry isn't closed"
     :closed_early => "the entry is closed before its last field"
     :repeated_field(name) => "the field '{name}' has two different values"
+    :undefined_string(name) => "no sound @string above defines '{name}'"
     :not_utf8 => "the text isn't valid UTF-8"
   }
 }

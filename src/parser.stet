@@ -3,7 +3,7 @@
 import ./cursor { Cursor, blanks }
 import ./mistakes { Fault, Mistake }
 import ./sections { kind_letters, next_section, starts_with_header }
-import ./values { collapse_spaces, find_closer, name_ends, read_name, read_value }
+import ./values { Strings, collapse_spaces, find_closer, name_ends, read_name, read_value }
 
 // Values by their lower-case names, in the order that they were written.
 pub type Fields = Map<Text, Text>
@@ -17,7 +17,12 @@ pub type Body = sound(Entry) | broken(Mistake)
 pub data Definition { key: Text, line: Int, body: Body }
 
 // Everything that was read, in the file's order. `mistakes` includes those of broken definitions.
-pub data Source { definitions: List<Definition> = [], mistakes: List<Mistake> = [] }
+pub data Source {
+  definitions: List<Definition> = [],
+  preambles: List<Text> = [],
+  mistakes: List<Mistake> = [],
+  strings: Strings = values.standard_strings(),
+}
 
 // `closer` is none if the opening brace is missing.
 data Header { line: Int, kind: Text, closer: u8? }
@@ -59,6 +64,8 @@ fn Source.read_item(edit self, edit cursor: Cursor) {
   header = read_header(edit cursor)
   match header.kind {
     "comment" => skip_comment(edit cursor, header)
+    "string" => @read_string(edit cursor, header)
+    "preamble" => @preambles.push(collapse_spaces(read_last_value(edit cursor, header, @strings)))
     else => @read_definition(edit cursor, header)
   }
 }
@@ -80,11 +87,34 @@ fn skip_comment(edit cursor: Cursor, header: Header) {
   cursor.advance(find_closer(cursor.rest, closer) else cursor.rest.size)
 }
 
+fn Source.read_string(edit self, edit cursor: Cursor, header: Header) {
+  cursor.skip_blanks()
+  name = read_name(edit cursor)
+  value = {
+    read_equals(edit cursor, name)
+    read_last_value(edit cursor, header, @strings)
+  } catch mistake {
+    // The entries below mustn't silently get the text that this one was meant to replace.
+    @strings.swap_remove(name)
+    fail mistake
+  }
+
+  @strings.put(name, value)
+}
+
+fn read_last_value(edit cursor: Cursor, header: Header, strings: Strings) -> Text {
+  closer = header.closer else fail header.mistake(:missing_opener)
+  value = read_value(edit cursor, strings)
+  _ = skip_commas(edit cursor)
+  if not cursor.accept(closer) { fail header.mistake(:unclosed_entry) }
+  value
+}
+
 // Once its key is known, an entry with a mistake is still recorded, so that a citation of it is
 // reported as broken and not as missing.
 fn Source.read_definition(edit self, edit cursor: Cursor, header: Header) {
   key = read_key(edit cursor, header)
-  fields = read_fields(edit cursor, header) catch mistake {
+  fields = read_fields(edit cursor, header, @strings) catch mistake {
     @definitions.push(Definition { key, line: header.line, body: :broken(mistake) })
     fail mistake
   }
@@ -107,7 +137,7 @@ fn read_key(edit cursor: Cursor, header: Header) -> Text {
   key
 }
 
-fn read_fields(edit cursor: Cursor, header: Header) -> Fields {
+fn read_fields(edit cursor: Cursor, header: Header, strings: Strings) -> Fields {
   closer = header.closer else fail header.mistake(:missing_opener)
   var fields = Fields()
   loop {
@@ -115,7 +145,7 @@ fn read_fields(edit cursor: Cursor, header: Header) -> Fields {
     if cursor.accept(closer) { break }
     if cursor.rest.is_empty() { fail header.mistake(:unclosed_entry) }
     if not has_comma { fail cursor.mistake(:missing_comma) }
-    read_field(edit cursor, edit fields)
+    read_field(edit cursor, edit fields, strings)
   }
 
   // One closing brace too many would otherwise turn the remaining fields into a comment.
@@ -142,13 +172,11 @@ fn skip_commas(edit cursor: Cursor) -> Bool {
   has_comma
 }
 
-fn read_field(edit cursor: Cursor, edit fields: Fields) {
+fn read_field(edit cursor: Cursor, edit fields: Fields, strings: Strings) {
   line = cursor.line
   name = read_name(edit cursor)
-  if name.is_empty() { fail cursor.mistake(:missing_field_name) }
-  cursor.skip_blanks()
-  if not cursor.accept('=') { fail Mistake { line, fault: :missing_equals(name) } }
-  value = collapse_spaces(read_value(edit cursor))
+  read_equals(edit cursor, name)
+  value = collapse_spaces(read_value(edit cursor, strings))
 
   // To keep either of two values would be a guess.
   if fields.get(name) is some(earlier) and earlier != value {
@@ -156,4 +184,12 @@ fn read_field(edit cursor: Cursor, edit fields: Fields) {
   }
 
   fields.put(name, value)
+}
+
+// Reads the = after the name of a field or a string.
+fn read_equals(edit cursor: Cursor, name: Str) {
+  line = cursor.line
+  if name.is_empty() { fail cursor.mistake(:missing_field_name) }
+  cursor.skip_blanks()
+  if not cursor.accept('=') { fail Mistake { line, fault: :missing_equals(name) } }
 }

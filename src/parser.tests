@@ -106,3 +106,31 @@ test "free text after an entry isn't taken for a lost field" {
   expect parse("@misc\{k}\n" + each("Algebra\n=======", "JAMS = the journal", ",")).mistakes == []
   expect parse("@misc\{k,}\n year = 1}").mistakes == [Mistake { line: 1, fault: :closed_early }]
 }
+
+test "strings are expanded and joined, whatever the case of their names" {
+  strings = `@String{AMS = "Amer. Math. Soc."} @string(j = {J. }) @string{jams = J # ams,}`
+  expect title_of(strings + `@misc{k, title = Jams # { } # 7}`) == "J. Amer. Math. Soc. 7"
+  expect title_of(strings + `@misc{k, title = {jams # j}}`) == "jams # j"
+}
+
+test "months are predefined, and a file may define its own" {
+  expect title_of(`@misc{k, title = jan # "--" # DEC}`) == "January--December"
+  expect title_of(`@string{jan = "Januar"} @misc{k, title = jan}`) == "Januar"
+}
+
+test "an entry uses the latest definition above it" {
+  text = `@string{s = "a"} @string{s = s # "b"} @misc{k, title = s} @string{s = "c"}`
+  expect title_of(text) == "ab"
+}
+
+test "an entry is broken if its string is undefined or broken" {
+  above = each("", `@string{s = s}`, `@string{s = "old"} @string{s = "new}`, `@string{s = "a" "b"}`)
+  source = parse(above + "\n" + `@misc{k, title = s} @string{s = "late"} @misc{other}`)
+  expect source.definitions[0].body == :broken(Mistake { line: 2, fault: :undefined_string("s") })
+  expect source.sound_keys() == ["other"]
+}
+
+test "preambles are kept, with their strings expanded" {
+  source = parse(`@string{z = "\def\Z{Z}"} @preamble{z # " \def\Q{Q}"}`)
+  expect source.preambles == [`\def\Z{Z} \def\Q{Q}`]
+}
