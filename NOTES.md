@@ -18,3 +18,6 @@ SPEC.md is a brief. Where it's silent, the format is BibTeX's.
 - An entry is broken if it isn't UTF-8, if it gives one field two different values, or if a field follows its closing brace.
 - Types and field names are put in lower case. White space in a value is collapsed to single spaces, and trimmed.
 - An entry uses the latest `@string` of that name above it, ignoring case, and is broken if there's none or that one is broken. `jan` to `dec` start out as the months' English names.
+- Keys ignore ASCII case, as in BibTeX. The output spells a key as it was first cited, and lists works in that order. `*` is a key like any other.
+- A key with several definitions is defined twice, even if they're alike or one is broken.
+- Every sound `@preamble` is written out, since any entry may use its macros.

@@ -1,1 +1,54 @@
 // Reads a BibTeX bibliography, and writes a standalone one of just the works that a paper cites.
+
+import ./src/catalog { Catalog, folded }
+import ./src/mistakes { Mistake }
+import ./src/parser { parse }
+import ./src/records { Record, Report, record_for }
+import ./src/writer
+
+pub data Extract {
+  // The cited works, in the order that they were first cited.
+  records: List<Record>,
+
+  // The cited keys that have no record, and why.
+  reports: List<Report>,
+
+  // The records as a file that stands alone.
+  bibliography: Text,
+
+  // What couldn't be parsed anywhere in the text, whether or not it was cited.
+  mistakes: List<Mistake>,
+}
+
+// Picks the works that `keys` cite out of a bibliography's text.
+export fn extract(text: [u8], keys: [Text]) -> Extract {
+  // Each cited key has one record or one report, and never both.
+  claim every key in keys {
+    result.records.count(record => folded(record.key) == folded(key))
+        + result.reports.count(report => folded(report.key) == folded(key))
+      == 1
+  }
+
+  // Nothing else has either.
+  claim every record in result.records { keys.has(record.key) }
+  claim every report in result.reports { keys.has(report.key) }
+
+  source = parse(text)
+  catalog = Catalog(source.definitions)
+  var records = List<Record>(), reports = List<Report>(), seen = Set<Text>()
+  for at, key in keys {
+    invariant every done in keys[..at] { seen.has(folded(done)) }
+    invariant every other: Text {
+      records.count(record => folded(record.key) == other)
+          + reports.count(report => folded(report.key) == other)
+        == if seen.has(other) { 1 } else { 0 }
+    }
+
+    if seen.has(folded(key)) { continue }
+    seen.add(folded(key))
+    records.push(record_for(catalog, key)) catch reason { reports.push(Report { key, reason }) }
+  }
+
+  bibliography = writer.write(source.preambles, records)
+  Extract { records, reports, bibliography, mistakes: source.mistakes }
+}

@@ -1,0 +1,25 @@
+// What a citation comes to: a record of the work, or a report of why there's none.
+
+import ./catalog { Catalog, Reason }
+import ./parser { Fields }
+
+// A cited work. `key` is spelled as it was first cited, and `kind` is its type, such as "article".
+pub data Record { key: Text, kind: Text, fields: Fields }
+
+// A cited key that isn't in the output.
+pub data Report { key: Text, reason: Reason }
+
+pub fn record_for(catalog: Catalog, key: Str) -> Record {
+  claim if succeeds { result.key == key }
+
+  entry = catalog.find(key)
+  Record { key, kind: entry.kind, fields: entry.fields }
+}
+
+export fn Report.message(self) -> Text {
+  match @reason {
+    :missing => "{@key} is missing"
+    :broken(mistake) => "{@key} is broken: line {mistake.line}: {mistake.fault.message()}"
+    :defined_twice(lines) => "{@key} is defined twice: lines {lines.map(n => "{n}").join(", ")}"
+  }
+}
