@@ -17,7 +17,7 @@ pub type Fault =
 // Lines are counted from 1.
 pub data Mistake { line: Int, fault: Fault }
 
-pub fn Fault.message(self) -> Text {
+export fn Fault.message(self) -> Text {
   match self {
     :missing_opener => "expected a type and an opening brace after @"
     :missing_key => "the entry has no key"

@@ -1,0 +1,121 @@
+// The library in C++17's own types. Results own their memory, and any thread may call.
+#pragma once
+
+#include <cstdint>
+#include <map>
+#include <new>
+#include <stdexcept>
+#include <string>
+#include <string_view>
+#include <vector>
+
+#include "bibreader.h"
+
+namespace bib {
+
+struct Record {
+  std::string key;   // As it was first cited.
+  std::string kind;  // Such as "article".
+  std::map<std::string, std::string> fields;
+};
+
+enum class Reason {
+  missing = bibreader_Reason_missing,
+  broken = bibreader_Reason_broken,
+  defined_twice = bibreader_Reason_defined_twice,
+};
+
+struct Report {
+  std::string key;
+  Reason reason;
+  std::string message;
+};
+
+struct Mistake {
+  std::int64_t line;
+  std::string message;
+};
+
+struct Extract {
+  std::vector<Record> records;    // The cited works, in the order that they were first cited.
+  std::vector<Report> reports;    // The cited keys that have no record.
+  std::string bibliography;       // The records as a file that stands alone.
+  std::vector<Mistake> mistakes;  // What couldn't be parsed, whether or not it was cited.
+};
+
+// The C header's types are hidden, so the code that holds them has to be too.
+#pragma GCC visibility push(hidden)
+
+namespace detail {
+
+// Owns all that the library allocates for one extract.
+class Heap {
+ public:
+  explicit Heap(std::size_t limit) { heap_.limit = limit; }
+  Heap(const Heap&) = delete;
+  Heap& operator=(const Heap&) = delete;
+  ~Heap() { bibreader_free_heap(&heap_); }
+
+  // A call that stops would otherwise abort the process. It leaves by longjmp, so `call` mustn't
+  // make anything that has a destructor.
+  template <typename Call>
+  auto run(Call call) {
+    decltype(call()) result{};
+    const bibreader_TryStatus status = bibreader_TRY(&heap_, result = call());
+    if (status == bibreader_OUT_OF_MEMORY) throw std::bad_alloc();
+    if (status != bibreader_RETURNED) throw std::runtime_error(bibreader_stopped());
+    return result;
+  }
+
+ private:
+  bibreader_Heap heap_{};
+};
+
+inline std::string convert(const bibreader_Text& text) { return {text.data, text.data + text.size}; }
+
+inline Record convert(const bibreader_Record& raw) {
+  Record record{convert(raw.key), convert(raw.kind), {}};
+  for (std::size_t i = 0; i < raw.fields.size; ++i) {
+    record.fields.emplace(convert(raw.fields.data[i].key), convert(raw.fields.data[i].value));
+  }
+  return record;
+}
+
+inline Extract convert(const bibreader_Extract& raw, Heap& heap) {
+  Extract result;
+  result.bibliography = convert(raw.bibliography);
+  for (std::size_t i = 0; i < raw.records.size; ++i) {
+    result.records.push_back(convert(raw.records.data[i]));
+  }
+  for (std::size_t i = 0; i < raw.reports.size; ++i) {
+    const bibreader_Report& report = raw.reports.data[i];
+    const auto message = heap.run([&] { return bibreader_Report_message(&report); });
+    result.reports.push_back({convert(report.key), Reason{report.reason.kind}, convert(message)});
+  }
+  for (std::size_t i = 0; i < raw.mistakes.size; ++i) {
+    const bibreader_Mistake& mistake = raw.mistakes.data[i];
+    const auto message = heap.run([&] { return bibreader_Fault_message(&mistake.fault); });
+    result.mistakes.push_back({mistake.line, convert(message)});
+  }
+  return result;
+}
+
+}  // namespace detail
+
+// Picks the works that `keys` cite out of a bibliography's text. Mistakes in the text are part of
+// the result. It throws std::runtime_error if a key isn't UTF-8, and std::bad_alloc if the library
+// needs more than `memory_limit` bytes, where 0 means no limit.
+inline Extract extract(std::string_view text, const std::vector<std::string>& keys,
+                       std::size_t memory_limit = 0) {
+  std::vector<bibreader_Text> key_texts;
+  for (const std::string& key : keys) key_texts.push_back({key.data(), key.size(), 0});
+  const bibreader_TextSlice cited{key_texts.data(), key_texts.size()};
+  const bibreader_Bytes bytes{reinterpret_cast<const std::uint8_t*>(text.data()), text.size()};
+
+  detail::Heap heap(memory_limit);
+  return detail::convert(heap.run([&] { return bibreader_extract(bytes, cited); }), heap);
+}
+
+#pragma GCC visibility pop
+
+}  // namespace bib

@@ -1,0 +1,68 @@
+// Tests what crosses between C++ and the library. The rules themselves are tested in Stet.
+#undef NDEBUG
+#include <cassert>
+#include <thread>
+
+#include "bib.hpp"
+
+template <typename Error, typename Call>
+static bool throws(Call call) try {
+  call();
+  return false;
+} catch (const Error&) {
+  return true;
+}
+
+static void records_outlive_the_text() {
+  const auto result = bib::extract(std::string("@misc{k, month = jan, note = {}}"), {"k"});
+  const bib::Record& record = result.records.at(0);
+  assert(record.key == "k" && record.kind == "misc");
+  assert(record.fields.at("month") == "January" && record.fields.at("note").empty());
+  assert(result.bibliography == "@misc{k,\n  month = {January},\n  note = {},\n}\n");
+}
+
+static void each_reason_arrives() {
+  const auto result =
+      bib::extract("@misc{twice}\n@misc{bad, note = {\xe9}}\n@misc{twice}", {"no", "bad", "twice"});
+  assert(result.records.empty() && result.reports.size() == 3 && result.mistakes.size() == 1);
+  assert(result.reports[0].key == "no" && result.reports[0].reason == bib::Reason::missing);
+  assert(result.reports[1].reason == bib::Reason::broken);
+  assert(result.reports[2].reason == bib::Reason::defined_twice);
+  assert(result.reports[2].message == "twice is defined twice: lines 1, 3");
+  assert(result.mistakes[0].line == 2 && result.mistakes[0].message == "the text isn't valid UTF-8");
+}
+
+static void empty_input_is_fine() {
+  assert(bib::extract({}, {}).bibliography.empty());
+  assert(bib::extract({}, {""}).reports.size() == 1);
+}
+
+static void a_call_that_stops_throws() {
+  assert(throws<std::runtime_error>([] { bib::extract("", {"\xff"}); }));
+
+  std::string doubling = "@string{s = {x}}";
+  for (int i = 0; i < 26; ++i) doubling += "@string{s = s # s}";
+  assert(throws<std::bad_alloc>([&] { bib::extract(doubling, {}, 1 << 20); }));
+  records_outlive_the_text();
+}
+
+static void threads_may_call_at_once() {
+  std::vector<std::thread> threads;
+  for (int i = 0; i < 4; ++i) {
+    threads.emplace_back([] {
+      for (int round = 0; round < 200; ++round) {
+        records_outlive_the_text();
+        each_reason_arrives();
+      }
+    });
+  }
+  for (std::thread& thread : threads) thread.join();
+}
+
+int main() {
+  records_outlive_the_text();
+  each_reason_arrives();
+  empty_input_is_fine();
+  a_call_that_stops_throws();
+  threads_may_call_at_once();
+}
