@@ -21,3 +21,6 @@ SPEC.md is a brief. Where it's silent, the format is BibTeX's.
 - Keys ignore ASCII case, as in BibTeX. The output spells a key as it was first cited, and lists works in that order. `*` is a key like any other.
 - A key with several definitions is defined twice, even if they're alike or one is broken.
 - Every sound `@preamble` is written out, since any entry may use its macros.
+- An entry inherits every field that it lacks through `crossref`, from the nearest ancestor that has it. An empty field of its own blocks that. `crossref` itself is dropped, and a parent is only written out if it's cited.
+- For `@inbook`, `@incollection`, `@inproceedings` and `@conference`, a parent volume's `title` also serves as `booktitle` if neither has one.
+- An entry is broken if an ancestor is missing, broken or defined twice, or if its crossrefs go in a circle.

@@ -34,3 +34,57 @@ test "a key with no record is reported once, with the reason" {
 test "citing nothing gives an empty file" {
   expect extract(each("", `@misc{k}`), []).bibliography == ""
 }
+
+fn fields_of(key: Str, entries: [Str]) -> List<Text> {
+  extract(entries.join("\n"), [key]).records[0].fields.map((name, value) => "{name}={value}")
+}
+
+test "a paper inherits what it lacks, and its own fields win even if they're empty" {
+  paper = `@inproceedings{paper, title = "Own", crossref = "ICM", note = "", year = 1963}`
+  volume = `@proceedings{icm, title = "Congress", year = 1962, note = "Rare", address = "Oslo"}`
+  expect fields_of("paper", each([paper, volume], [volume, paper]))
+    == ["title=Own", "note=", "year=1963", "address=Oslo", "booktitle=Congress"]
+}
+
+test "a nearer parent beats a farther one" {
+  entries = [
+    `@incollection{paper, title = "Own", crossref = "volume"}`,
+    `@book{volume, title = "Volume", year = 2, crossref = "set"}`,
+    `@book{set, title = "Set", booktitle = "Set", year = 3, publisher = "Hermann"}`,
+  ]
+
+  expect fields_of("paper", entries)
+    == ["title=Own", "year=2", "booktitle=Volume", "publisher=Hermann"]
+  expect extract(entries.join("\n"), ["paper"]).records.size == 1
+}
+
+test "a parent's title is only a booktitle for a part of a book that has none" {
+  (child, parent, expected) = each(
+    (`@inbook{k, booktitle = "Own"`, `@book{p`, "booktitle=Own title=T"),
+    (`@inbook{k`, `@book{p, booktitle = "Parent's"`, "booktitle=Parent's title=T"),
+    (`@book{k, year = 1`, `@book{p`, "year=1 title=T"),
+    (`@inbook{k, year = 1`, `@inbook{p`, "year=1 title=T"),
+  )
+
+  fields = fields_of("k", [child + `, crossref = "p"}`, parent + `, title = "T"}`])
+  expect fields.join(" ") == expected
+}
+
+test "an empty crossref names no parent" {
+  expect fields_of("k", [`@misc{k, crossref = {}, year = 1}`]) == ["year=1"]
+}
+
+test "an entry is broken if it can't inherit" {
+  (parents, why) = each(
+    ("", "it inherits from p, which is missing"),
+    (`@book{p, crossref = "q"}`, "it inherits from q, which is missing"),
+    (`@book{p, year}`, "it inherits from p, which is broken"),
+    (`@book{p} @book{p}`, "it inherits from p, which is defined twice"),
+    (`@book{p, crossref = "P"}`, "its crossrefs go in a circle through P"),
+    (`@book{p, crossref = "k"}`, "its crossrefs go in a circle through p"),
+  )
+
+  result = extract(parents + "\n" + `@inbook{k, crossref = "p"}`, ["k"])
+  expect result.bibliography == ""
+  expect result.reports.map(report => report.message()) == ["k is broken: line 2: {why}"]
+}

@@ -13,6 +13,10 @@ pub type Fault =
   | repeated_field(Text)
   | undefined_string(Text)
   | not_utf8
+  | parent_missing(Text)
+  | parent_broken(Text)
+  | parent_defined_twice(Text)
+  | circular_crossref(Text)
 
 // Lines are counted from 1.
 pub data Mistake { line: Int, fault: Fault }
@@ -31,5 +35,9 @@ export fn Fault.message(self) -> Text {
     :repeated_field(name) => "the field '{name}' has two different values"
     :undefined_string(name) => "no sound @string above defines '{name}'"
     :not_utf8 => "the text isn't valid UTF-8"
+    :parent_missing(key) => "it inherits from {key}, which is missing"
+    :parent_broken(key) => "it inherits from {key}, which is broken"
+    :parent_defined_twice(key) => "it inherits from {key}, which is defined twice"
+    :circular_crossref(key) => "its crossrefs go in a circle through {key}"
   }
 }

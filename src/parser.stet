@@ -9,7 +9,7 @@ import ./values { Strings, collapse_spaces, find_closer, name_ends, read_name, r
 pub type Fields = Map<Text, Text>
 
 // `kind` is the word after the @, in lower case.
-pub data Entry { kind: Text, fields: Fields }
+pub data Entry { line: Int, kind: Text, fields: Fields }
 
 pub type Body = sound(Entry) | broken(Mistake)
 
@@ -119,7 +119,7 @@ fn Source.read_definition(edit self, edit cursor: Cursor, header: Header) {
     fail mistake
   }
 
-  body = Body.sound(Entry { kind: header.kind, fields })
+  body = Body.sound(Entry { line: header.line, kind: header.kind, fields })
   @definitions.push(Definition { key, line: header.line, body })
 }
 

@@ -14,7 +14,7 @@ test "an entry has a line, a kind, a key and fields" {
   source =
     parse("Notes\n" + `@Article{Wiles95, TITLE = {Modular}, pages = "443--551", year = 1995,}`)
   fields: Fields = Map.of_pairs([("title", "Modular"), ("pages", "443--551"), ("year", "1995")])
-  body = Body.sound(Entry { kind: "article", fields })
+  body = Body.sound(Entry { line: 2, kind: "article", fields })
   expect source.definitions == [Definition { key: "Wiles95", line: 2, body }]
 }
 

@@ -1,7 +1,9 @@
 // What a citation comes to: a record of the work, or a report of why there's none.
 
 import ./catalog { Catalog, Reason }
-import ./parser { Fields }
+import ./inheritance { ancestors_of, inherit }
+import ./mistakes { Mistake }
+import ./parser { Entry, Fields }
 
 // A cited work. `key` is spelled as it was first cited, and `kind` is its type, such as "article".
 pub data Record { key: Text, kind: Text, fields: Fields }
@@ -13,7 +15,14 @@ pub fn record_for(catalog: Catalog, key: Str) -> Record {
   claim if succeeds { result.key == key }
 
   entry = catalog.find(key)
-  Record { key, kind: entry.kind, fields: entry.fields }
+  complete(key, entry, catalog) catch fault {
+    fail Reason.broken(Mistake { line: entry.line, fault })
+  }
+}
+
+fn complete(key: Str, entry: Entry, catalog: Catalog) -> Record {
+  fields = inherit(entry, ancestors_of(entry, catalog))
+  Record { key, kind: entry.kind, fields }
 }
 
 export fn Report.message(self) -> Text {
