@@ -24,3 +24,4 @@ SPEC.md is a brief. Where it's silent, the format is BibTeX's.
 - An entry inherits every field that it lacks through `crossref`, from the nearest ancestor that has it. An empty field of its own blocks that. `crossref` itself is dropped, and a parent is only written out if it's cited.
 - For `@inbook`, `@incollection`, `@inproceedings` and `@conference`, a parent volume's `title` also serves as `booktitle` if neither has one.
 - An entry is broken if an ancestor is missing, broken or defined twice, or if its crossrefs go in a circle.
+- `author` and `editor` are split for the records, and written out as they were. An entry is broken if one of those names has no surname or more than two commas.

@@ -88,3 +88,18 @@ test "an entry is broken if it can't inherit" {
   expect result.bibliography == ""
   expect result.reports.map(report => report.message()) == ["k is broken: line 2: {why}"]
 }
+
+test "a record has its authors and its inherited editors" {
+  text = `@string{jt = "Tate, John"} @book{v, editor = "J. Cassels and A. Fröhlich"}`
+    + `@incollection{k, author = jt, crossref = "v"}`
+
+  record = extract(text, ["k"]).records[0]
+  expect record.authors.names.map(name => name.family) == ["Tate"]
+  expect record.editors.names.map(name => name.family) == ["Cassels", "Fröhlich"]
+  expect record.fields["author"] == "Tate, John"
+}
+
+test "an entry whose names can't be split is broken" {
+  expect extract(`@book{k, author = "Tate and"}`, ["k"]).reports[0].message()
+    == "k is broken: line 1: a name in 'author' has no surname, or more than two commas"
+}

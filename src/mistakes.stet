@@ -13,6 +13,7 @@ pub type Fault =
   | repeated_field(Text)
   | undefined_string(Text)
   | not_utf8
+  | bad_names(Text)
   | parent_missing(Text)
   | parent_broken(Text)
   | parent_defined_twice(Text)
@@ -35,6 +36,7 @@ export fn Fault.message(self) -> Text {
     :repeated_field(name) => "the field '{name}' has two different values"
     :undefined_string(name) => "no sound @string above defines '{name}'"
     :not_utf8 => "the text isn't valid UTF-8"
+    :bad_names(field) => "a name in '{field}' has no surname, or more than two commas"
     :parent_missing(key) => "it inherits from {key}, which is missing"
     :parent_broken(key) => "it inherits from {key}, which is broken"
     :parent_defined_twice(key) => "it inherits from {key}, which is defined twice"

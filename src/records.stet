@@ -2,11 +2,12 @@
 
 import ./catalog { Catalog, Reason }
 import ./inheritance { ancestors_of, inherit }
-import ./mistakes { Mistake }
+import ./mistakes { Fault, Mistake }
+import ./names { People }
 import ./parser { Entry, Fields }
 
 // A cited work. `key` is spelled as it was first cited, and `kind` is its type, such as "article".
-pub data Record { key: Text, kind: Text, fields: Fields }
+pub data Record { key: Text, kind: Text, fields: Fields, authors: People, editors: People }
 
 // A cited key that isn't in the output.
 pub data Report { key: Text, reason: Reason }
@@ -22,7 +23,14 @@ pub fn record_for(catalog: Catalog, key: Str) -> Record {
 
 fn complete(key: Str, entry: Entry, catalog: Catalog) -> Record {
   fields = inherit(entry, ancestors_of(entry, catalog))
-  Record { key, kind: entry.kind, fields }
+  authors = people_in(fields, "author")
+  editors = people_in(fields, "editor")
+  Record { key, kind: entry.kind, fields, authors, editors }
+}
+
+fn people_in(fields: Fields, name: Str) -> People {
+  list = fields.get(name) else return People {}
+  names.split(list) else fail Fault.bad_names(name)
 }
 
 export fn Report.message(self) -> Text {

@@ -13,10 +13,21 @@
 
 namespace bib {
 
+// In "van der Waerden, Jr., Bartel", these are "Bartel", "van der", "Waerden" and "Jr.".
+struct Name {
+  std::string given, particle, family, suffix;
+};
+
+struct People {
+  std::vector<Name> names;
+  bool has_others;  // The list was cut short with "and others".
+};
+
 struct Record {
   std::string key;   // As it was first cited.
   std::string kind;  // Such as "article".
   std::map<std::string, std::string> fields;
+  People authors, editors;
 };
 
 enum class Reason {
@@ -73,8 +84,18 @@ class Heap {
 
 inline std::string convert(const bibreader_Text& text) { return {text.data, text.data + text.size}; }
 
+inline People convert(const bibreader_People& raw) {
+  People people{{}, raw.has_others};
+  for (std::size_t i = 0; i < raw.names.size; ++i) {
+    const bibreader_Name& name = raw.names.data[i];
+    people.names.push_back(
+        {convert(name.given), convert(name.particle), convert(name.family), convert(name.suffix)});
+  }
+  return people;
+}
+
 inline Record convert(const bibreader_Record& raw) {
-  Record record{convert(raw.key), convert(raw.kind), {}};
+  Record record{convert(raw.key), convert(raw.kind), {}, convert(raw.authors), convert(raw.editors)};
   for (std::size_t i = 0; i < raw.fields.size; ++i) {
     record.fields.emplace(convert(raw.fields.data[i].key), convert(raw.fields.data[i].value));
   }

@@ -21,6 +21,17 @@ static void records_outlive_the_text() {
   assert(result.bibliography == "@misc{k,\n  month = {January},\n  note = {},\n}\n");
 }
 
+static void names_arrive_in_parts() {
+  const auto result =
+      bib::extract("@book{k, author = {van Dam, Jr., Ed and others}, editor = {A and B}}", {"k"});
+  const bib::Record& record = result.records.at(0);
+  const bib::Name& name = record.authors.names.at(0);
+  assert(name.given == "Ed" && name.particle == "van");
+  assert(name.family == "Dam" && name.suffix == "Jr.");
+  assert(record.authors.has_others && !record.editors.has_others);
+  assert(record.editors.names.at(1).family == "B");
+}
+
 static void each_reason_arrives() {
   const auto result =
       bib::extract("@misc{twice}\n@misc{bad, note = {\xe9}}\n@misc{twice}", {"no", "bad", "twice"});
@@ -61,6 +72,7 @@ static void threads_may_call_at_once() {
 
 int main() {
   records_outlive_the_text();
+  names_arrive_in_parts();
   each_reason_arrives();
   empty_input_is_fine();
   a_call_that_stops_throws();

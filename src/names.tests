@@ -1,0 +1,45 @@
+fn parts_of(list: Str) -> List<Text> {
+  people = split(list) else panic("can't split {list}")
+  people.names.map(name => "{name.given}|{name.particle}|{name.family}|{name.suffix}")
+}
+
+test "a name is split into its parts" {
+  (name, parts) = each(
+    ("Euclid", "||Euclid|"),
+    ("Jean-Pierre Serre", "Jean-Pierre||Serre|"),
+    ("D.~E. Knuth", "D. E.||Knuth|"),
+    (`D.\ E.\ Knuth`, "D. E.||Knuth|"),
+    (`D.\,E.\,Knuth`, "D. E.||Knuth|"),
+    ("Mac Lane,Saunders", "Saunders||Mac Lane|"),
+    ("Charles de la Vallée Poussin", "Charles|de la|Vallée Poussin|"),
+    ("van der Waerden, B. L.", "B. L.|van der|Waerden|"),
+    ("Lenstra, Jr., H. W.", "H. W.||Lenstra|Jr."),
+    ("Jean d'Alembert", "Jean||d'Alembert|"),
+    ("Émile à Borel", "Émile|à|Borel|"),
+    (`{\'E}lie {\'e}t Cartan`, `{\'E}lie|{\'e}t|Cartan|`),
+    (`\v{S}tefan Schwarz`, `\v{S}tefan||Schwarz|`),
+    (`{\O}ystein Ore`, `{\O}ystein||Ore|`),
+    (`Paul Erd\H os`, `Paul||Erd\H os|`),
+    (`J. de la Pe\~na`, `J.|de la|Pe\~na|`),
+    (`{de} {Wiley and Sons, Inc.}`, `{de}||{Wiley and Sons, Inc.}|`),
+  )
+
+  expect parts_of(name) == [parts]
+}
+
+test "a list is split at the word 'and'" {
+  expect parts_of("Hardy, G., AND Sandy Rand and Wright")
+    == ["G.||Hardy|", "Sandy||Rand|", "||Wright|"]
+
+  expect split("") == People {}
+}
+
+test "'and others' isn't a name" {
+  expect parts_of("Hales and others") == ["||Hales|"]
+  expect split("Hales and others")?.has_others == true
+  expect split(`Hales and {others}`)?.has_others == false
+}
+
+test "a list that can't be split is refused" {
+  expect split(each("A and", "and A", "A and and B", ", A", "A and ,", "A, B, C, D")) is none
+}
