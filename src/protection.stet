@@ -1,0 +1,147 @@
+// Finds the characters of a title that recapitalizing has to leave alone.
+
+import unicode
+
+// The spec functions say what the rule means. A character is between two marks if more of the
+// opening one than of the closing one come before it.
+pub spec fn is_in_braces(title: [Char], at: Int) -> Bool {
+  require 0 <= at <= title.size
+
+  // BibTeX counts \{ as a brace and TeX doesn't, so either reading protects.
+  title[..at].count(c => c == '{') > title[..at].count(c => c == '}')
+    or depth(title, at, ['{'], ['}']) > 0
+}
+
+pub spec fn is_in_formula(title: [Char], at: Int) -> Bool {
+  marks_before(title, at, ['$']) % 2 == 1
+    or double_dollars_before(title, at) % 2 == 1
+    or depth(title, at, ['\\', '('], ['\\', ')']) > 0
+    or depth(title, at, ['\\', '['], ['\\', ']']) > 0
+    or depth(title, at, ['\\', 'b', 'e', 'g', 'i', 'n', '{'], ['\\', 'e', 'n', 'd', '{']) > 0
+}
+
+spec fn depth(title: [Char], at: Int, opener: [Char], closer: [Char]) -> Int {
+  marks_before(title, at, opener) - marks_before(title, at, closer)
+}
+
+spec fn marks_before(title: [Char], at: Int, mark: [Char]) -> Int {
+  claim result >= 0
+
+  if at <= 0 { return 0 }
+  marks_before(title, at - 1, mark) + if is_mark(title, at - 1, mark) { 1 } else { 0 }
+}
+
+// The $$ in $a$$b$ doesn't count, since it ends one formula and begins another.
+spec fn double_dollars_before(title: [Char], at: Int) -> Int {
+  claim result >= 0
+
+  if at <= 0 { return 0 }
+  counts = is_mark(title, at - 1, ['$', '$']) and marks_before(title, at - 1, ['$']) % 2 == 0
+  double_dollars_before(title, at - 1) + if counts { 1 } else { 0 }
+}
+
+spec fn is_mark(title: [Char], at: Int, mark: [Char]) -> Bool {
+  0 <= at <= title.size - mark.size
+    and title[at..at + mark.size] == mark
+    and not is_escaped(title, at)
+}
+
+spec fn is_escaped(title: [Char], at: Int) -> Bool {
+  at > 0 and title.get(at - 1) == '\\' and not is_escaped(title, at - 1)
+}
+
+// Returns whether each character is protected.
+pub fn find_protected(title: [Char]) -> List<Bool> {
+  claim result.size == title.size
+  claim every at in 0..title.size {
+    if is_in_braces(title, at) or is_in_formula(title, at) { result[at] }
+  }
+
+  var protected = List<Bool>(), nesting = Nesting {}, command = Command.outside
+  for at, c in title {
+    invariant protected.size == at
+    invariant nesting.describes(title, at)
+    invariant (command == :backslash) == is_escaped(title, at)
+    invariant every done in 0..at {
+      if is_in_braces(title, done) or is_in_formula(title, done) { protected[done] }
+    }
+
+    protected.push(nesting != Nesting {} or command.includes(c))
+    nesting.advance(title[at..], command == :backslash)
+    command = command.after(c)
+  }
+
+  // With a mark unmatched, as in "$5 for $X$", there's no telling which part is the formula.
+  if nesting == Nesting {} { protected } else { List.filled(title.size, true) }
+}
+
+// What's open at one point in a title.
+data Nesting {
+  bibtex_braces: Int = 0,
+  tex_braces: Int = 0,
+  parentheses: Int = 0,
+  brackets: Int = 0,
+  environments: Int = 0,
+  is_in_dollars: Bool = false,
+  is_in_double_dollars: Bool = false,
+}
+
+spec fn Nesting.describes(self, title: [Char], at: Int) -> Bool {
+  require 0 <= at <= title.size
+
+  @bibtex_braces == title[..at].count(c => c == '{') - title[..at].count(c => c == '}')
+    and @tex_braces == depth(title, at, ['{'], ['}'])
+    and @parentheses == depth(title, at, ['\\', '('], ['\\', ')'])
+    and @brackets == depth(title, at, ['\\', '['], ['\\', ']'])
+    and @environments
+      == depth(title, at, ['\\', 'b', 'e', 'g', 'i', 'n', '{'], ['\\', 'e', 'n', 'd', '{'])
+    and @is_in_dollars == (marks_before(title, at, ['$']) % 2 == 1)
+    and @is_in_double_dollars == (double_dollars_before(title, at) % 2 == 1)
+}
+
+// Moves past the first character of `rest`.
+fn Nesting.advance(edit self, rest: [Char], follows_backslash: Bool) {
+  if rest is ['{', ..] { @bibtex_braces += 1 }
+  if rest is ['}', ..] { @bibtex_braces -= 1 }
+  if follows_backslash { return }
+  match rest {
+    ['{', ..] => @tex_braces += 1
+    ['}', ..] => @tex_braces -= 1
+    ['\\', '(', ..] => @parentheses += 1
+    ['\\', ')', ..] => @parentheses -= 1
+    ['\\', '[', ..] => @brackets += 1
+    ['\\', ']', ..] => @brackets -= 1
+    ['\\', 'b', 'e', 'g', 'i', 'n', '{', ..] => @environments += 1
+    ['\\', 'e', 'n', 'd', '{', ..] => @environments -= 1
+    ['$', ..] => {
+      if rest is ['$', '$', ..] and not @is_in_dollars {
+        @is_in_double_dollars = not @is_in_double_dollars
+      }
+
+      @is_in_dollars = not @is_in_dollars
+    }
+    else => {}
+  }
+}
+
+// How far into a TeX command a title has got.
+type Command = outside | backslash | in_name | after_name
+
+// A letter after the name may be the command's argument, as in \Bbb R or Erd\H os.
+fn Command.includes(self, c: Char) -> Bool {
+  match self {
+    :outside => false
+    :backslash => c != ' '
+    :in_name | :after_name => c == ' ' or unicode.is_letter(c)
+  }
+}
+
+fn Command.after(self, c: Char) -> Command {
+  match (self, c) {
+    (:backslash | :in_name, 'a'..='z' | 'A'..='Z') => :in_name
+    (:backslash, _) => :outside
+    (_, '\\') => :backslash
+    (:in_name | :after_name, ' ') => :after_name
+    else => :outside
+  }
+}
