@@ -25,3 +25,6 @@ SPEC.md is a brief. Where it's silent, the format is BibTeX's.
 - For `@inbook`, `@incollection`, `@inproceedings` and `@conference`, a parent volume's `title` also serves as `booktitle` if neither has one.
 - An entry is broken if an ancestor is missing, broken or defined twice, or if its crossrefs go in a circle.
 - `author` and `editor` are split for the records, and written out as they were. An entry is broken if one of those names has no surname or more than two commas.
+- Recapitalizing also spares TeX commands, and a letter that may be a command's argument, as in `\Bbb R`. It spares `{\"O}`, which BibTeX would change. A title with an unmatched `$` or other formula mark is left as written.
+- Both styles raise the first word of a title and the word after `:`, `?` or `!`. Both leave the initial after a full stop, and a lone letter (`p-adic`, `K3`) other than the article "a".
+- Sentence case lowers all else, including unprotected names and acronyms. Title case changes only initials: it lowers short English articles, conjunctions and prepositions unless they come last, leaves particles such as "de", and raises the rest.

@@ -1,0 +1,109 @@
+// Recapitalizes a title. The style's rules only propose changes, and `recapitalize` decides which
+// are allowed, so no slip in those rules can reach a formula.
+
+import unicode
+import ./protection { find_protected, is_in_braces, is_in_formula }
+
+// How a journal capitalizes titles: "On the theory of knots" is sentence case, and "On the Theory
+// of Knots" is title case.
+pub type Style = as_written | sentence_case | title_case
+
+type Change = keep | lower | raise
+
+pub spec fn keeps_protected(before: [Char], after: [Char]) -> Bool {
+  after.size == before.size and every at in 0..before.size {
+    if is_in_braces(before, at) or is_in_formula(before, at) { after[at] == before[at] }
+  }
+}
+
+pub spec fn differs_only_in_case(before: [Char], after: [Char]) -> Bool {
+  after.size == before.size and every at, c in before {
+    after[at] == c or after[at] == unicode.lower_char(c) or after[at] == unicode.title_char(c)
+  }
+}
+
+pub fn recapitalize(title: Str, style: Style) -> Text {
+  claim keeps_protected(title.char_list(), result.char_list())
+  claim differs_only_in_case(title.char_list(), result.char_list())
+  claim if style == :as_written { result == title }
+
+  if style == :as_written { return title }
+  chars = title.char_list()
+  protected = find_protected(chars)
+  changes = propose_changes(chars, protected, style)
+  Text.from_chars(List.filled_by(chars.size, at => {
+    if protected[at] { chars[at] } else { changes[at].apply(chars[at]) }
+  }))
+}
+
+fn Change.apply(self, c: Char) -> Char {
+  match self {
+    :keep => c
+    :lower => unicode.lower_char(c)
+    :raise => unicode.title_char(c)
+  }
+}
+
+// A full stop may end a sentence or just an abbreviation, so the word after one keeps its initial.
+type Place = opening | after_full_stop | middle
+
+// A word runs from its first letter or digit to its last.
+data Word { start: Size, end: Size, place: Place }
+
+fn words_of(title: [Char], protected: [Bool]) -> List<Word> {
+  var words = List<Word>(), place = Place.opening, is_in_word = false
+  for at, c in title {
+    if unicode.is_letter(c) or unicode.is_digit(c) {
+      if not is_in_word { words.push(Word { start: at, end: at, place }) }
+      words[words.size - 1].end = at + 1
+      is_in_word = true
+      place = :middle
+    } else if not protected[at] {
+      match c {
+        ' ' | '~' | '\u{a0}' | '-' | '–' | '—' | '/' => is_in_word = false
+        ':' | '?' | '!' => place = :opening
+        '.' => place = :after_full_stop
+        else => {}
+      }
+    }
+  }
+
+  words
+}
+
+fn propose_changes(title: [Char], protected: [Bool], style: Style) -> List<Change> {
+  var changes =
+    List.filled(title.size, if style == :sentence_case { Change.lower } else { Change.keep })
+  words = words_of(title, protected)
+  for index, word in words {
+    changes[word.start] = change_of_initial(title, word, index == words.size - 1, style)
+  }
+
+  changes
+}
+
+const minor_words =
+  word_set("a an and as at but by for from in into nor of on onto or over per the to via vs with")
+
+// Only the author knows that it's "de Rham" but "De Giorgi".
+const name_particles = word_set("da de del della den der des di du la le van von")
+
+fn word_set(words: Str) -> Set<Text> { Set.of(words.words().map(word => "{word}")) }
+
+fn change_of_initial(title: [Char], word: Word, is_last: Bool, style: Style) -> Change {
+  if is_symbol(title, word) or word.place == :after_full_stop { return :keep }
+  if word.place == :opening { return :raise }
+  if style == :sentence_case { return :lower }
+
+  // Only the initial is lowered, so that an acronym such as OR isn't taken for a minor word.
+  text = "{title[word.start].lower_ascii()}{Text.from_chars(title[word.start + 1..word.end])}"
+  if name_particles.has(text) { return :keep }
+  if minor_words.has(text) and not is_last { :lower } else { :raise }
+}
+
+// A lone letter, as in p-adic, K3 or Part I, means something else in the other case. The article
+// "a" is the exception.
+fn is_symbol(title: [Char], word: Word) -> Bool {
+  if title[word.start..] is ['a' | 'A', ' ' | '~', ..] { return false }
+  title[word.start..word.end].count(unicode.is_letter) == 1
+}

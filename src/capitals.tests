@@ -1,0 +1,68 @@
+test "sentence case" {
+  (title, expected) = each(
+    ("", ""),
+    ("the THEORY Of A Half-Plane", "The theory of a half-plane"),
+    ("Knots: an Introduction? yes", "Knots: An introduction? Yes"),
+    ("Knots. Links vs. braids", "Knots. Links vs. braids"),
+    ("p-Adic K-Theory of K3 Surfaces, Part I", "p-adic K-theory of K3 surfaces, part I"),
+    ("étale Über (Élan)", "Étale über (élan)"),
+    (`On {B}anach Spaces and {Fermat's Last} Word`, `On {B}anach spaces and {Fermat's Last} word`),
+    (`$p$-Adic Forms On $GL_N: X$ Only`, `$p$-adic forms on $GL_N: X$ only`),
+    (`\"uber \LaTeX\ And {\"O}L`, `\"Uber \LaTeX\ and {\"O}l`),
+    (`From $5 To $X$`, `From $5 To $X$`),
+  )
+
+  expect recapitalize(title, :sentence_case) == expected
+}
+
+test "title case" {
+  (title, expected) = each(
+    ("a theory Of The half-plane", "A Theory of the Half-Plane"),
+    ("knots: an art to believe in", "Knots: An Art to Believe In"),
+    ("PDEs in OR (and fermat's work)", "PDEs in OR (and Fermat's Work)"),
+    ("on de Rham and De Giorgi", "On de Rham and De Giorgi"),
+    ("sets of n points", "Sets of n Points"),
+    (`{mod} $p$ forms on \(x\)s and {e}books`, `{mod} $p$ Forms on \(x\)s and {e}books`),
+    (`na{\"i}ve \'etale erd\H os pe\~na`, `Na{\"i}ve \'Etale Erd\H os Pe\~na`),
+  )
+
+  expect recapitalize(title, :title_case) == expected
+}
+
+table Wrapper    | opener: Str    | closer: Str {
+  group          | `{`            | `}`
+  dollars        | `$`            | `$`
+  double_dollars | `$$`           | `$$`
+  parentheses    | `\(`           | `\)`
+  brackets       | `\[`           | `\]`
+  environment    | `\begin{math}` | `\end{math}`
+}
+
+table Filler | source: Str {
+  small      | "word"
+  capital    | "ÜBER"
+  minor      | " The "
+  space      | " "
+  colon      | ": "
+  dollar     | `\$`
+  line_break | `\\`
+  nested     | `\text{if $X$}`
+}
+
+data Piece { wrapper: Wrapper?, first: Filler, more: List<Filler> }
+
+// This knows where the formulas are from having built them, and not by counting marks.
+test "whatever was wrapped comes through unchanged" (pieces: List<Piece>, style: Style) {
+  texts = pieces.map(piece => {
+    inside = piece.first.source + piece.more.map(filler => filler.source).join("")
+    if piece.wrapper is some(wrapper) { wrapper.opener + inside + wrapper.closer } else { inside }
+  })
+
+  result = recapitalize("first " + texts.join(""), style)
+  expect result.starts_with(if style == :as_written { "first " } else { "First " })
+  var at = "first ".size
+  for index, text in texts {
+    if pieces[index].wrapper is not none { expect result.slice(at, at + text.size) == text }
+    at += text.size
+  }
+}
