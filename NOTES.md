@@ -2,6 +2,9 @@
 
 ## Open questions
 SPEC.md is a brief. Where it's silent, the format is BibTeX's.
+- Which styles do her journals use? There are three: as written, sentence case and title case.
+- Should `booktitle` be recapitalized too? Only `title` is, because people seldom protect the names in a volume's title, and sentence case would spoil them.
+- Should a work that's only cited inside another entry, as by `note = {See \cite{x}}`, be included? It isn't, unless the caller passes its key.
 
 ## Rules that must always hold
 1. Each key that I cite appears exactly once in the output, or else I'm told once that it's missing, broken or defined twice. No other work appears.

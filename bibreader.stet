@@ -1,8 +1,9 @@
 // Reads a BibTeX bibliography, and writes a standalone one of just the works that a paper cites.
 
+import ./src/capitals { Style }
 import ./src/catalog { Catalog, folded }
 import ./src/mistakes { Mistake }
-import ./src/parser { parse }
+import ./src/parser { Definition, parse }
 import ./src/records { Record, Report, record_for }
 import ./src/writer
 
@@ -20,8 +21,8 @@ pub data Extract {
   mistakes: List<Mistake>,
 }
 
-// Picks the works that `keys` cite out of a bibliography's text.
-export fn extract(text: [u8], keys: [Text]) -> Extract {
+// Picks the works that `keys` cite out of a bibliography's text, with their titles in `style`.
+export fn extract(text: [u8], keys: [Text], style: Style) -> Extract {
   // Each cited key has one record or one report, and never both.
   claim every key in keys {
     result.records.count(record => folded(record.key) == folded(key))
@@ -33,11 +34,22 @@ export fn extract(text: [u8], keys: [Text]) -> Extract {
   claim every record in result.records { keys.has(record.key) }
   claim every report in result.reports { keys.has(report.key) }
 
+  // A record keeps its entry's own fields, and a report gives the right reason.
+  claim every record in result.records {
+    record.is_true_to(named(parse(text).definitions, folded(record.key)))
+  }
+
+  claim every report in result.reports {
+    report.is_true_to(named(parse(text).definitions, folded(report.key)))
+  }
+
   source = parse(text)
   catalog = Catalog(source.definitions)
   var records = List<Record>(), reports = List<Report>(), seen = Set<Text>()
   for at, key in keys {
     invariant every done in keys[..at] { seen.has(folded(done)) }
+    invariant every record in records { record.is_true_to(catalog.definitions(folded(record.key))) }
+    invariant every report in reports { report.is_true_to(catalog.definitions(folded(report.key))) }
     invariant every other: Text {
       records.count(record => folded(record.key) == other)
           + reports.count(report => folded(report.key) == other)
@@ -46,9 +58,15 @@ export fn extract(text: [u8], keys: [Text]) -> Extract {
 
     if seen.has(folded(key)) { continue }
     seen.add(folded(key))
-    records.push(record_for(catalog, key)) catch reason { reports.push(Report { key, reason }) }
+    records.push(record_for(catalog, key, style)) catch reason {
+      reports.push(Report { key, reason })
+    }
   }
 
   bibliography = writer.write(source.preambles, records)
   Extract { records, reports, bibliography, mistakes: source.mistakes }
+}
+
+spec fn named(definitions: [Definition], folded_key: Text) -> [Definition] {
+  definitions.filter(found => folded(found.key) == folded_key)
 }

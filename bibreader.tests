@@ -2,7 +2,7 @@ test "the output has just the cited works, once each, and the preamble" {
   text = `@preamble{"\def\Z{Z}"} @string{ann = "Annals"} @misc{unused}`
     + `@article{Wiles95, journal = ann, year = 1995} @book(lang, title = "Algebra")`
 
-  result = extract(text, ["lang", "wiles95", "lang", "WILES95"])
+  result = extract(text, ["lang", "wiles95", "lang", "WILES95"], :as_written)
   expect result.reports == []
   expect result.bibliography.lines() == [
     `@preamble{{\def\Z{Z}}}`,
@@ -20,7 +20,7 @@ test "the output has just the cited works, once each, and the preamble" {
 
 test "a key with no record is reported once, with the reason" {
   text = [`@misc{twice}`, `@misc{bad, title}`, `@misc{good}`, `@misc{Twice, title}`].join("\n")
-  result = extract(text, ["nowhere", "bad", "good", "twice", "nowhere", ""])
+  result = extract(text, ["nowhere", "bad", "good", "twice", "nowhere", ""], :as_written)
   expect result.records.map(record => record.key) == ["good"]
   expect result.mistakes.map(mistake => mistake.line) == [2, 4]
   expect result.reports.map(report => report.message()) == [
@@ -32,11 +32,12 @@ test "a key with no record is reported once, with the reason" {
 }
 
 test "citing nothing gives an empty file" {
-  expect extract(each("", `@misc{k}`), []).bibliography == ""
+  expect extract(each("", `@misc{k}`), [], :as_written).bibliography == ""
 }
 
 fn fields_of(key: Str, entries: [Str]) -> List<Text> {
-  extract(entries.join("\n"), [key]).records[0].fields.map((name, value) => "{name}={value}")
+  extract(entries.join("\n"), [key], :as_written).records[0].fields
+    .map((name, value) => "{name}={value}")
 }
 
 test "a paper inherits what it lacks, and its own fields win even if they're empty" {
@@ -55,7 +56,7 @@ test "a nearer parent beats a farther one" {
 
   expect fields_of("paper", entries)
     == ["title=Own", "year=2", "booktitle=Volume", "publisher=Hermann"]
-  expect extract(entries.join("\n"), ["paper"]).records.size == 1
+  expect extract(entries.join("\n"), ["paper"], :as_written).records.size == 1
 }
 
 test "a parent's title is only a booktitle for a part of a book that has none" {
@@ -84,7 +85,7 @@ test "an entry is broken if it can't inherit" {
     (`@book{p, crossref = "k"}`, "its crossrefs go in a circle through p"),
   )
 
-  result = extract(parents + "\n" + `@inbook{k, crossref = "p"}`, ["k"])
+  result = extract(parents + "\n" + `@inbook{k, crossref = "p"}`, ["k"], :as_written)
   expect result.bibliography == ""
   expect result.reports.map(report => report.message()) == ["k is broken: line 2: {why}"]
 }
@@ -93,13 +94,21 @@ test "a record has its authors and its inherited editors" {
   text = `@string{jt = "Tate, John"} @book{v, editor = "J. Cassels and A. Fröhlich"}`
     + `@incollection{k, author = jt, crossref = "v"}`
 
-  record = extract(text, ["k"]).records[0]
+  record = extract(text, ["k"], :as_written).records[0]
   expect record.authors.names.map(name => name.family) == ["Tate"]
   expect record.editors.names.map(name => name.family) == ["Cassels", "Fröhlich"]
   expect record.fields["author"] == "Tate, John"
 }
 
 test "an entry whose names can't be split is broken" {
-  expect extract(`@book{k, author = "Tate and"}`, ["k"]).reports[0].message()
+  expect extract(`@book{k, author = "Tate and"}`, ["k"], :as_written).reports[0].message()
     == "k is broken: line 1: a name in 'author' has no surname, or more than two commas"
+}
+
+test "only the title is recapitalized, whether it's the entry's own or inherited" {
+  text = `@book{v, title = "On {L}ie Groups", series = "Lecture Notes"} @inbook{k, crossref = "v"}`
+  result = extract(text, ["v", "k"], :sentence_case)
+  expect result.bibliography.count(` title = {On {L}ie groups}`) == 2
+  expect result.records[1].fields.values()
+    == [`On {L}ie groups`, "Lecture Notes", `On {L}ie Groups`]
 }

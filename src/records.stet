@@ -1,10 +1,11 @@
 // What a citation comes to: a record of the work, or a report of why there's none.
 
-import ./catalog { Catalog, Reason }
+import ./capitals { Style, differs_only_in_case, keeps_protected, recapitalize }
+import ./catalog { Catalog, Reason, folded }
 import ./inheritance { ancestors_of, inherit }
 import ./mistakes { Fault, Mistake }
 import ./names { People }
-import ./parser { Entry, Fields }
+import ./parser { Definition, Entry, Fields }
 
 // A cited work. `key` is spelled as it was first cited, and `kind` is its type, such as "article".
 pub data Record { key: Text, kind: Text, fields: Fields, authors: People, editors: People }
@@ -12,17 +13,49 @@ pub data Record { key: Text, kind: Text, fields: Fields, authors: People, editor
 // A cited key that isn't in the output.
 pub data Report { key: Text, reason: Reason }
 
-pub fn record_for(catalog: Catalog, key: Str) -> Record {
-  claim if succeeds { result.key == key }
+// Whether the key has just one definition, and the record has all of that one's own fields.
+pub spec fn Record.is_true_to(self, definitions: [Definition]) -> Bool {
+  definitions.size == 1 and definitions[0].body is :sound(entry) and @has_own_fields(entry)
+}
+
+spec fn Record.has_own_fields(self, entry: Entry) -> Bool {
+  every name, own in entry.fields {
+    name == "crossref" or (@fields.get(name) is some(value) and stands_for(name, own, value))
+  }
+}
+
+spec fn stands_for(name: Text, own: Text, value: Text) -> Bool {
+  if name != "title" { return value == own }
+  keeps_protected(own.char_list(), value.char_list())
+    and differs_only_in_case(own.char_list(), value.char_list())
+}
+
+pub spec fn Report.is_true_to(self, definitions: [Definition]) -> Bool {
+  match @reason {
+    :missing => definitions.size == 0
+    :broken(_) => definitions.size == 1
+    :defined_twice(_) => definitions.size > 1
+  }
+}
+
+pub fn record_for(catalog: Catalog, key: Str, style: Style) -> Record {
+  spec definitions = catalog.definitions(folded(key))
+
+  claim if succeeds { result.key == key and result.is_true_to(definitions) }
+  claim (fails Reason.missing) == (definitions.size == 0)
+  claim (fails Reason.defined_twice(_)) == (definitions.size > 1)
 
   entry = catalog.find(key)
-  complete(key, entry, catalog) catch fault {
+  complete(key, entry, catalog, style) catch fault {
     fail Reason.broken(Mistake { line: entry.line, fault })
   }
 }
 
-fn complete(key: Str, entry: Entry, catalog: Catalog) -> Record {
-  fields = inherit(entry, ancestors_of(entry, catalog))
+fn complete(key: Str, entry: Entry, catalog: Catalog, style: Style) -> Record {
+  claim if succeeds { result.key == key and result.has_own_fields(entry) }
+
+  var fields = inherit(entry, ancestors_of(entry, catalog))
+  if fields.get("title") is some(title) { fields["title"] = recapitalize(title, style) }
   authors = people_in(fields, "author")
   editors = people_in(fields, "editor")
   Record { key, kind: entry.kind, fields, authors, editors }

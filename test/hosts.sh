@@ -18,8 +18,9 @@ expect_exit() {
   [ "$status" = "$expected" ] || { echo "bibcite $* exited with $status" >&2; exit 1; }
 }
 
-echo '@misc{k}' | expect_exit 0 k
-echo '@misc{k}' | expect_exit 1 k nowhere
+echo '@misc{k}' | expect_exit 0 as-written k
+echo '@misc{k}' | expect_exit 1 title k nowhere
 printf '@misc{k,\n}\n' | diff - dist/output.bib
 echo 'error: nowhere is missing' | diff - dist/errors.txt
 expect_exit 2 < /dev/null
+expect_exit 2 shouting k < /dev/null

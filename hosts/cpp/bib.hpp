@@ -13,6 +13,12 @@
 
 namespace bib {
 
+enum class Style : std::uint8_t {
+  as_written = bibreader_Style_as_written,
+  sentence_case = bibreader_Style_sentence_case,  // On the theory of knots
+  title_case = bibreader_Style_title_case,        // On the Theory of Knots
+};
+
 // In "van der Waerden, Jr., Bartel", these are "Bartel", "van der", "Waerden" and "Jr.".
 struct Name {
   std::string given, particle, family, suffix;
@@ -126,7 +132,7 @@ inline Extract convert(const bibreader_Extract& raw, Heap& heap) {
 // Picks the works that `keys` cite out of a bibliography's text. Mistakes in the text are part of
 // the result. It throws std::runtime_error if a key isn't UTF-8, and std::bad_alloc if the library
 // needs more than `memory_limit` bytes, where 0 means no limit.
-inline Extract extract(std::string_view text, const std::vector<std::string>& keys,
+inline Extract extract(std::string_view text, const std::vector<std::string>& keys, Style style,
                        std::size_t memory_limit = 0) {
   std::vector<bibreader_Text> key_texts;
   for (const std::string& key : keys) key_texts.push_back({key.data(), key.size(), 0});
@@ -134,7 +140,9 @@ inline Extract extract(std::string_view text, const std::vector<std::string>& ke
   const bibreader_Bytes bytes{reinterpret_cast<const std::uint8_t*>(text.data()), text.size()};
 
   detail::Heap heap(memory_limit);
-  return detail::convert(heap.run([&] { return bibreader_extract(bytes, cited); }), heap);
+  const bibreader_Extract raw =
+      heap.run([&] { return bibreader_extract(bytes, cited, static_cast<bibreader_Style>(style)); });
+  return detail::convert(raw, heap);
 }
 
 #pragma GCC visibility pop

@@ -5,6 +5,15 @@
 
 #include "bib.hpp"
 
+static const char usage[] = "usage: bibcite as-written|sentence|title KEY... < FILE";
+
+static bib::Style style_named(std::string_view name) {
+  if (name == "as-written") return bib::Style::as_written;
+  if (name == "sentence") return bib::Style::sentence_case;
+  if (name == "title") return bib::Style::title_case;
+  throw std::invalid_argument(usage);
+}
+
 static std::string read_input() {
   std::string text;
   char buffer[1 << 16];
@@ -16,8 +25,9 @@ static std::string read_input() {
 }
 
 int main(int argc, char** argv) try {
-  if (argc < 2) throw std::invalid_argument("usage: bibcite KEY... < FILE");
-  const bib::Extract result = bib::extract(read_input(), {argv + 1, argv + argc});
+  if (argc < 2) throw std::invalid_argument(usage);
+  const bib::Style style = style_named(argv[1]);
+  const bib::Extract result = bib::extract(read_input(), {argv + 2, argv + argc}, style);
 
   for (const bib::Mistake& mistake : result.mistakes) {
     std::cerr << "warning: line " << mistake.line << ": " << mistake.message << '\n';

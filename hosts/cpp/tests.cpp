@@ -13,8 +13,23 @@ static bool throws(Call call) try {
   return true;
 }
 
+static bib::Extract extract(std::string_view text, const std::vector<std::string>& keys) {
+  return bib::extract(text, keys, bib::Style::as_written);
+}
+
+static void each_style_is_passed_on() {
+  const auto title = [](bib::Style style) {
+    return bib::extract("@misc{k, title = {on The $X$ case}}", {"k"}, style)
+        .records.at(0)
+        .fields.at("title");
+  };
+  assert(title(bib::Style::as_written) == "on The $X$ case");
+  assert(title(bib::Style::sentence_case) == "On the $X$ case");
+  assert(title(bib::Style::title_case) == "On the $X$ Case");
+}
+
 static void records_outlive_the_text() {
-  const auto result = bib::extract(std::string("@misc{k, month = jan, note = {}}"), {"k"});
+  const auto result = extract(std::string("@misc{k, month = jan, note = {}}"), {"k"});
   const bib::Record& record = result.records.at(0);
   assert(record.key == "k" && record.kind == "misc");
   assert(record.fields.at("month") == "January" && record.fields.at("note").empty());
@@ -23,7 +38,7 @@ static void records_outlive_the_text() {
 
 static void names_arrive_in_parts() {
   const auto result =
-      bib::extract("@book{k, author = {van Dam, Jr., Ed and others}, editor = {A and B}}", {"k"});
+      extract("@book{k, author = {van Dam, Jr., Ed and others}, editor = {A and B}}", {"k"});
   const bib::Record& record = result.records.at(0);
   const bib::Name& name = record.authors.names.at(0);
   assert(name.given == "Ed" && name.particle == "van");
@@ -34,7 +49,7 @@ static void names_arrive_in_parts() {
 
 static void each_reason_arrives() {
   const auto result =
-      bib::extract("@misc{twice}\n@misc{bad, note = {\xe9}}\n@misc{twice}", {"no", "bad", "twice"});
+      extract("@misc{twice}\n@misc{bad, note = {\xe9}}\n@misc{twice}", {"no", "bad", "twice"});
   assert(result.records.empty() && result.reports.size() == 3 && result.mistakes.size() == 1);
   assert(result.reports[0].key == "no" && result.reports[0].reason == bib::Reason::missing);
   assert(result.reports[1].reason == bib::Reason::broken);
@@ -44,16 +59,17 @@ static void each_reason_arrives() {
 }
 
 static void empty_input_is_fine() {
-  assert(bib::extract({}, {}).bibliography.empty());
-  assert(bib::extract({}, {""}).reports.size() == 1);
+  assert(extract({}, {}).bibliography.empty());
+  assert(extract({}, {""}).reports.size() == 1);
 }
 
 static void a_call_that_stops_throws() {
-  assert(throws<std::runtime_error>([] { bib::extract("", {"\xff"}); }));
+  assert(throws<std::runtime_error>([] { extract("", {"\xff"}); }));
 
   std::string doubling = "@string{s = {x}}";
   for (int i = 0; i < 26; ++i) doubling += "@string{s = s # s}";
-  assert(throws<std::bad_alloc>([&] { bib::extract(doubling, {}, 1 << 20); }));
+  assert(throws<std::bad_alloc>(
+      [&] { bib::extract(doubling, {}, bib::Style::as_written, 1 << 20); }));
   records_outlive_the_text();
 }
 
@@ -71,6 +87,7 @@ static void threads_may_call_at_once() {
 }
 
 int main() {
+  each_style_is_passed_on();
   records_outlive_the_text();
   names_arrive_in_parts();
   each_reason_arrives();
