@@ -15,7 +15,7 @@ SPEC.md is a brief. Where it's silent, the format is BibTeX's.
 
 ## Other rules
 - A line that begins with `@type{` or `@type(` always begins an entry, even inside a value or an `@comment`.
-- After a mistake, entries later on the same line are still read, unless a value that was left open swallows them. Those are then missing.
+- After a mistake, reading also goes on at an `@type{` in the middle of a line, unless it's inside braces or a value that was left open. An entry that's hidden like that is missing.
 - Outside a value, `%` comments out the rest of its line. Other text between entries is ignored, but a word that begins with `@` is a mistake.
 - As in BibTeX, `\{` and `\}` count as braces, and `\"` ends a value in quotes.
 - An entry is broken if it isn't UTF-8, if it gives one field two different values, or if a field follows its closing brace.

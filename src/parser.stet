@@ -3,7 +3,7 @@
 import ./cursor { Cursor, blanks }
 import ./mistakes { Fault, Mistake }
 import ./sections { kind_letters, next_section, starts_with_header }
-import ./values { Strings, collapse_spaces, find_closer, name_ends, read_name, read_value }
+import ./values { Strings, collapse_spaces, name_ends, read_name, read_value, skip_past }
 
 // Values by their lower-case names, in the order that they were written.
 pub type Fields = Map<Text, Text>
@@ -24,7 +24,7 @@ pub data Source {
   strings: Strings = values.standard_strings(),
 }
 
-// `closer` is none if the opening brace is missing.
+// `closer` is none if the type or the opening brace is missing.
 data Header { line: Int, kind: Text, closer: u8? }
 
 const braced_key_ends = ascii_set(" \t\r\n\u{c},=\{}")
@@ -49,13 +49,13 @@ fn Source.read_section(edit self, take cursor: Cursor) {
   }
 }
 
-// Text between entries is a comment. It's skipped by the word, so that the @ in an e-mail address
-// isn't taken for a mistake.
+// Text between entries is a comment, and so is what's left of a broken entry. It's skipped by whole
+// words and braced groups, so that an @ in an e-mail address or a leftover value begins nothing.
 fn skip_free_word(edit cursor: Cursor) {
-  cursor.advance(1)
-  while cursor.rest.first() is some(byte) {
+  loop {
+    if cursor.accept('{') { _ = skip_past(edit cursor, '}') } else { cursor.advance(1) }
+    byte = cursor.rest.first() else return
     if free_word_ends.has(byte) or starts_with_header(cursor.rest) { return }
-    cursor.advance(1)
   }
 }
 
@@ -75,16 +75,15 @@ fn read_header(edit cursor: Cursor) -> Header {
   cursor.skip_blanks()
   kind = cursor.read_text(cursor.rest.skip(0, kind_letters)).lower_ascii()
   cursor.skip_blanks()
-  if cursor.accept('{') { return Header { line, kind, closer: '}' } }
-  if cursor.accept('(') { return Header { line, kind, closer: ')' } }
-  Header { line, kind, closer: none }
+  closer: u8? = if cursor.accept('{') { '}' } else if cursor.accept('(') { ')' } else { none }
+  Header { line, kind, closer: if kind.is_empty() { none } else { closer } }
 }
 
 fn Header.mistake(self, take fault: Fault) -> Mistake { Mistake { line: @line, fault } }
 
 fn skip_comment(edit cursor: Cursor, header: Header) {
   closer = header.closer else return
-  cursor.advance(find_closer(cursor.rest, closer) else cursor.rest.size)
+  _ = skip_past(edit cursor, closer)
 }
 
 fn Source.read_string(edit self, edit cursor: Cursor, header: Header) {

@@ -46,6 +46,9 @@ test "a percent sign outside a value comments out the rest of its line" {
 test "a mistake breaks just its own entry" {
   (text, fault) = each(
     (`@misc bad, title = {a}}`, Fault.missing_opener),
+    (`@{bad, title = {a}}`, Fault.missing_opener),
+    (`@misc{bad, author = {@{after{}, crossref = {after}}`, Fault.unclosed_value),
+    (`@misc{bad, year = 1 note = {cite as @misc{after, year = 2}}}`, Fault.missing_comma),
     (`@misc{bad title = {a}}`, Fault.missing_comma),
     (`@misc{bad, title = {a} year = 1}`, Fault.missing_comma),
     (`@misc{bad, = {a}}`, Fault.missing_field_name),

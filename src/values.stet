@@ -42,24 +42,31 @@ fn read_piece(edit cursor: Cursor, strings: Strings) -> Text {
   strings.get(word) else fail cursor.mistake(:undefined_string(word))
 }
 
+// Even when this fails, it moves past all that it looked at. Otherwise reading would go on inside
+// the value, where it might find false entries and scan the same bytes many times.
 fn read_delimited(edit cursor: Cursor, closer: u8) -> Text {
-  size = find_closer(cursor.rest, closer) else fail cursor.mistake(:unclosed_value)
-  text = cursor.read_text(size)
-  cursor.advance(1)
-  text
+  start = cursor
+  if not skip_past(edit cursor, closer) { fail start.mistake(:unclosed_value) }
+  size = start.rest.size - cursor.rest.size - 1
+  start.rest[..size].utf8() else fail start.mistake(:not_utf8)
 }
 
-// Finds the first `closer` that's outside all braces. A brace counts even after a backslash,
-// because the journal's BibTeX will count it.
-pub fn find_closer(bytes: [u8], closer: u8) -> Size? {
+// Moves past the first `closer` that's outside all braces. Returns false if it reaches an unmatched
+// closing brace or the end first.
+pub fn skip_past(edit cursor: Cursor, closer: u8) -> Bool {
+  cursor.advance(enclosed_size(cursor.rest, closer))
+  cursor.accept(closer)
+}
+
+// A brace counts even after a backslash, because the journal's BibTeX will count it.
+fn enclosed_size(bytes: [u8], closer: u8) -> Size {
   var depth = 0
   for at, byte in bytes {
-    if depth == 0 and byte == closer { return at }
-    if depth == 0 and byte == '}' { return none }
+    if depth == 0 and (byte == closer or byte == '}') { return at }
     if byte == '{' { depth += 1 } else if byte == '}' { depth -= 1 }
   }
 
-  none
+  bytes.size
 }
 
 // Puts a value on one line, with single spaces between its words and none around them.

@@ -1,0 +1,117 @@
+// Compares `extract` with a plain model, on generated bibliographies. The model works on the items
+// that the text was made from, and calls none of the library's code.
+
+import /bibreader { extract }
+
+// With so few of each, items often refer to each other.
+type Label = a | b | c | d | e
+type FieldName = year | note | series
+
+type Value = braced(Label) | quoted(Label) | abbreviation
+type Slip = open_braces | open_quote | no_comma | extra_brace | no_end
+
+data Work { key: Label, fields: Map<FieldName, Value>, parent: Label? }
+
+type Item = work(Work) | botched(Label, Slip) | string(Label)
+
+fn Item.source(self) -> Text {
+  match self {
+    :string(text) => "@string\{s = \"{text}\"}"
+    :botched(key, slip) => "@misc\{{key}, {botched_ending(slip)}"
+    :work(work) => {
+      var fields = work.fields.map((name, value) => "{name} = {value.source()}")
+      if work.parent is some(parent) { fields.push("crossref = \"{parent}\"") }
+      "@misc\{{work.key},\n{fields.join(",\n")}}"
+    }
+  }
+}
+
+fn Value.source(self) -> Text {
+  match self {
+    :braced(text) => "\{{text}}"
+    :quoted(text) => "\"{text}\""
+    :abbreviation => "s"
+  }
+}
+
+table botched_ending(slip: Slip) -> Str {
+  :open_braces => `note = {{{x}}`
+  :open_quote  => `note = "x}`
+  :no_comma    => `note = {x} year = 1}`
+  :extra_brace => `note = {x}}, year = 1}`
+  :no_end      => `note = {x},`
+}
+
+data Expanded { fields: Map<Text, Text>, parent: Label? }
+
+// Returns none for each definition that's broken.
+fn definitions_of(key: Label, items: [Item]) -> List<Expanded?> {
+  var found = List<Expanded?>(), string: Label? = none
+  for item in items {
+    match item {
+      :string(text) => string = text
+      :botched(other, _) if other == key => found.push(none)
+      :work(work) if work.key == key => found.push(expand(work, string))
+      else => {}
+    }
+  }
+
+  found
+}
+
+fn expand(work: Work, string: Label?) -> Expanded? {
+  var fields = Map<Text, Text>()
+  for name, value in work.fields {
+    text = match value {
+      :braced(label) | :quoted(label) => label
+      :abbreviation => try string
+    }
+
+    fields[name.name] = text.name
+  }
+
+  Expanded { fields, parent: work.parent }
+}
+
+fn expected_fields(key: Label, items: [Item], steps_left: Int) -> Map<Text, Text>? {
+  if steps_left <= 0 { return none }
+  definitions = definitions_of(key, items)
+  [some(own)] = definitions else return none
+  parent = own.parent else return own.fields
+  var fields = try expected_fields(parent, items, steps_left - 1)
+  for name, value in own.fields { fields[name] = value }
+  fields
+}
+
+fn compare(items: [Item], cited: [Label]) {
+  var records = List<(Text, Map<Text, Text>)>(), reports = List<Text>()
+  for key in Set.of(cited) {
+    if expected_fields(key, items, Label.all.size) is some(fields) {
+      records.push((key.name, fields))
+    } else {
+      count = definitions_of(key, items).size
+      reports.push("{key} is {["missing", "broken", "defined twice"][min(count, 2)]}")
+    }
+  }
+
+  text = items.map(item => item.source()).join("\n")
+  result = extract(text, cited.map(key => "{key}"), :as_written)
+  expect result.records.map(record => (record.key, record.fields)) == records
+  expect result.reports.map(report => "{report.message().cut(':').0}") == reports
+  expect result.bibliography.lines().filter(line => line.starts_with("@")).join("")
+    == records.map(((key, _)) => "@misc\{{key},").join("")
+}
+
+test "any bibliography agrees with the model" (items: List<Item>, cited: List<Label>) {
+  compare(items, cited)
+}
+
+// Free lists of items seldom make a long chain without a key that's defined twice.
+test "a chain of parents agrees with the model" (fields: [Map<FieldName, Value>; 5]) {
+  var items: List<Item> = [:string(:a)]
+  for at, key in Label.all {
+    items.push(:work(Work { key, fields: fields[at], parent: Label.all.get(at + 1) }))
+  }
+
+  compare(items, Label.all)
+}
