@@ -24,3 +24,26 @@ printf '@misc{k,\n}\n' | diff - dist/output.bib
 echo 'error: nowhere is missing' | diff - dist/errors.txt
 expect_exit 2 < /dev/null
 expect_exit 2 shouting k < /dev/null
+
+# This is README.md's example.
+expect_exit 1 sentence wiles95 tate67 serre73 weil49 < examples/library.bib
+diff examples/cited.bib dist/output.bib
+diff - dist/errors.txt <<'END'
+warning: line 9: the entry isn't closed
+error: serre73 is broken: line 9: the entry isn't closed
+error: weil49 is missing
+END
+
+# Prints a format 200,000 times, with a count for its %d.
+repeat() { awk -v format="$1" 'BEGIN { for (i = 1; i <= 200000; i++) printf format, i }'; }
+
+{
+  cat examples/library.bib
+  repeat '@inproceedings{%d,\n author = {A. de Bruijn and Noether, E.},\n title = {On $L^2$ and {B}anach Spaces},\n series = ann, crossref = {driebergen}\n}\n'
+} | expect_exit 0 title $(seq 20 20 200000)
+[ "$(grep -c 'booktitle = {Proceedings' dist/output.bib)" = 10000 ]
+
+# These would take many minutes if each mistake made the reader scan the rest of the file again.
+for mistake in '@misc{%d, title = {{{a\n' '@misc{%d, title = "a ' '@misc(%d, title = "{ '; do
+  { repeat "$mistake"; printf '\n@misc{last}'; } | expect_exit 0 title last
+done
