@@ -9,7 +9,12 @@ pub type Reason = missing | broken(Mistake) | defined_twice(List<Int>)
 pub type Catalog { by_folded_key: Map<Text, List<Definition>> }
 
 // BibTeX ignores the case of a key, and would refuse a file that had both Weil49 and weil49.
-pub fn folded(key: Str) -> Text { key.lower_ascii() }
+pub fn folded(key: Str) -> Text {
+  // The claims about keys call this too, so they wouldn't notice if it merged any others.
+  claim result == key.lower_ascii()
+
+  key.lower_ascii()
+}
 
 pub spec fn Catalog.definitions(self, folded_key: Text) -> [Definition] {
   if @by_folded_key.get(folded_key) is some(found) { found } else { [] }
