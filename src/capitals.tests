@@ -29,6 +29,17 @@ test "title case" {
   expect recapitalize(title, :title_case) == expected
 }
 
+test "a capital A that stands alone is kept, and a small one is raised at an opening" {
+  weyl = "Weyl Groups of Type A and Their Representations"
+  expect recapitalize(weyl, :title_case) == weyl
+  expect recapitalize(weyl, :sentence_case) == "Weyl groups of type A and their representations"
+
+  note = "a Note On A Theorem: a Survey of a Field"
+  expect recapitalize(note, :sentence_case) == "A note on A theorem: A survey of a field"
+  expect recapitalize(note, :title_case) == "A Note on A Theorem: A Survey of a Field"
+  expect recapitalize("Why? a knot! a link", :sentence_case) == "Why? A knot! A link"
+}
+
 table Wrapper    | opener: Str    | closer: Str {
   group          | `{`            | `}`
   dollars        | `$`            | `$`
