@@ -77,3 +77,46 @@ test "whatever was wrapped comes through unchanged" (pieces: List<Piece>, style:
     at += text.size
   }
 }
+
+const word_breaks: List<Text> = [" ", "~", "\u{a0}", "-", "–", "—", "/"]
+const punctuation: List<(Text, Text)> = [("", ""), ("(", ")"), ("", ","), ("", "."), ("", ":")]
+
+const neighbors: List<Text> = [
+  "Word",
+  "of",
+  "A",
+  "a",
+  "II",
+  "Knots:",
+  "Why?",
+  "Yes!",
+  "vs.",
+  `$x$`,
+  `{Lie}`,
+  `\TeX{}`,
+]
+
+type WordBreak = Int where 0 <= it < word_breaks.size
+type Punctuation = Int where 0 <= it < punctuation.size
+type Neighbor = Int where 0 <= it < neighbors.size
+type Neighbors = List<(Neighbor, WordBreak)> where it.size <= 3
+
+// A title with a gap for one word.
+data Setting { before: Neighbors, around: Punctuation, after: Neighbors }
+
+// Returns what the word comes out as.
+fn Setting.recapitalized(self, word: Str, style: Style) -> Text {
+  (opener, closer) = punctuation[@around]
+  head = @before.map(((other, gap)) => neighbors[other] + word_breaks[gap]).join("") + opener
+  tail = closer + @after.map(((other, gap)) => word_breaks[gap] + neighbors[other]).join("")
+  result = recapitalize(head + word + tail, style)
+  result[head.size..result.size - tail.size]
+}
+
+test "a word of one letter is never lowered, wherever it stands" (setting: Setting, style: Style) {
+  for letter in "ABCDEFGHIJKLMNOPQRSTUVWXYZÀΓ".chars {
+    for word in ["{letter}", "{letter}3", "3{letter}", "{letter}$_1$", "\\'{letter}"] {
+      expect setting.recapitalized(word, style) == word
+    }
+  }
+}
