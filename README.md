@@ -41,6 +41,9 @@ int main() {
 ```
 To read several files, join their texts with a line break between them. A 50 MB file of 200,000 entries takes about half a second and 360 MB. Strings that are defined from each other can grow exponentially, so pass `extract` a memory limit for a file that you don't trust.
 
+## Limits of recapitalizing
+- A title can't always settle whether an A is the article, so neither style lowers a capital A that stands alone. `Type A` keeps its A, and so does `On A Theorem`.
+
 ## What's proved
 These hold whenever the library's `extract` returns. They start from the entries that the parser found, and end at the records and reports.
 - Each cited key has exactly one record or one report, ignoring ASCII case, and no other key has either.

@@ -76,7 +76,11 @@ fn propose_changes(title: [Char], protected: [Bool], style: Style) -> List<Chang
     List.filled(title.size, if style == :sentence_case { Change.lower } else { Change.keep })
   words = words_of(title, protected)
   for index, word in words {
-    changes[word.start] = change_of_initial(title, word, index == words.size - 1, style)
+    if is_symbol(title, word) {
+      for at in word.start..word.end { changes[at] = :keep }
+    } else {
+      changes[word.start] = change_of_initial(title, word, index == words.size - 1, style)
+    }
   }
 
   changes
@@ -91,7 +95,7 @@ const name_particles = word_set("da de del della den der des di du la le van von
 fn word_set(words: Str) -> Set<Text> { Set.of(words.words().map(word => "{word}")) }
 
 fn change_of_initial(title: [Char], word: Word, is_last: Bool, style: Style) -> Change {
-  if is_symbol(title, word) or word.place == :after_full_stop { return :keep }
+  if word.place == :after_full_stop { return :keep }
   if word.place == :opening { return :raise }
   if style == :sentence_case { return :lower }
 
@@ -101,9 +105,9 @@ fn change_of_initial(title: [Char], word: Word, is_last: Bool, style: Style) -> 
   if minor_words.has(text) and not is_last { :lower } else { :raise }
 }
 
-// A lone letter, as in p-adic, K3 or Part I, means something else in the other case. The article
-// "a" is the exception.
+// A lone letter, as in p-adic, 3D or Type A, means something else in the other case. The small
+// article "a" is the exception, since it may have to be raised.
 fn is_symbol(title: [Char], word: Word) -> Bool {
-  if title[word.start..] is ['a' | 'A', ' ' | '~', ..] { return false }
+  if title[word.start..] is ['a', ' ' | '~', ..] { return false }
   title[word.start..word.end].count(unicode.is_letter) == 1
 }

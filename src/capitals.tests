@@ -1,7 +1,8 @@
 test "sentence case" {
   (title, expected) = each(
     ("", ""),
-    ("the THEORY Of A Half-Plane", "The theory of a half-plane"),
+    ("the THEORY Of A Half-Plane", "The theory of A half-plane"),
+    ("Knots In 3D Space", "Knots in 3D space"),
     ("Knots: an Introduction? yes", "Knots: An introduction? Yes"),
     ("Knots. Links vs. braids", "Knots. Links vs. braids"),
     ("p-Adic K-Theory of K3 Surfaces, Part I", "p-adic K-theory of K3 surfaces, part I"),
