@@ -41,6 +41,24 @@ test "a capital A that stands alone is kept, and a small one is raised at an ope
   expect recapitalize("Why? a knot! a link", :sentence_case) == "Why? A knot! A link"
 }
 
+test "Roman numerals are left as written, and words that resemble them aren't" {
+  mixed = "The MIX Machine, XL and the Xi Function, ii"
+  (title, style, expected) = each(
+    (`Théorie de {H}odge. III`, Style.sentence_case, `Théorie de {H}odge. III`),
+    ("Graph Minors, XIV", Style.sentence_case, "Graph minors, XIV"),
+    ("Minimal Models: II-IV (Part VI)", Style.sentence_case, "Minimal models: II-IV (part VI)"),
+    (
+      `Factors of Type II$_1$ and III$_\lambda$`,
+      Style.sentence_case,
+      `Factors of type II$_1$ and III$_\lambda$`,
+    ),
+    (mixed, Style.title_case, mixed),
+    (mixed, Style.sentence_case, "The mix machine, xl and the xi function, ii"),
+  )
+
+  expect recapitalize(title, style) == expected
+}
+
 table Wrapper    | opener: Str    | closer: Str {
   group          | `{`            | `}`
   dollars        | `$`            | `$`
