@@ -139,3 +139,42 @@ test "a word of one letter is never lowered, wherever it stands" (setting: Setti
     }
   }
 }
+
+type RomanDigit = i | v | x
+
+test "a Roman numeral is never changed, wherever it stands" (
+  first: RomanDigit,
+  more: List<RomanDigit>,
+  setting: Setting,
+  style: Style,
+) {
+  small = first.name + more.map(digit => digit.name).join("")
+  for numeral in [small, small.upper_ascii()] {
+    for word in [numeral, "{numeral}.2", "2{numeral}", "\{{numeral}}{numeral}"] {
+      expect setting.recapitalized(word, style) == word
+    }
+  }
+}
+
+test "a formula's letters don't stop a word being a numeral" (setting: Setting, inside: Filler) {
+  for wrapper in Wrapper.all.filter(wrapper => wrapper != :group) {
+    formula = wrapper.opener + inside.source + wrapper.closer
+    for word in ["XIV{formula}", "{formula}XIV", "x{formula}iv", "XIV\{{formula}}"] {
+      for style in Style.all { expect setting.recapitalized(word, style) == word }
+    }
+  }
+}
+
+test "any other letter stops a word being a numeral, even in braces" {
+  (word, expected) = each(
+    ("XIVth", "xivth"),
+    ("xI", "xi"),
+    (`{M}IX`, `{M}ix`),
+    (`$n${M}IX`, `$n${M}ix`),
+    (`{$n$M}IX`, `{$n$M}ix`),
+    (`\(n\)MIX`, `\(n\)mix`),
+    (`\begin{math}n\end{math}MIX`, `\begin{math}n\end{math}mix`),
+  )
+
+  expect recapitalize("On {word}", :sentence_case) == "On {expected}"
+}
