@@ -12,7 +12,7 @@ SPEC.md is a brief. Where it's silent, the format is BibTeX's.
 3. An entry's own field always beats an inherited one.
 4. A mistake costs me only the entry that it's in, and those that depend on that one. Reading goes on at the next entry.
 5. The file that I send to the journal stands alone. It needs no abbreviation or parent from my big file, and reading it gives the same records.
-6. Recapitalizing never lowers a word of one letter.
+6. Recapitalizing never lowers a word of one letter, and never changes a Roman numeral, as README.md defines it.
 
 ## Other rules
 - A line that begins with `@type{` or `@type(` always begins an entry, even inside a value or an `@comment`.
@@ -30,5 +30,6 @@ SPEC.md is a brief. Where it's silent, the format is BibTeX's.
 - An entry is broken if an ancestor is missing, broken or defined twice, or if its crossrefs go in a circle.
 - `author` and `editor` are split for the records, and written out as they were. An entry is broken if one of those names has no surname or more than two commas.
 - Recapitalizing also spares TeX commands, and a letter that may be a command's argument, as in `\Bbb R`. It spares `{\"O}`, which BibTeX would change. A title with an unmatched `$` or other formula mark is left as written.
-- Both styles raise the first word of a title and the word after `:`, `?` or `!`. Both leave the initial after a full stop, and a word of one letter (`p-adic`, `K3`, `3D`) other than the small article "a".
+- A word of a title ends at a space, `~`, a hyphen, a dash or `/`, unless that's in braces or a formula, or is part of a TeX command or the space after its name.
+- Both styles raise the first word of a title and the word after `:`, `?` or `!`, unless it's a Roman numeral. Both leave the initial after a full stop, and a word of one letter (`p-adic`, `K3`, `3D`) other than the small article "a".
 - Sentence case lowers all else, including unprotected names and acronyms. Title case changes only initials: it lowers short English articles, conjunctions and prepositions unless they come last, leaves particles such as "de", and raises the rest.

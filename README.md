@@ -43,6 +43,7 @@ To read several files, join their texts with a line break between them. A 50 MB 
 
 ## Limits of recapitalizing
 - A title can't always settle whether an A is the article, so neither style lowers a capital A that stands alone. `Type A` keeps its A, and so does `On A Theorem`.
+- A Roman numeral is a word whose letters, apart from any in a formula, are all among the capitals I, V and X, or all among the small i, v and x. Both styles leave one as written, wherever it stands, as with `XIV`, `ii` and `III$_\lambda$`. `MIX`, `XL` and `Xi` are ordinary words, so write `{XL}` to keep that numeral.
 
 ## What's proved
 These hold whenever the library's `extract` returns. They start from the entries that the parser found, and end at the records and reports.

@@ -2,7 +2,7 @@
 // are allowed, so no slip in those rules can reach a formula.
 
 import unicode
-import ./protection { find_protected, is_in_braces, is_in_formula }
+import ./protection { Protection, find_protection, is_in_braces, is_in_formula }
 
 // How a journal capitalizes titles: "On the theory of knots" is sentence case, and "On the Theory
 // of Knots" is title case.
@@ -29,10 +29,10 @@ pub fn recapitalize(title: Str, style: Style) -> Text {
 
   if style == :as_written { return title }
   chars = title.char_list()
-  protected = find_protected(chars)
-  changes = propose_changes(chars, protected, style)
+  protection = find_protection(chars)
+  changes = propose_changes(chars, protection, style)
   Text.from_chars(List.filled_by(chars.size, at => {
-    if protected[at] { chars[at] } else { changes[at].apply(chars[at]) }
+    if protection[at] == :exposed { changes[at].apply(chars[at]) } else { chars[at] }
   }))
 }
 
@@ -50,7 +50,7 @@ type Place = opening | after_full_stop | middle
 // A word runs from its first letter or digit to its last.
 data Word { start: Size, end: Size, place: Place }
 
-fn words_of(title: [Char], protected: [Bool]) -> List<Word> {
+fn words_of(title: [Char], protection: [Protection]) -> List<Word> {
   var words = List<Word>(), place = Place.opening, is_in_word = false
   for at, c in title {
     if unicode.is_letter(c) or unicode.is_digit(c) {
@@ -58,7 +58,7 @@ fn words_of(title: [Char], protected: [Bool]) -> List<Word> {
       words[words.size - 1].end = at + 1
       is_in_word = true
       place = :middle
-    } else if not protected[at] {
+    } else if protection[at] == :exposed {
       match c {
         ' ' | '~' | '\u{a0}' | '-' | '–' | '—' | '/' => is_in_word = false
         ':' | '?' | '!' => place = :opening
@@ -71,12 +71,12 @@ fn words_of(title: [Char], protected: [Bool]) -> List<Word> {
   words
 }
 
-fn propose_changes(title: [Char], protected: [Bool], style: Style) -> List<Change> {
+fn propose_changes(title: [Char], protection: [Protection], style: Style) -> List<Change> {
   var changes =
     List.filled(title.size, if style == :sentence_case { Change.lower } else { Change.keep })
-  words = words_of(title, protected)
+  words = words_of(title, protection)
   for index, word in words {
-    if is_symbol(title, word) {
+    if is_symbol(title, word) or is_roman_numeral(title, protection, word) {
       for at in word.start..word.end { changes[at] = :keep }
     } else {
       changes[word.start] = change_of_initial(title, word, index == words.size - 1, style)
@@ -110,4 +110,17 @@ fn change_of_initial(title: [Char], word: Word, is_last: Bool, style: Style) -> 
 fn is_symbol(title: [Char], word: Word) -> Bool {
   if title[word.start..] is ['a', ' ' | '~', ..] { return false }
   title[word.start..word.end].count(unicode.is_letter) == 1
+}
+
+// L, C, D and M aren't counted, since with them ordinary words such as "mix" would be numerals.
+fn is_roman_numeral(title: [Char], protection: [Protection], word: Word) -> Bool {
+  is_spelled_with(title, protection, word, ['I', 'V', 'X'])
+    or is_spelled_with(title, protection, word, ['i', 'v', 'x'])
+}
+
+// The letters of a formula, as in III$_\lambda$, are no part of a word's spelling.
+fn is_spelled_with(title: [Char], protection: [Protection], word: Word, letters: [Char]) -> Bool {
+  every at in word.start..word.end {
+    letters.has(title[at]) or protection[at] == :formula or not unicode.is_letter(title[at])
+  }
 }

@@ -50,29 +50,42 @@ spec fn is_escaped(title: [Char], at: Int) -> Bool {
   at > 0 and title.get(at - 1) == '\\' and not is_escaped(title, at - 1)
 }
 
-// Returns whether each character is protected.
-pub fn find_protected(title: [Char]) -> List<Bool> {
+// `markup` is a TeX command or a group in braces, outside any formula.
+pub type Protection = exposed | formula | markup
+
+// Returns what protects each character.
+pub fn find_protection(title: [Char]) -> List<Protection> {
   claim result.size == title.size
   claim every at in 0..title.size {
-    if is_in_braces(title, at) or is_in_formula(title, at) { result[at] }
+    if is_in_braces(title, at) or is_in_formula(title, at) { result[at] != :exposed }
   }
 
-  var protected = List<Bool>(), nesting = Nesting {}, command = Command.outside
+  var protection = List<Protection>(), nesting = Nesting {}, command = Command.outside
+  var braces_around_formula = 0
   for at, c in title {
-    invariant protected.size == at
+    invariant protection.size == at
     invariant nesting.describes(title, at)
     invariant (command == :backslash) == is_escaped(title, at)
     invariant every done in 0..at {
-      if is_in_braces(title, done) or is_in_formula(title, done) { protected[done] }
+      if is_in_braces(title, done) or is_in_formula(title, done) { protection[done] != :exposed }
     }
 
-    protected.push(nesting != Nesting {} or command.includes(c))
+    // A formula goes on to the end of its last command or group, so that it includes the whole of
+    // \end{math}, and the Y in $\text{if $Y$}$.
+    is_unfinished = command is :backslash | :in_name or nesting.tex_braces > braces_around_formula
+    if nesting.has_open_formula() or (is_unfinished and protection.last() == :formula) {
+      protection.push(:formula)
+    } else {
+      protection.push(if nesting != Nesting {} or command.includes(c) { :markup } else { :exposed })
+      braces_around_formula = nesting.tex_braces
+    }
+
     nesting.advance(title[at..], command == :backslash)
     command = command.after(c)
   }
 
   // With a mark unmatched, as in "$5 for $X$", there's no telling which part is the formula.
-  if nesting == Nesting {} { protected } else { List.filled(title.size, true) }
+  if nesting == Nesting {} { protection } else { List.filled(title.size, Protection.formula) }
 }
 
 // What's open at one point in a title.
@@ -97,6 +110,10 @@ spec fn Nesting.describes(self, title: [Char], at: Int) -> Bool {
       == depth(title, at, ['\\', 'b', 'e', 'g', 'i', 'n', '{'], ['\\', 'e', 'n', 'd', '{'])
     and @is_in_dollars == (marks_before(title, at, ['$']) % 2 == 1)
     and @is_in_double_dollars == (double_dollars_before(title, at) % 2 == 1)
+}
+
+fn Nesting.has_open_formula(self) -> Bool {
+  @is_in_dollars or @is_in_double_dollars or @parentheses > 0 or @brackets > 0 or @environments > 0
 }
 
 // Moves past the first character of `rest`.

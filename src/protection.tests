@@ -1,10 +1,10 @@
 // Returns the letters that aren't protected.
 fn exposed(title: Str) -> Text {
   chars = title.char_list()
-  protected = find_protected(chars)
+  protection = find_protection(chars)
   var letters = ""
   for at, c in chars {
-    if unicode.is_letter(c) and not protected[at] { letters.push_char(c) }
+    if unicode.is_letter(c) and protection[at] == :exposed { letters.push_char(c) }
   }
 
   letters
