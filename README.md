@@ -52,10 +52,12 @@ These hold whenever the library's `extract` returns. They start from the entries
 - An entry's own field always beats an inherited one. Its record has each of them unchanged, except that `crossref` is dropped and the title is recapitalized.
 - Recapitalizing changes only the case of letters. It changes nothing inside braces, `$…$`, `$$…$$`, `\(…\)`, `\[…\]` or `\begin{…}…\end{…}`.
 
+Of the recapitalizer itself, it's also proved that among the words that it finds, it never lowers one of a single letter, and never changes one that it has recognized as a Roman numeral. Finding the words and recognizing the numerals are only tested.
+
 ## What's only tested
 - Parsing, expanding strings, recovering from mistakes, which entries count as broken, and which parent a field comes from. These are also compared with a plain model on generated files.
 - That the written bibliography has each record once, and reads back as the same records.
-- Splitting names, which letters a style raises or lowers, and sparing TeX commands.
+- Splitting names, which other letters a style raises or lowers, and sparing TeX commands.
 - The C++ interface and caller, and that no input makes the library panic or hang. Indexes and sums are checked at run time, and bib.hpp would turn a panic into an exception.
 
 The tests follow BibTeX's rules, but don't run BibTeX itself.

@@ -22,9 +22,27 @@ pub spec fn differs_only_in_case(before: [Char], after: [Char]) -> Bool {
   }
 }
 
+spec fn keeps_fixed_words(before: [Char], after: [Char]) -> Bool {
+  protection = find_protection(before)
+  after.size == before.size and every word in words_of(before, protection) {
+    if is_fixed(before, protection, word) {
+      every at in word.start..word.end { after[at] == before[at] }
+    }
+  }
+}
+
+// No style may change a Roman numeral, or a word of one letter other than a small "a".
+spec fn is_fixed(title: [Char], protection: [Protection], word: Word) -> Bool {
+  require word.start < word.end <= title.size, protection.size == title.size
+
+  is_roman_numeral(title, protection, word)
+    or (title[word.start..word.end].count(unicode.is_letter) == 1 and title[word.start] != 'a')
+}
+
 pub fn recapitalize(title: Str, style: Style) -> Text {
   claim keeps_protected(title.char_list(), result.char_list())
   claim differs_only_in_case(title.char_list(), result.char_list())
+  claim keeps_fixed_words(title.char_list(), result.char_list())
   claim if style == :as_written { result == title }
 
   if style == :as_written { return title }
@@ -51,6 +69,11 @@ type Place = opening | after_full_stop | middle
 data Word { start: Size, end: Size, place: Place }
 
 fn words_of(title: [Char], protection: [Protection]) -> List<Word> {
+  claim every word in result { word.start < word.end <= title.size }
+  claim every later, word in result {
+    every earlier in result[..later] { earlier.end <= word.start }
+  }
+
   var words = List<Word>(), place = Place.opening, is_in_word = false
   for at, c in title {
     if unicode.is_letter(c) or unicode.is_digit(c) {
@@ -72,10 +95,25 @@ fn words_of(title: [Char], protection: [Protection]) -> List<Word> {
 }
 
 fn propose_changes(title: [Char], protection: [Protection], style: Style) -> List<Change> {
+  require protection.size == title.size
+
+  claim result.size == title.size
+  claim every word in words_of(title, protection) {
+    if is_fixed(title, protection, word) {
+      every at in word.start..word.end { result[at] == :keep }
+    }
+  }
+
   var changes =
     List.filled(title.size, if style == :sentence_case { Change.lower } else { Change.keep })
   words = words_of(title, protection)
   for index, word in words {
+    invariant every done in words[..index] {
+      if is_fixed(title, protection, done) {
+        every at in done.start..done.end { changes[at] == :keep }
+      }
+    }
+
     if is_symbol(title, word) or is_roman_numeral(title, protection, word) {
       for at in word.start..word.end { changes[at] = :keep }
     } else {
