@@ -112,3 +112,32 @@ test "only the title is recapitalized, whether it's the entry's own or inherited
   expect result.records[1].fields.values()
     == [`On {L}ie groups`, "Lecture Notes", `On {L}ie Groups`]
 }
+
+fn file_with_third_line(line: Str) -> Text {
+  [`@book{kept, title = {New}}`, "", line, `  title = {Old},`, `}`].join("\n")
+}
+
+test "commenting out an entry's first line keeps the entry above it" {
+  text = file_with_third_line(each(`%@book{dropped,`, `  %% @book(dropped,`))
+  result = extract(text, ["kept", "dropped"], :as_written)
+  expect result.reports.map(report => report.message()) == ["dropped is missing"]
+  expect result.records[0].fields.map((name, value) => "{name}={value}") == ["title=New"]
+  expect result.mistakes == []
+}
+
+test "a field beneath any other comment breaks the entry above it" {
+  text = each(
+    file_with_third_line(each("% an old title", `% see @book{dropped,`, "%@book", `%@{dropped,`)),
+    [`@book{kept, title = {New}} %@book{dropped,`, `title = {Old}}`].join("\n"),
+    [`@book{kept, title = {New}}`, "year = 1,", `%@book{dropped,`, `title = {Old}}`].join("\n"),
+  )
+
+  expect extract(text, ["kept"], :as_written).reports.map(report => report.message())
+    == ["kept is broken: line 1: the entry is closed before its last field"]
+}
+
+test "a commented-out first line is a plain comment inside an open entry" {
+  lines = [`@article{new,`, `%@misc{old,`, `title = {T}}`]
+  expect fields_of("new", lines) == ["title=T"]
+  expect extract(lines.join("\n"), ["old"], :as_written).reports[0].reason == :missing
+}
