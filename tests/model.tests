@@ -12,18 +12,22 @@ type Slip = open_braces | open_quote | no_comma | extra_brace | no_end
 
 data Work { key: Label, fields: Map<FieldName, Value>, parent: Label? }
 
-type Item = work(Work) | botched(Label, Slip) | string(Label)
+// The second work of `above_commented_out` has a % before its first line.
+type Item = work(Work) | above_commented_out(Work, Work) | botched(Label, Slip) | string(Label)
 
 fn Item.source(self) -> Text {
   match self {
     :string(text) => "@string\{s = \"{text}\"}"
+    :above_commented_out(kept, dropped) => "{kept.source()}\n%{dropped.source()}"
     :botched(key, slip) => "@misc\{{key}, {botched_ending(slip)}"
-    :work(work) => {
-      var fields = work.fields.map((name, value) => "{name} = {value.source()}")
-      if work.parent is some(parent) { fields.push("crossref = \"{parent}\"") }
-      "@misc\{{work.key},\n{fields.join(",\n")}}"
-    }
+    :work(work) => work.source()
   }
+}
+
+fn Work.source(self) -> Text {
+  var fields = @fields.map((name, value) => "{name} = {value.source()}")
+  if @parent is some(parent) { fields.push("crossref = \"{parent}\"") }
+  "@misc\{{@key},\n{fields.join(",\n")}}"
 }
 
 fn Value.source(self) -> Text {
@@ -51,7 +55,8 @@ fn definitions_of(key: Label, items: [Item]) -> List<Expanded?> {
     match item {
       :string(text) => string = text
       :botched(other, _) if other == key => found.push(none)
-      :work(work) if work.key == key => found.push(expand(work, string))
+      :work(work) | :above_commented_out(work, _) if work.key == key =>
+        found.push(expand(work, string))
       else => {}
     }
   }

@@ -1,0 +1,70 @@
+// Putting % before an entry's first line does just what erasing the entry would.
+
+import /bibreader { extract }
+
+table Marker | source: Str {
+  single     | "%"
+  double     | "%% "
+  indented   | " \t%"
+  spaced     | " % % "
+}
+
+table Delimiters | opener: Str | closer: Str {
+  braces         | `@book{`    | `}`
+  parentheses    | `@Book(`    | `)`
+  spaced         | `@ misc { ` | `}`
+  key_below      | "@misc\{\n" | `}`
+}
+
+// Several of these would be an entry or a mistake if they were read as text between entries.
+table Value      | source: Str {
+  braced         | `{Old}`
+  number         | "1999"
+  undefined      | "nowhere"
+  quoted         | `"50% (or so) by @emmy"`
+  joined         | `jan#" see @book{0}"`
+  wrapped        | "\{see\n also @book\{0}}"
+  wrapped_quoted | "\"see\n @emmy\""
+}
+
+// What follows an entry. It has to be read the same way whether or not that's commented out.
+table Sequel    | source: Str {
+  nothing       | ""
+  comma         | ","
+  comment       | "\n% a note"
+  address       | "\nKept by emmy@example.org"
+  entry         | " a 5\" disk @misc\{beside}"
+  mistake       | "\n@misc bad, year = 1}"
+  all_commented | "\n% @book\{0, title = \"a\n% b\"} @book\{0}"
+}
+
+data Field { is_on_new_line: Bool, value: Value }
+data Work { marker: Marker?, delimiters: Delimiters, fields: List<Field>, sequel: Sequel }
+
+fn Work.source(self, key: Int) -> Text {
+  var text = "{@delimiters.opener}{key},"
+  for at, field in @fields {
+    text.add(if field.is_on_new_line { "\n  " } else { " " })
+    text.add("note{at} = {field.value.source},")
+  }
+
+  "{text}\n{@delimiters.closer}"
+}
+
+test "commenting out any entries is the same as erasing them" (works: List<Work>) {
+  var commented = "", erased = "", keys: List<Text> = ["beside", "bad"]
+  for key, work in works {
+    source = work.source(key)
+    commented.add("{work.marker?.source else ""}{source}{work.sequel.source}\n")
+
+    // Empty lines are left, so that mistakes keep their line numbers.
+    erased.add(if work.marker is none { source } else { "\n".repeat(source.count("\n")) })
+    erased.add("{work.sequel.source}\n")
+    keys.push("{key}")
+  }
+
+  for line_end in ["\n", "\r\n", "\r"] {
+    expect extract(commented.replace("\n", line_end), keys, :as_written)
+      == extract(erased.replace("\n", line_end), keys, :as_written)
+  }
+}
