@@ -13,13 +13,15 @@ SPEC.md is a brief. Where it's silent, the format is BibTeX's.
 4. A mistake costs me only the entry that it's in, and those that depend on that one. Reading goes on at the next entry.
 5. The file that I send to the journal stands alone. It needs no abbreviation or parent from my big file, and reading it gives the same records.
 6. Recapitalizing never lowers a word of one letter, and never changes a Roman numeral, as README.md defines it.
+7. Putting `%` before an entry's first line never breaks the sound entry above it, unless that one inherits from it.
 
 ## Other rules
 - A line that begins with `@type{` or `@type(` always begins an entry, even inside a value or an `@comment`.
 - After a mistake, reading also goes on at an `@type{` in the middle of a line, unless it's inside braces or a value that was left open. An entry that's hidden like that is missing.
 - Outside a value, `%` comments out the rest of its line. Other text between entries is ignored, but a word that begins with `@` is a mistake.
+- A commented-out first line begins with any run of `%` signs and blanks that has a `%`, and then `@type{` or `@type(`. Between entries, the fields beneath one are ignored, with no mistake, and an `@` in their values begins nothing unless it begins a line as `@type{` or `@type(`. Inside an entry that's still open, the line is a plain comment.
 - As in BibTeX, `\{` and `\}` count as braces, and `\"` ends a value in quotes.
-- An entry is broken if it isn't UTF-8, if it gives one field two different values, or if a field follows its closing brace.
+- An entry is broken if it isn't UTF-8, if it gives one field two different values, or if a field follows its closing brace with no commented-out first line between them.
 - Types and field names are put in lower case. White space in a value is collapsed to single spaces, and trimmed.
 - An entry uses the latest `@string` of that name above it, ignoring case, and is broken if there's none or that one is broken. `jan` to `dec` start out as the months' English names.
 - Keys ignore ASCII case, as in BibTeX. The output spells a key as it was first cited, and lists works in that order. `*` is a key like any other.

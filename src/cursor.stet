@@ -27,11 +27,16 @@ pub fn Cursor.accept(edit self, byte: u8) -> Bool {
 
 // Skips white space, and comments from % to the end of the line.
 pub fn Cursor.skip_blanks(edit self) {
-  @advance(@rest.skip(0, blanks))
-  while @accept('%') {
-    @advance(@rest.find_in(line_ends) else @rest.size)
-    @advance(@rest.skip(0, blanks))
-  }
+  @skip_white_space()
+  while @is_at('%') { @skip_line() }
+}
+
+pub fn Cursor.skip_white_space(edit self) { @advance(@rest.skip(0, blanks)) }
+
+// Skips the rest of the line, and the white space after it.
+pub fn Cursor.skip_line(edit self) {
+  @advance(@rest.find_in(line_ends) else @rest.size)
+  @skip_white_space()
 }
 
 pub fn Cursor.read_text(edit self, size: Int) -> Text {

@@ -2,7 +2,9 @@
 
 import ./cursor { Cursor, blanks }
 import ./mistakes { Fault, Mistake }
-import ./sections { kind_letters, next_section, starts_with_header }
+import ./sections {
+  find_later_line, kind_letters, next_section, starts_with_commented_header, starts_with_header,
+}
 import ./values { Strings, collapse_spaces, name_ends, read_name, read_value, skip_past }
 
 // Values by their lower-case names, in the order that they were written.
@@ -38,25 +40,67 @@ pub fn parse(text: [u8]) -> Source {
 }
 
 fn Source.read_section(edit self, take cursor: Cursor) {
+  var is_commented_out = false  // Whether the latest header was.
   loop {
-    cursor.skip_blanks()
+    cursor.skip_white_space()
     if cursor.rest.is_empty() { return }
     if cursor.accept('@') {
+      is_commented_out = false
       @read_item(edit cursor) catch mistake { @mistakes.push(mistake) }
+    } else if starts_with_commented_header(cursor.rest) {
+      is_commented_out = true
+      skip_commented_first_line(edit cursor)
+    } else if cursor.is_at('%') {
+      cursor.skip_line()
     } else {
-      skip_free_word(edit cursor)
+      skip_free_word(edit cursor, is_commented_out)
     }
   }
 }
 
 // Text between entries is a comment, and so is what's left of a broken entry. It's skipped by whole
-// words and braced groups, so that an @ in an e-mail address or a leftover value begins nothing.
-fn skip_free_word(edit cursor: Cursor) {
+// words and braced groups, so that an @ in an e-mail address or a leftover value begins nothing. In
+// an entry that's commented out, a value in quotes is skipped whole too.
+fn skip_free_word(edit cursor: Cursor, is_commented_out: Bool) {
   loop {
-    if cursor.accept('{') { _ = skip_past(edit cursor, '}') } else { cursor.advance(1) }
+    if cursor.accept('{') {
+      _ = skip_past(edit cursor, '}')
+    } else if not (is_commented_out and skip_value(edit cursor)) {
+      cursor.advance(1)
+    }
+
     byte = cursor.rest.first() else return
     if free_word_ends.has(byte) or starts_with_header(cursor.rest) { return }
   }
+}
+
+// Skips the line, and the rest of any value that begins on it.
+fn skip_commented_first_line(edit cursor: Cursor) {
+  var next_line = copy cursor
+  next_line.skip_line()
+
+  // To follow a value into another comment would expose the rest of that comment.
+  if next_line.is_at('%') {
+    cursor = next_line
+    return
+  }
+
+  cursor.advance(cursor.rest.find_or_end('@'))
+  while cursor.rest.size > next_line.rest.size {
+    if skip_value(edit cursor) { continue }
+    if cursor.is_at('%') { cursor.skip_line() } else { cursor.advance(1) }
+  }
+}
+
+// Steps over an = or a # and the text in braces or quotes after it, if those come next.
+fn skip_value(edit cursor: Cursor) -> Bool {
+  var ahead = cursor
+  if not (ahead.accept('=') or ahead.accept('#')) { return false }
+  ahead.skip_blanks()
+  closer: u8 = if ahead.accept('{') { '}' } else if ahead.accept('"') { '"' } else { return false }
+  _ = skip_past(edit ahead, closer)
+  cursor = ahead
+  true
 }
 
 // Reads what follows an @.
@@ -153,9 +197,12 @@ fn read_fields(edit cursor: Cursor, header: Header, strings: Strings) -> Fields 
 }
 
 // Free text can have an = too, so this also wants a comma before the name, or a value after it.
+// A field beneath a commented-out first line doesn't count, since it belongs to that line's entry.
 fn starts_with_field(bytes: [u8]) -> Bool {
   var ahead = Cursor { rest: bytes, line: 1 }
   has_comma = skip_commas(edit ahead)
+  gap = bytes[..bytes.size - ahead.rest.size]
+  if find_later_line(gap, starts_with_commented_header) is not none { return false }
   name_size = ahead.rest.find_in(name_ends) else return false
   ahead.advance(ahead.rest.skip(name_size, blanks))
   if name_size == 0 or not ahead.accept('=') { return false }

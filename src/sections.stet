@@ -5,6 +5,7 @@
 import ./cursor { Cursor, blanks, line_ends }
 
 pub const kind_letters = ascii_set_where(c => c is 'a'..='z' | 'A'..='Z' | '0'..='9' | '_' | '-')
+const comment_marks = ascii_set("% \t\u{c}")
 
 pub fn starts_with_header(bytes: [u8]) -> Bool {
   if not bytes.starts_with("@") { return false }
@@ -13,19 +14,25 @@ pub fn starts_with_header(bytes: [u8]) -> Bool {
   kind_end > kind_start and bytes.get(bytes.skip(kind_end, blanks)) is some('{' | '(')
 }
 
+pub fn starts_with_commented_header(bytes: [u8]) -> Bool {
+  bytes.starts_with("%") and starts_with_header(bytes[bytes.skip(0, comment_marks)..])
+}
+
 // Returns a cursor over the next section, and moves `file` past it.
 pub fn next_section(edit file: Cursor) -> Cursor {
-  section = Cursor { rest: file.rest[..section_size(file.rest)], line: file.line }
-  file.advance(section.rest.size)
+  size = find_later_line(file.rest, starts_with_header) else file.rest.size
+  section = Cursor { rest: file.rest[..size], line: file.line }
+  file.advance(size)
   section
 }
 
-fn section_size(bytes: [u8]) -> Size {
+// Finds a line, other than the first, that begins in the wanted way after its indentation.
+pub fn find_later_line(bytes: [u8], is_wanted: fn([u8]) -> Bool) -> Size? {
   var at = 0
   while bytes[at..].find_in(line_ends) is some(line_size) {
     at = bytes.skip(at + line_size + 1, blanks)
-    if starts_with_header(bytes[at..]) { return at }
+    if is_wanted(bytes[at..]) { return at }
   }
 
-  bytes.size
+  none
 }

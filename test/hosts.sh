@@ -47,3 +47,9 @@ repeat() { awk -v format="$1" 'BEGIN { for (i = 1; i <= 200000; i++) printf form
 for mistake in '@misc{%d, title = {{{a\n' '@misc{%d, title = "a ' '@misc(%d, title = "{ '; do
   { repeat "$mistake"; printf '\n@misc{last}'; } | expect_exit 0 title last
 done
+
+# So would these, if each commented-out entry did.
+for dropped in '%%@misc{%d,\n title = "a @b"}\n' '%%@misc{%d, title = {{{a\n' '%%@misc(%d, a = "\nb\n'; do
+  { echo '@misc{first}'; repeat "$dropped"; echo '@misc{last}'; } | expect_exit 0 title first last
+  diff /dev/null dist/errors.txt
+done
