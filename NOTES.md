@@ -2,9 +2,9 @@
 
 ## Open questions
 SPEC.md is a brief. Where it's silent, the format is BibTeX's.
-- Which styles do her journals use? There are three: as written, sentence case and title case.
-- Should `booktitle` be recapitalized too? Only `title` is, because people seldom protect the names in a volume's title, and sentence case would spoil them.
-- Should a work that's only cited inside another entry, as by `note = {See \cite{x}}`, be included? It isn't, unless the caller passes its key.
+- Is `B$_n$` a word of one letter? It isn't, since a formula's letters are only left out for Roman numerals. So sentence case gives `type b$_n$`, though it keeps `B$_2$` and `$B_n$`.
+- Should the space after a TeX command's name end a word? It doesn't, so `\S IV` is one word and no numeral, and sentence case gives `\S Iv`. It keeps `\S~IV`.
+- Does rule 7 cover a first line with other text before its `@`, as in `%old: @book{k,`? That's taken for a plain comment, so a field beneath it breaks the entry above.
 
 ## Rules that must always hold
 1. Each key that I cite appears exactly once in the output, or else I'm told once that it's missing, broken or defined twice. No other work appears.
@@ -31,6 +31,8 @@ SPEC.md is a brief. Where it's silent, the format is BibTeX's.
 - For `@inbook`, `@incollection`, `@inproceedings` and `@conference`, a parent volume's `title` also serves as `booktitle` if neither has one.
 - An entry is broken if an ancestor is missing, broken or defined twice, or if its crossrefs go in a circle.
 - `author` and `editor` are split for the records, and written out as they were. An entry is broken if one of those names has no surname or more than two commas.
+- A `\cite` inside an entry doesn't bring that work in.
+- Only `title` is recapitalized, and not `booktitle`.
 - Recapitalizing also spares TeX commands, and a letter that may be a command's argument, as in `\Bbb R`. It spares `{\"O}`, which BibTeX would change. A title with an unmatched `$` or other formula mark is left as written.
 - A word of a title ends at a space, `~`, a hyphen, a dash or `/`, unless that's in braces or a formula, or is part of a TeX command or the space after its name.
 - Both styles raise the first word of a title and the word after `:`, `?` or `!`, unless it's a Roman numeral. Both leave the initial after a full stop, and a word of one letter (`p-adic`, `K3`, `3D`) other than the small article "a".

@@ -42,7 +42,7 @@ int main() {
 To read several files, join their texts with a line break between them. A 50 MB file of 200,000 entries takes about half a second and 360 MB. Strings that are defined from each other can grow exponentially, so pass `extract` a memory limit for a file that you don't trust.
 
 ## Limits of recapitalizing
-- A title can't always settle whether an A is the article, so neither style lowers a capital A that stands alone. `Type A` keeps its A, and so does `On A Theorem`.
+- A title can't always settle whether an A is the article, so neither style lowers a capital A that stands alone. `Type A` keeps its A, and so does `On A Theorem`. In `A$_n$` it doesn't stand alone, so write `$A_n$`.
 - A Roman numeral is a word whose letters, apart from any in a formula, are all among the capitals I, V and X, or all among the small i, v and x. Both styles leave one as written, wherever it stands, as with `XIV`, `ii` and `III$_\lambda$`. `MIX`, `XL` and `Xi` are ordinary words, so write `{XL}` to keep that numeral.
 
 ## What's proved
@@ -56,6 +56,7 @@ Of the recapitalizer itself, it's also proved that among the words that it finds
 
 ## What's only tested
 - Parsing, expanding strings, recovering from mistakes, which entries count as broken, and which parent a field comes from. These are also compared with a plain model on generated files.
+- That putting `%` before an entry's first line has the same effect as erasing the entry.
 - That the written bibliography has each record once, and reads back as the same records.
 - Splitting names, which other letters a style raises or lowers, and sparing TeX commands.
 - The C++ interface and caller, and that no input makes the library panic or hang. Indexes and sums are checked at run time, and bib.hpp would turn a panic into an exception.
