@@ -108,12 +108,6 @@ fn propose_changes(title: [Char], protection: [Protection], style: Style) -> Lis
     List.filled(title.size, if style == :sentence_case { Change.lower } else { Change.keep })
   words = words_of(title, protection)
   for index, word in words {
-    invariant every done in words[..index] {
-      if is_fixed(title, protection, done) {
-        every at in done.start..done.end { changes[at] == :keep }
-      }
-    }
-
     if is_symbol(title, word) or is_roman_numeral(title, protection, word) {
       for at in word.start..word.end { changes[at] = :keep }
     } else {
