@@ -56,7 +56,7 @@ Of the recapitalizer itself, it's also proved that among the words that it finds
 
 ## What's only tested
 - Parsing, expanding strings, recovering from mistakes, which entries count as broken, and which parent a field comes from. These are also compared with a plain model on generated files.
-- That putting `%` before an entry's first line has the same effect as erasing the entry.
+- That putting `%` before an entry's first line has the same effect as erasing the entry, if the one above it has closed.
 - That the written bibliography has each record once, and reads back as the same records.
 - Splitting names, which other letters a style raises or lowers, and sparing TeX commands.
 - The C++ interface and caller, and that no input makes the library panic or hang. Indexes and sums are checked at run time, and bib.hpp would turn a panic into an exception.
