@@ -29,7 +29,27 @@ fn parent_key(entry: Entry) -> Text? {
   if key.is_empty() { none } else { key }
 }
 
+// What a field comes to: the entry's own value, or else that of the nearest ancestor to offer one.
+pub spec fn value_of(name: Text, entry: Entry, ancestors: [Entry]) -> Text? {
+  if name == "crossref" { return none }
+  if entry.fields.get(name) is some(own) { return own }
+  nearest = try ancestors.find_where(ancestor => offer_of(name, ancestor, entry) is not none)
+  offer_of(name, ancestors[nearest], entry)
+}
+
+// A volume that has no booktitle offers its title as one, to a part of it.
+spec fn offer_of(name: Text, ancestor: Entry, heir: Entry) -> Text? {
+  if ancestor.fields.get(name) is some(value) { return value }
+  if name == "booktitle" and is_part_of_book(heir) and not is_part_of_book(ancestor) {
+    return ancestor.fields.get("title")
+  }
+
+  none
+}
+
 pub fn inherit(entry: Entry, ancestors: [Entry]) -> Fields {
+  claim every name: Text { result.get(name) == value_of(name, entry, ancestors) }
+
   // An entry's own field always beats an inherited one.
   claim every name, value in entry.fields { name == "crossref" or result.get(name) == value }
 
@@ -40,8 +60,20 @@ pub fn inherit(entry: Entry, ancestors: [Entry]) -> Fields {
 
   claim not result.has("crossref")
 
+  // Nothing is made up.
+  claim every name, value in result {
+    entry.fields.get(name) == value or any ancestor in ancestors {
+      ancestor.fields.get(name) == value
+        or (name == "booktitle" and ancestor.fields.get("title") == value)
+    }
+  }
+
   var fields = copy entry.fields
-  for ancestor in ancestors {
+  for at, ancestor in ancestors {
+    invariant every name: Text {
+      name == "crossref" or fields.get(name) == value_of(name, entry, ancestors[..at])
+    }
+
     fill_gaps(edit fields, ancestor.fields)
     if is_part_of_book(entry) and not is_part_of_book(ancestor) and not fields.has("booktitle") {
       if ancestor.fields.get("title") is some(title) { fields["booktitle"] = title }
@@ -63,5 +95,8 @@ fn fill_gaps(edit fields: Fields, offered: Fields) {
 }
 
 fn is_part_of_book(entry: Entry) -> Bool {
+  // `offer_of` calls this too, so it wouldn't notice a kind that was added or lost.
+  claim result == ["conference", "inbook", "incollection", "inproceedings"].has(entry.kind)
+
   entry.kind is "inbook" | "incollection" | "inproceedings" | "conference"
 }

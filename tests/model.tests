@@ -5,12 +5,22 @@ import /bibreader { extract }
 
 // With so few of each, items often refer to each other.
 type Label = a | b | c | d | e
-type FieldName = year | note | series
+type FieldName = year | note | title | booktitle
+
+table Kind      | is_part: Bool {
+  misc          | false
+  book          | false
+  proceedings   | false
+  inbook        | true
+  incollection  | true
+  inproceedings | true
+  conference    | true
+}
 
 type Value = braced(Label) | quoted(Label) | abbreviation
 type Slip = open_braces | open_quote | no_comma | extra_brace | no_end
 
-data Work { key: Label, fields: Map<FieldName, Value>, parent: Label? }
+data Work { kind: Kind, key: Label, fields: Map<FieldName, Value>, parent: Label? }
 
 // The second work of `above_commented_out` has a % before its first line.
 type Item = work(Work) | above_commented_out(Work, Work) | botched(Label, Slip) | string(Label)
@@ -27,7 +37,7 @@ fn Item.source(self) -> Text {
 fn Work.source(self) -> Text {
   var fields = @fields.map((name, value) => "{name} = {value.source()}")
   if @parent is some(parent) { fields.push("crossref = \"{parent}\"") }
-  "@misc\{{@key},\n{fields.join(",\n")}}"
+  "@{@kind}\{{@key},\n{fields.join(",\n")}}"
 }
 
 fn Value.source(self) -> Text {
@@ -46,7 +56,7 @@ table botched_ending(slip: Slip) -> Str {
   :no_end      => `note = {x},`
 }
 
-data Expanded { fields: Map<Text, Text>, parent: Label? }
+data Expanded { kind: Kind, fields: Map<Text, Text>, parent: Label? }
 
 // Returns none for each definition that's broken.
 fn definitions_of(key: Label, items: [Item]) -> List<Expanded?> {
@@ -75,24 +85,38 @@ fn expand(work: Work, string: Label?) -> Expanded? {
     fields[name.name] = text.name
   }
 
-  Expanded { fields, parent: work.parent }
+  Expanded { kind: work.kind, fields, parent: work.parent }
 }
 
-fn expected_fields(key: Label, items: [Item], steps_left: Int) -> Map<Text, Text>? {
+// The work and its ancestors, nearest first.
+fn family_of(key: Label, items: [Item], steps_left: Int) -> List<Expanded>? {
   if steps_left <= 0 { return none }
   definitions = definitions_of(key, items)
   [some(own)] = definitions else return none
-  parent = own.parent else return own.fields
-  var fields = try expected_fields(parent, items, steps_left - 1)
-  for name, value in own.fields { fields[name] = value }
+  var family: List<Expanded> = [own]
+  if own.parent is some(parent) { family.append(try family_of(parent, items, steps_left - 1)) }
+  family
+}
+
+// Starts from the farthest ancestor, and lets each nearer one overwrite it.
+fn fields_of(family: [Expanded]) -> Map<Text, Text> {
+  var fields = Map<Text, Text>()
+  for member in reverse family {
+    if family[0].kind.is_part and not member.kind.is_part {
+      if member.fields.get("title") is some(title) { fields["booktitle"] = title }
+    }
+
+    for name, value in member.fields { fields[name] = value }
+  }
+
   fields
 }
 
 fn compare(items: [Item], cited: [Label]) {
-  var records = List<(Text, Map<Text, Text>)>(), reports = List<Text>()
+  var records = List<(Text, Text, Map<Text, Text>)>(), reports = List<Text>()
   for key in Set.of(cited) {
-    if expected_fields(key, items, Label.all.size) is some(fields) {
-      records.push((key.name, fields))
+    if family_of(key, items, Label.all.size) is some(family) {
+      records.push((family[0].kind.name, key.name, fields_of(family)))
     } else {
       count = definitions_of(key, items).size
       reports.push("{key} is {["missing", "broken", "defined twice"][min(count, 2)]}")
@@ -101,10 +125,10 @@ fn compare(items: [Item], cited: [Label]) {
 
   text = items.map(item => item.source()).join("\n")
   result = extract(text, cited.map(key => "{key}"), :as_written)
-  expect result.records.map(record => (record.key, record.fields)) == records
+  expect result.records.map(record => (record.kind, record.key, record.fields)) == records
   expect result.reports.map(report => "{report.message().cut(':').0}") == reports
   expect result.bibliography.lines().filter(line => line.starts_with("@")).join("")
-    == records.map(((key, _)) => "@misc\{{key},").join("")
+    == records.map(((kind, key, _)) => "@{kind}\{{key},").join("")
 }
 
 test "any bibliography agrees with the model" (items: List<Item>, cited: List<Label>) {
@@ -112,10 +136,10 @@ test "any bibliography agrees with the model" (items: List<Item>, cited: List<La
 }
 
 // Free lists of items seldom make a long chain without a key that's defined twice.
-test "a chain of parents agrees with the model" (fields: [Map<FieldName, Value>; 5]) {
+test "a chain of parents agrees with the model" (works: [Work; 5]) {
   var items: List<Item> = [:string(:a)]
   for at, key in Label.all {
-    items.push(:work(Work { key, fields: fields[at], parent: Label.all.get(at + 1) }))
+    items.push(:work(Work { ..works[at], key, parent: Label.all.get(at + 1) }))
   }
 
   compare(items, Label.all)
