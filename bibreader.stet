@@ -1,7 +1,7 @@
 // Reads a BibTeX bibliography, and writes a standalone one of just the works that a paper cites.
 
 import ./src/capitals { Style }
-import ./src/catalog { Catalog, folded }
+import ./src/catalog { Catalog, folded, named }
 import ./src/mistakes { Mistake }
 import ./src/parser { Definition, parse }
 import ./src/records { Record, Report, record_for }
@@ -48,8 +48,8 @@ export fn extract(text: [u8], keys: [Text], style: Style) -> Extract {
   var records = List<Record>(), reports = List<Report>(), seen = Set<Text>()
   for at, key in keys {
     invariant every done in keys[..at] { seen.has(folded(done)) }
-    invariant every record in records { record.is_true_to(catalog.definitions(folded(record.key))) }
-    invariant every report in reports { report.is_true_to(catalog.definitions(folded(report.key))) }
+    invariant every record in records { record.is_true_to(named(catalog.all, folded(record.key))) }
+    invariant every report in reports { report.is_true_to(named(catalog.all, folded(report.key))) }
     invariant every other: Text {
       records.count(record => folded(record.key) == other)
           + reports.count(report => folded(report.key) == other)
@@ -65,8 +65,4 @@ export fn extract(text: [u8], keys: [Text], style: Style) -> Extract {
 
   bibliography = writer.write(source.preambles, records)
   Extract { records, reports, bibliography, mistakes: source.mistakes }
-}
-
-spec fn named(definitions: [Definition], folded_key: Text) -> [Definition] {
-  definitions.filter(found => folded(found.key) == folded_key)
 }

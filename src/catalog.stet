@@ -6,7 +6,12 @@ import ./parser { Definition, Entry }
 // Why a key has no entry. `defined_twice` has the line of each definition.
 pub type Reason = missing | broken(Mistake) | defined_twice(List<Int>)
 
-pub type Catalog { by_folded_key: Map<Text, List<Definition>> }
+// `all` is the file's definitions in order, which is what the claims talk about.
+pub type Catalog {
+  by_folded_key: Map<Text, List<Definition>>,
+  pub readonly all: ProofOnly<List<Definition>>,
+}
+  claim every key: Text { identical(@by_folded_key.get(key) else [], named(@all, key)) }
 
 // BibTeX ignores the case of a key, and would refuse a file that had both Weil49 and weil49.
 pub fn folded(key: Str) -> Text {
@@ -16,30 +21,35 @@ pub fn folded(key: Str) -> Text {
   key.lower_ascii()
 }
 
-pub spec fn Catalog.definitions(self, folded_key: Text) -> [Definition] {
-  if @by_folded_key.get(folded_key) is some(found) { found } else { [] }
+pub spec fn named(all: [Definition], folded_key: Text) -> [Definition] {
+  all.filter(found => folded(found.key) == folded_key)
+}
+
+// A key only names an entry if it has just one definition, and that one is sound.
+pub spec fn entry_named(all: [Definition], key: Text) -> Entry? {
+  found = named(all, folded(key))
+  if found.size == 1 and found[0].body is :sound(entry) { entry } else { none }
 }
 
 pub fn Catalog.new(take definitions: List<Definition>) -> Catalog {
-  claim every key: Text {
-    identical(result.definitions(key), (old definitions).filter(found => folded(found.key) == key))
-  }
+  claim identical(result.all, old definitions)
 
+  spec all = definitions
   var by_folded_key = Map<Text, List<Definition>>()
   for definition in take definitions {
     by_folded_key.get_or_insert(folded(definition.key), []).push(definition)
   }
 
-  Catalog { by_folded_key }
+  Catalog { by_folded_key, all: proof_only(all) }
 }
 
 pub fn Catalog.find(self, key: Str) -> Entry {
-  spec all = @definitions(folded(key))
+  spec matches = named(@all, folded(key))
 
-  claim (fails Reason.missing) == (all.size == 0)
-  claim (fails Reason.defined_twice(_)) == (all.size > 1)
-  claim (fails Reason.broken(_)) == (all.size == 1 and all[0].body is :broken(_))
-  claim if succeeds { all.size == 1 and identical(all[0].body, :sound(result)) }
+  claim (fails Reason.missing) == (matches.size == 0)
+  claim (fails Reason.defined_twice(_)) == (matches.size > 1)
+  claim (fails Reason.broken(_)) == (matches.size == 1 and matches[0].body is :broken(_))
+  claim if succeeds { identical(entry_named(@all, key), result) }
 
   found = @by_folded_key.get(folded(key)) else fail Reason.missing
   if found.size > 1 {

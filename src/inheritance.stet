@@ -1,13 +1,53 @@
 // Fills in an entry's fields from the parent volumes that its crossref leads to.
 
-import ./catalog { Catalog, folded }
+import ./catalog { Catalog, entry_named, folded, named }
 import ./mistakes { Fault }
-import ./parser { Entry, Fields }
+import ./parser { Definition, Entry, Fields }
 
-// Returns the entry's parent, then that one's parent, and so on.
+// The entry's parent, then that one's parent, and so on. It's none if a crossref names no entry.
+// Each parent is left out of the rest of the search, so a circle ends in that way too.
+pub spec fn lineage(all: [Definition], entry: Entry) -> [Entry]? {
+  decreases all.size
+
+  key = entry.fields.get("crossref") else ""
+  if key == "" { return [] }
+  parent = try entry_named(all, key)
+  proof leaving_out(all, folded(key))
+  [parent] + try lineage(without(all, folded(key)), parent)
+}
+
+spec fn without(all: [Definition], folded_key: Text) -> [Definition] {
+  all.filter(found => folded(found.key) != folded_key)
+}
+
+proof fn leaving_out(all: [Definition], key: Text) {
+  claim without(all, key).size == all.size - named(all, key).size
+  claim every other: Text {
+    identical(named(without(all, key), other), if other == key { [] } else { named(all, other) })
+  }
+}
+
 pub fn ancestors_of(entry: Entry, catalog: Catalog) -> List<Entry> {
+  claim fails == (lineage(catalog.all, entry) is none)
+  claim if succeeds { identical(lineage(catalog.all, entry), result) }
+
+  spec var unvisited: [Definition] = catalog.all
+  spec var latest = entry
   var ancestors = List<Entry>(), visited = Set<Text>(), next = parent_key(entry)
   while next is some(key) {
+    invariant next == parent_key(latest)
+    invariant every other: Text {
+      identical(
+        named(unvisited, other),
+        if visited.has(other) { [] } else { named(catalog.all, other) },
+      )
+    }
+
+    invariant match lineage(unvisited, latest) {
+      some(rest) => identical(lineage(catalog.all, entry), ancestors + rest)
+      none => lineage(catalog.all, entry) is none
+    }
+
     if not visited.add(folded(key)) { fail Fault.circular_crossref(key) }
     parent = catalog.find(key) catch reason {
       match reason {
@@ -17,6 +57,9 @@ pub fn ancestors_of(entry: Entry, catalog: Catalog) -> List<Entry> {
       }
     }
 
+    proof leaving_out(unvisited, folded(key))
+    spec unvisited = without(unvisited, folded(key))
+    spec latest = parent
     next = parent_key(parent)
     ancestors.push(parent)
   }

@@ -1,7 +1,7 @@
 // What a citation comes to: a record of the work, or a report of why there's none.
 
 import ./capitals { Style, differs_only_in_case, keeps_protected, recapitalize }
-import ./catalog { Catalog, Reason, folded }
+import ./catalog { Catalog, Reason, folded, named }
 import ./inheritance { ancestors_of, inherit }
 import ./mistakes { Fault, Mistake }
 import ./names { People }
@@ -39,7 +39,7 @@ pub spec fn Report.is_true_to(self, definitions: [Definition]) -> Bool {
 }
 
 pub fn record_for(catalog: Catalog, key: Str, style: Style) -> Record {
-  spec definitions = catalog.definitions(folded(key))
+  spec definitions = named(catalog.all, folded(key))
 
   claim if succeeds { result.key == key and result.is_true_to(definitions) }
   claim (fails Reason.missing) == (definitions.size == 0)
