@@ -34,10 +34,9 @@ export fn extract(text: [u8], keys: [Text], style: Style) -> Extract {
   claim every record in result.records { keys.has(record.key) }
   claim every report in result.reports { keys.has(report.key) }
 
-  // A record keeps its entry's own fields, and a report gives the right reason.
-  claim every record in result.records {
-    record.is_true_to(named(parse(text).definitions, folded(record.key)))
-  }
+  // A record has just its entry's own and inherited fields, with the title in the style that was
+  // asked for. A report gives the right reason.
+  claim every record in result.records { record.is_true_to(parse(text).definitions, style) }
 
   claim every report in result.reports {
     report.is_true_to(named(parse(text).definitions, folded(report.key)))
@@ -48,7 +47,7 @@ export fn extract(text: [u8], keys: [Text], style: Style) -> Extract {
   var records = List<Record>(), reports = List<Report>(), seen = Set<Text>()
   for at, key in keys {
     invariant every done in keys[..at] { seen.has(folded(done)) }
-    invariant every record in records { record.is_true_to(named(catalog.all, folded(record.key))) }
+    invariant every record in records { record.is_true_to(catalog.all, style) }
     invariant every report in reports { report.is_true_to(named(catalog.all, folded(report.key))) }
     invariant every other: Text {
       records.count(record => folded(record.key) == other)

@@ -113,6 +113,19 @@ test "only the title is recapitalized, whether it's the entry's own or inherited
     == [`On {L}ie groups`, "Lecture Notes", `On {L}ie Groups`]
 }
 
+test "an own or inherited title is written in the style that's asked for" {
+  (style, expected) = each(
+    (Style.as_written, "on Groups of type A, part III"),
+    (Style.sentence_case, "On groups of type A, part III"),
+    (Style.title_case, "On Groups of Type A, Part III"),
+  )
+
+  text = `@book{v, title = "on Groups of type A, part III"} @misc{k, crossref = "v"}`
+  result = extract(text, ["v", "k"], style)
+  expect result.records.map(record => record.fields["title"]) == [expected, expected]
+  expect result.bibliography.count(" title = \{{expected}},") == 2
+}
+
 fn file_with_third_line(line: Str) -> Text {
   [`@book{kept, title = {New}}`, "", line, `  title = {Old},`, `}`].join("\n")
 }

@@ -10,13 +10,21 @@ pub type Style = as_written | sentence_case | title_case
 
 type Change = keep | lower | raise
 
-pub spec fn keeps_protected(before: [Char], after: [Char]) -> Bool {
+// What `recapitalize` promises of a title in a style.
+pub spec fn is_styled(before: Str, after: Str, style: Style) -> Bool {
+  keeps_protected(before.char_list(), after.char_list())
+    and differs_only_in_case(before.char_list(), after.char_list())
+    and keeps_fixed_words(before.char_list(), after.char_list())
+    and (style != :as_written or after == before)
+}
+
+spec fn keeps_protected(before: [Char], after: [Char]) -> Bool {
   after.size == before.size and every at in 0..before.size {
     if is_in_braces(before, at) or is_in_formula(before, at) { after[at] == before[at] }
   }
 }
 
-pub spec fn differs_only_in_case(before: [Char], after: [Char]) -> Bool {
+spec fn differs_only_in_case(before: [Char], after: [Char]) -> Bool {
   after.size == before.size and every at, c in before {
     after[at] == c or after[at] == unicode.lower_char(c) or after[at] == unicode.title_char(c)
   }
@@ -40,10 +48,7 @@ spec fn is_fixed(title: [Char], protection: [Protection], word: Word) -> Bool {
 }
 
 pub fn recapitalize(title: Str, style: Style) -> Text {
-  claim keeps_protected(title.char_list(), result.char_list())
-  claim differs_only_in_case(title.char_list(), result.char_list())
-  claim keeps_fixed_words(title.char_list(), result.char_list())
-  claim if style == :as_written { result == title }
+  claim is_styled(title, result, style)
 
   if style == :as_written { return title }
   chars = title.char_list()

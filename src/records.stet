@@ -1,8 +1,8 @@
 // What a citation comes to: a record of the work, or a report of why there's none.
 
-import ./capitals { Style, differs_only_in_case, keeps_protected, recapitalize }
-import ./catalog { Catalog, Reason, folded, named }
-import ./inheritance { ancestors_of, inherit }
+import ./capitals { Style, is_styled, recapitalize }
+import ./catalog { Catalog, Reason, entry_named, folded, named }
+import ./inheritance { ancestors_of, inherit, lineage, value_of }
 import ./mistakes { Fault, Mistake }
 import ./names { People }
 import ./parser { Definition, Entry, Fields }
@@ -13,21 +13,36 @@ pub data Record { key: Text, kind: Text, fields: Fields, authors: People, editor
 // A cited key that isn't in the output.
 pub data Report { key: Text, reason: Reason }
 
-// Whether the key has just one definition, and the record has all of that one's own fields.
-pub spec fn Record.is_true_to(self, definitions: [Definition]) -> Bool {
-  definitions.size == 1 and definitions[0].body is :sound(entry) and @has_own_fields(entry)
+// Whether the key names an entry, and the record is that entry with what it inherits.
+pub spec fn Record.is_true_to(self, all: [Definition], style: Style) -> Bool {
+  entry_named(all, @key) is some(entry) and @completes(entry, all, style)
 }
 
-spec fn Record.has_own_fields(self, entry: Entry) -> Bool {
+spec fn Record.completes(self, entry: Entry, all: [Definition], style: Style) -> Bool {
+  @kind == entry.kind
+    and @has_own_fields(entry, style)
+    and lineage(all, entry) is some(ancestors)
+    and @has_just_fields_of(entry, ancestors, style)
+}
+
+spec fn Record.has_own_fields(self, entry: Entry, style: Style) -> Bool {
   every name, own in entry.fields {
-    name == "crossref" or (@fields.get(name) is some(value) and stands_for(name, own, value))
+    name == "crossref" or (@fields.get(name) is some(value) and stands_for(name, own, value, style))
   }
 }
 
-spec fn stands_for(name: Text, own: Text, value: Text) -> Bool {
-  if name != "title" { return value == own }
-  keeps_protected(own.char_list(), value.char_list())
-    and differs_only_in_case(own.char_list(), value.char_list())
+spec fn Record.has_just_fields_of(self, entry: Entry, ancestors: [Entry], style: Style) -> Bool {
+  every name: Text {
+    match value_of(name, entry, ancestors) {
+      some(given) => @fields.get(name) is some(value) and stands_for(name, given, value, style)
+      none => not @fields.has(name)
+    }
+  }
+}
+
+spec fn stands_for(name: Text, given: Text, value: Text, style: Style) -> Bool {
+  if name != "title" { return value == given }
+  value == recapitalize(given, style) and is_styled(given, value, style)
 }
 
 pub spec fn Report.is_true_to(self, definitions: [Definition]) -> Bool {
@@ -41,7 +56,7 @@ pub spec fn Report.is_true_to(self, definitions: [Definition]) -> Bool {
 pub fn record_for(catalog: Catalog, key: Str, style: Style) -> Record {
   spec definitions = named(catalog.all, folded(key))
 
-  claim if succeeds { result.key == key and result.is_true_to(definitions) }
+  claim if succeeds { result.key == key and result.is_true_to(catalog.all, style) }
   claim (fails Reason.missing) == (definitions.size == 0)
   claim (fails Reason.defined_twice(_)) == (definitions.size > 1)
 
@@ -52,7 +67,9 @@ pub fn record_for(catalog: Catalog, key: Str, style: Style) -> Record {
 }
 
 fn complete(key: Str, entry: Entry, catalog: Catalog, style: Style) -> Record {
-  claim if succeeds { result.key == key and result.has_own_fields(entry) }
+  claim if succeeds {
+    result.key == key and result.completes(entry, catalog.all, style)
+  }
 
   var fields = inherit(entry, ancestors_of(entry, catalog))
   if fields.get("title") is some(title) { fields["title"] = recapitalize(title, style) }
