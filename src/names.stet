@@ -12,12 +12,82 @@ pub data People { names: List<Name> = [], has_others: Bool = false }
 const accent_letters = ascii_set("bcdHkrtuv")
 const command_letters = ascii_set_where(c => c is 'a'..='z' | 'A'..='Z')
 
-// Returns none if a name is empty, or has too many commas to tell its parts apart.
+// Whether each name in the list has a surname, and few enough commas to tell its parts apart.
+pub spec fn is_sound_list(list: [u8]) -> Bool {
+  names = tokens_in(list).split_where(token => token.equals_no_case_ascii("and"))
+  list.size == 0 or every name in names { is_sound_name(name) }
+}
+
+spec fn is_sound_name(tokens: [[u8]]) -> Bool {
+  last_word = tokens.find_last_where(token => token != ",") else return false
+  tokens[0] != "," and tokens[..last_word + 1].count(token => token == ",") <= 2
+}
+
+spec fn tokens_in(list: [u8]) -> [[u8]] {
+  tokens_before(list, list.size) + word_before(list, list.size)
+}
+
+// The commas before a position, and the words that a separator before it has ended.
+spec fn tokens_before(list: [u8], end: Int) -> [[u8]] {
+  require 0 <= end <= list.size
+
+  if end == 0 { return [] }
+  at = end - 1
+  if not is_separator_at(list, at) { return tokens_before(list, at) }
+  ended = tokens_before(list, at) + word_before(list, at)
+  if list[at] == ',' and list.get(at - 1) != '\\' { ended + [","] } else { ended }
+}
+
+spec fn word_before(list: [u8], end: Int) -> [[u8]] {
+  require 0 <= end <= list.size
+
+  start = word_start(list, end)
+  if start < end { [list[start..end]] } else { [] }
+}
+
+spec fn word_start(list: [u8], end: Int) -> Int {
+  require 0 <= end <= list.size
+  claim 0 <= result <= end
+
+  if end == 0 or is_separator_at(list, end - 1) { end } else { word_start(list, end - 1) }
+}
+
+spec fn is_separator_at(list: [u8], at: Int) -> Bool {
+  require 0 <= at < list.size
+
+  depth_at(list, at) == 0 and match list[at] {
+    ',' => true
+    ' ' => not is_spaced_accent(list, at - 2)
+    '~' => list.get(at - 1) != '\\'
+    '\\' => list.get(at + 1) is some(' ' | ',')
+    else => false
+  }
+}
+
+spec fn depth_at(list: [u8], at: Int) -> Int {
+  require 0 <= at <= list.size
+
+  list[..at].count(byte => byte == '{') - list[..at].count(byte => byte == '}')
+}
+
+spec fn is_spaced_accent(list: [u8], at: Int) -> Bool {
+  0 <= at < list.size - 2
+    and list[at] == '\\'
+    and accent_letters.has(list[at + 1])
+    and list[at + 2] == ' '
+}
+
 pub fn split(list: Str) -> People? {
+  claim (result is not none) == is_sound_list(list)
+
   var people = People {}
   if list.is_empty() { return people }
   tokens = tokens_of(list)
-  for name in tokens.split_where(token => token.equals_no_case_ascii("and")) {
+  names = tokens.split_where(token => token.equals_no_case_ascii("and"))
+  proof same_names(tokens, tokens_in(list))
+  for at, name in names {
+    invariant every done in names[..at] { is_sound_name(done) }
+
     if name is ["others"] {
       people.has_others = true
     } else {
@@ -28,10 +98,28 @@ pub fn split(list: Str) -> People? {
   people
 }
 
+proof fn same_names(texts: [Str], bytes: [[u8]]) {
+  require texts == bytes
+  decreases texts.size
+  claim texts.split_where(token => token.equals_no_case_ascii("and"))
+    == bytes.split_where(token => token.equals_no_case_ascii("and"))
+
+  if texts.find_where(token => token.equals_no_case_ascii("and")) is some(end) {
+    prove bytes.find_where(token => token.equals_no_case_ascii("and")) == end
+    same_names(texts[end + 1..], bytes[end + 1..])
+  }
+}
+
 // Returns the words and commas. Nothing inside braces separates words.
 fn tokens_of(list: Str) -> List<Str> {
+  claim result == tokens_in(list)
+
   var tokens = List<Str>(), depth = 0, start = 0, at = 0
   while at < list.size {
+    invariant 0 <= at <= list.size and not is_inside_unit(list, at)
+    invariant start == word_start(list, at) and tokens == tokens_before(list, at)
+    invariant depth == depth_at(list, at)
+
     (size, is_separator) = next_unit(list.bytes[at..])
     if list[at] == '{' { depth += 1 } else if list[at] == '}' { depth -= 1 }
     if is_separator and depth == 0 {
@@ -47,6 +135,12 @@ fn tokens_of(list: Str) -> List<Str> {
   tokens
 }
 
+spec fn is_inside_unit(list: [u8], at: Int) -> Bool {
+  (list.get(at - 1) == '\\' and list.get(at) is some(' ' | ',' | '~'))
+    or is_spaced_accent(list, at - 1)
+    or is_spaced_accent(list, at - 2)
+}
+
 // Returns how many of the next bytes belong together, and whether they separate words.
 fn next_unit(bytes: [u8]) -> (Size, Bool) {
   match bytes {
@@ -59,6 +153,8 @@ fn next_unit(bytes: [u8]) -> (Size, Bool) {
 }
 
 fn parse_name(tokens: [Str]) -> Name? {
+  claim (result is not none) == is_sound_name(tokens)
+
   // People often put a comma before "and".
   last_word = try tokens.find_last_where(token => token != ",")
   match tokens[..last_word + 1].split_where(token => token == ",") {

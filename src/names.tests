@@ -43,3 +43,42 @@ test "'and others' isn't a name" {
 test "a list that can't be split is refused" {
   expect split(each("A and", "and A", "A and and B", ", A", "A and ,", "A, B, C, D")) is none
 }
+
+table Word  | source: Str {
+  plain     | "Emmy"
+  initial   | "E."
+  accented  | `Erd\H os`
+  tilde     | `Pe\~na`
+  hides_and | `{Sons and, Co}`
+  like_and  | "Andy"
+}
+
+type Particle = de | van | la
+type Layout = given_first | surname_first | with_suffix
+
+data Person { given: List<Word>, particles: List<Particle>, family: Word, layout: Layout }
+
+fn Person.name(self) -> Name {
+  Name {
+    given: @given.map(word => word.source).join(" "),
+    particle: @particles.map(word => word.name).join(" "),
+    family: @family.source,
+    suffix: if @layout == :with_suffix { "Jr." } else { "" },
+  }
+}
+
+fn Person.source(self) -> Text {
+  name = @name()
+  match @layout {
+    :given_first => "{name.given} {name.particle} {name.family}"
+    :surname_first => "{name.particle} {name.family}, {name.given}"
+    :with_suffix => "{name.particle} {name.family}, {name.suffix}, {name.given}"
+  }
+}
+
+test "a list is split into the names that it was written from" (drawn: List<Person>) {
+  // With no given name, a suffix can't be told from one.
+  people = drawn.filter(person => person.layout != :with_suffix or not person.given.is_empty())
+  expect split(people.map(person => person.source()).join(" and "))
+    == People { names: people.map(person => person.name()) }
+}
