@@ -30,7 +30,7 @@ SPEC.md is a brief. Where it's silent, the format is BibTeX's.
 - An entry inherits every field that it lacks through `crossref`, from the nearest ancestor that has it. An empty field of its own blocks that. `crossref` itself is dropped, and a parent is only written out if it's cited.
 - For `@inbook`, `@incollection`, `@inproceedings` and `@conference`, a parent volume's `title` also serves as `booktitle` if neither has one.
 - An entry is broken if an ancestor is missing, broken or defined twice, or if its crossrefs go in a circle.
-- `author` and `editor` are split for the records, and written out as they were. An entry is broken if one of those names has no surname or more than two commas.
+- `author` and `editor` are split for the records, and written out as they were. An entry is broken if one of those names, its own or inherited, has no surname or more than two commas. Commas at the end of a name don't count. A parent's bad name doesn't break an entry that has its own field.
 - A `\cite` inside an entry doesn't bring that work in.
 - Only `title` is recapitalized, and not `booktitle`.
 - Recapitalizing also spares TeX commands, and a letter that may be a command's argument, as in `\Bbb R`. It spares `{\"O}`, which BibTeX would change. A title with an unmatched `$` or other formula mark is left as written.

@@ -1,10 +1,10 @@
 // Reads a BibTeX bibliography, and writes a standalone one of just the works that a paper cites.
 
 import ./src/capitals { Style }
-import ./src/catalog { Catalog, folded, named }
+import ./src/catalog { Catalog, folded }
 import ./src/mistakes { Mistake }
 import ./src/parser { Definition, parse }
-import ./src/records { Record, Report, record_for }
+import ./src/records { Record, Report, is_usable, record_for }
 import ./src/writer
 
 pub data Extract {
@@ -23,6 +23,8 @@ pub data Extract {
 
 // Picks the works that `keys` cite out of a bibliography's text, with their titles in `style`.
 export fn extract(text: [u8], keys: [Text], style: Style) -> Extract {
+  spec all = parse(text).definitions
+
   // Each cited key has one record or one report, and never both.
   claim every key in keys {
     result.records.count(record => folded(record.key) == folded(key))
@@ -34,13 +36,17 @@ export fn extract(text: [u8], keys: [Text], style: Style) -> Extract {
   claim every record in result.records { keys.has(record.key) }
   claim every report in result.reports { keys.has(report.key) }
 
-  // A record has just its entry's own and inherited fields, with the title in the style that was
-  // asked for. A report gives the right reason.
-  claim every record in result.records { record.is_true_to(parse(text).definitions, style) }
-
-  claim every report in result.reports {
-    report.is_true_to(named(parse(text).definitions, folded(report.key)))
+  // A key gets a record just when nothing is wrong with its entry.
+  claim every key in keys {
+    result.records.any(record => folded(record.key) == folded(key)) == is_usable(key, all)
   }
+
+  // A record has just its entry's own and inherited fields, with the title in the style that was
+  // asked for.
+  claim every record in result.records { record.is_true_to(all, style) }
+
+  // A report gives the right reason.
+  claim every report in result.reports { report.is_true_to(all) }
 
   source = parse(text)
   catalog = Catalog(source.definitions)
@@ -48,7 +54,8 @@ export fn extract(text: [u8], keys: [Text], style: Style) -> Extract {
   for at, key in keys {
     invariant every done in keys[..at] { seen.has(folded(done)) }
     invariant every record in records { record.is_true_to(catalog.all, style) }
-    invariant every report in reports { report.is_true_to(named(catalog.all, folded(report.key))) }
+    invariant every report in reports { report.is_true_to(catalog.all) }
+    invariant every record in records { is_usable(record.key, catalog.all) }
     invariant every other: Text {
       records.count(record => folded(record.key) == other)
           + reports.count(report => folded(report.key) == other)

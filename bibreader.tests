@@ -1,3 +1,5 @@
+import ./src/catalog { Reason }
+
 test "the output has just the cited works, once each, and the preamble" {
   text = `@preamble{"\def\Z{Z}"} @string{ann = "Annals"} @misc{unused}`
     + `@article{Wiles95, journal = ann, year = 1995} @book(lang, title = "Algebra")`
@@ -103,6 +105,16 @@ test "a record has its authors and its inherited editors" {
 test "an entry whose names can't be split is broken" {
   expect extract(`@book{k, author = "Tate and"}`, ["k"], :as_written).reports[0].message()
     == "k is broken: line 1: a name in 'author' has no surname, or more than two commas"
+}
+
+test "a parent's bad names only break an entry that inherits them" {
+  text = `@book{v, editor = ", J."} @inbook{heir, crossref = "v"}`
+    + `@inbook{own, editor = "Tate", crossref = "v"}`
+
+  result = extract(text, ["v", "heir", "own"], :as_written)
+  expect result.records.map(record => record.key) == ["own"]
+  expect result.reports.map(report => report.reason)
+    == List.filled(2, Reason.broken(Mistake { line: 1, fault: :bad_names("editor") }))
 }
 
 test "only the title is recapitalized, whether it's the entry's own or inherited" {

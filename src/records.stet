@@ -4,7 +4,7 @@ import ./capitals { Style, is_styled, recapitalize }
 import ./catalog { Catalog, Reason, entry_named, folded, named }
 import ./inheritance { ancestors_of, inherit, lineage, value_of }
 import ./mistakes { Fault, Mistake }
-import ./names { People }
+import ./names { People, is_sound_list }
 import ./parser { Definition, Entry, Fields }
 
 // A cited work. `key` is spelled as it was first cited, and `kind` is its type, such as "article".
@@ -23,6 +23,7 @@ spec fn Record.completes(self, entry: Entry, all: [Definition], style: Style) ->
     and @has_own_fields(entry, style)
     and lineage(all, entry) is some(ancestors)
     and @has_just_fields_of(entry, ancestors, style)
+    and @has_people_of_its_fields()
 }
 
 spec fn Record.has_own_fields(self, entry: Entry, style: Style) -> Bool {
@@ -45,17 +46,35 @@ spec fn stands_for(name: Text, given: Text, value: Text, style: Style) -> Bool {
   value == recapitalize(given, style) and is_styled(given, value, style)
 }
 
-pub spec fn Report.is_true_to(self, definitions: [Definition]) -> Bool {
+spec fn Record.has_people_of_its_fields(self) -> Bool {
+  names.split(@fields.get("author") else "") == @authors
+    and names.split(@fields.get("editor") else "") == @editors
+}
+
+pub spec fn Report.is_true_to(self, all: [Definition]) -> Bool {
+  definitions = named(all, folded(@key))
   match @reason {
     :missing => definitions.size == 0
-    :broken(_) => definitions.size == 1
+    :broken(_) => definitions.size == 1 and not is_usable(@key, all)
     :defined_twice(_) => definitions.size > 1
   }
+}
+
+// Whether the key names an entry that nothing is wrong with.
+pub spec fn is_usable(key: Text, all: [Definition]) -> Bool {
+  entry_named(all, key) is some(entry) and can_complete(entry, all)
+}
+
+spec fn can_complete(entry: Entry, all: [Definition]) -> Bool {
+  lineage(all, entry) is some(ancestors)
+    and is_sound_list(value_of("author", entry, ancestors) else "")
+    and is_sound_list(value_of("editor", entry, ancestors) else "")
 }
 
 pub fn record_for(catalog: Catalog, key: Str, style: Style) -> Record {
   spec definitions = named(catalog.all, folded(key))
 
+  claim succeeds == is_usable(key, catalog.all)
   claim if succeeds { result.key == key and result.is_true_to(catalog.all, style) }
   claim (fails Reason.missing) == (definitions.size == 0)
   claim (fails Reason.defined_twice(_)) == (definitions.size > 1)
@@ -79,8 +98,12 @@ fn complete(key: Str, entry: Entry, catalog: Catalog, style: Style) -> Record {
 }
 
 fn people_in(fields: Fields, name: Str) -> People {
-  list = fields.get(name) else return People {}
-  names.split(list) else fail Fault.bad_names(name)
+  spec list = fields.get(name) else ""
+
+  claim succeeds == is_sound_list(list)
+  claim if succeeds { names.split(list) == result }
+
+  names.split(fields.get(name) else "") else fail Fault.bad_names(name)
 }
 
 export fn Report.message(self) -> Text {
