@@ -50,8 +50,61 @@ spec fn is_escaped(title: [Char], at: Int) -> Bool {
   at > 0 and title.get(at - 1) == '\\' and not is_escaped(title, at - 1)
 }
 
+// Whether a style may change the character, or take it for the end of a word.
+pub spec fn is_exposed(title: [Char], at: Int) -> Bool {
+  require 0 <= at < title.size
+
+  is_top_level(title, at) and not is_in_command(title, at) and not is_formula_text(title, at)
+}
+
+// With a mark unmatched, the whole title counts as a formula.
+pub spec fn is_formula_text(title: [Char], at: Int) -> Bool {
+  not is_top_level(title, title.size) or formula_opener(title, at) is not none
+}
+
+spec fn is_top_level(title: [Char], at: Int) -> Bool {
+  require 0 <= at <= title.size
+
+  Nesting {}.describes(title, at)
+}
+
+// Where the formula that a character belongs to was opened. It includes the rest of a command or a
+// group that began inside it.
+spec fn formula_opener(title: [Char], at: Int) -> Int? {
+  if at <= 0 { return none }
+  if is_in_formula(title, at) { return formula_opener(title, at - 1) else at - 1 }
+  opener = try formula_opener(title, at - 1)
+  is_in_group = depth(title, at, ['{'], ['}']) > depth(title, opener, ['{'], ['}'])
+  if is_in_group or is_escaped(title, at) or is_in_name(title, at - 1) { opener } else { none }
+}
+
+// A command includes the spaces after its name, and one letter after those.
+pub spec fn is_in_command(title: [Char], at: Int) -> Bool {
+  require 0 <= at < title.size
+
+  if is_escaped(title, at) { return title[at] != ' ' }
+  follows_name(title, at) and (title[at] == ' ' or unicode.is_letter(title[at]))
+}
+
+spec fn follows_name(title: [Char], at: Int) -> Bool {
+  at > 0
+    and (is_in_name(title, at - 1) or (title.get(at - 1) == ' ' and follows_name(title, at - 1)))
+}
+
+spec fn is_in_name(title: [Char], at: Int) -> Bool {
+  at > 0
+    and title.get(at) is some('a'..='z' | 'A'..='Z')
+    and (is_escaped(title, at) or is_in_name(title, at - 1))
+}
+
 // `markup` is a TeX command or a group in braces, outside any formula.
 pub type Protection = exposed | formula | markup
+
+pub spec fn Protection.is_right(self, title: [Char], at: Int) -> Bool {
+  require 0 <= at < title.size
+
+  (self == :exposed) == is_exposed(title, at) and (self == :formula) == is_formula_text(title, at)
+}
 
 // Returns what protects each character.
 pub fn find_protection(title: [Char]) -> List<Protection> {
@@ -60,12 +113,27 @@ pub fn find_protection(title: [Char]) -> List<Protection> {
     if is_in_braces(title, at) or is_in_formula(title, at) { result[at] != :exposed }
   }
 
+  claim every at, found in result { found.is_right(title, at) }
+
   var protection = List<Protection>(), nesting = Nesting {}, command = Command.outside
   var braces_around_formula = 0
   for at, c in title {
     invariant protection.size == at
     invariant nesting.describes(title, at)
     invariant (command == :backslash) == is_escaped(title, at)
+    invariant (command == :in_name) == is_in_name(title, at - 1)
+    invariant (command is :in_name | :after_name) == follows_name(title, at)
+    invariant braces_around_formula
+      == depth(title, formula_opener(title, at - 1) else at - 1, ['{'], ['}'])
+    invariant every done, found in protection {
+      (found == :formula) == (formula_opener(title, done) is not none)
+    }
+
+    invariant every done, found in protection {
+      found == :formula
+        or (found == :exposed) == (is_top_level(title, done) and not is_in_command(title, done))
+    }
+
     invariant every done in 0..at {
       if is_in_braces(title, done) or is_in_formula(title, done) { protection[done] != :exposed }
     }
