@@ -55,7 +55,11 @@ export fn extract(text: [u8], keys: [Text], style: Style) -> Extract {
     invariant every done in keys[..at] { seen.has(folded(done)) }
     invariant every record in records { record.is_true_to(catalog.all, style) }
     invariant every report in reports { report.is_true_to(catalog.all) }
-    invariant every record in records { is_usable(record.key, catalog.all) }
+    invariant every other: Text {
+      records.any(record => folded(record.key) == folded(other))
+        == (seen.has(folded(other)) and is_usable(other, catalog.all))
+    }
+
     invariant every other: Text {
       records.count(record => folded(record.key) == other)
           + reports.count(report => folded(report.key) == other)

@@ -1,51 +1,19 @@
 // Recapitalizes a title. The style's rules only propose changes, and `recapitalize` decides which
 // are allowed, so no slip in those rules can reach a formula.
 
+part capitals_proofs
+
 import unicode
-import ./protection { Protection, find_protection, is_in_braces, is_in_formula }
+import ./protection { Protection, find_protection }
+import ./title_rules {
+  is_fixed_letter, is_styled, is_symbol_or_numeral, is_word_break, is_word_char,
+}
 
 // How a journal capitalizes titles: "On the theory of knots" is sentence case, and "On the Theory
 // of Knots" is title case.
 pub type Style = as_written | sentence_case | title_case
 
 type Change = keep | lower | raise
-
-// What `recapitalize` promises of a title in a style.
-pub spec fn is_styled(before: Str, after: Str, style: Style) -> Bool {
-  keeps_protected(before.char_list(), after.char_list())
-    and differs_only_in_case(before.char_list(), after.char_list())
-    and keeps_fixed_words(before.char_list(), after.char_list())
-    and (style != :as_written or after == before)
-}
-
-spec fn keeps_protected(before: [Char], after: [Char]) -> Bool {
-  after.size == before.size and every at in 0..before.size {
-    if is_in_braces(before, at) or is_in_formula(before, at) { after[at] == before[at] }
-  }
-}
-
-spec fn differs_only_in_case(before: [Char], after: [Char]) -> Bool {
-  after.size == before.size and every at, c in before {
-    after[at] == c or after[at] == unicode.lower_char(c) or after[at] == unicode.title_char(c)
-  }
-}
-
-spec fn keeps_fixed_words(before: [Char], after: [Char]) -> Bool {
-  protection = find_protection(before)
-  after.size == before.size and every word in words_of(before, protection) {
-    if is_fixed(before, protection, word) {
-      every at in word.start..word.end { after[at] == before[at] }
-    }
-  }
-}
-
-// No style may change a Roman numeral, or a word of one letter other than a small "a".
-spec fn is_fixed(title: [Char], protection: [Protection], word: Word) -> Bool {
-  require word.start < word.end <= title.size, protection.size == title.size
-
-  is_roman_numeral(title, protection, word)
-    or (title[word.start..word.end].count(unicode.is_letter) == 1 and title[word.start] != 'a')
-}
 
 pub fn recapitalize(title: Str, style: Style) -> Text {
   claim is_styled(title, result, style)
@@ -74,13 +42,23 @@ type Place = opening | after_full_stop | middle
 data Word { start: Size, end: Size, place: Place }
 
 fn words_of(title: [Char], protection: [Protection]) -> List<Word> {
+  proved require describes(protection, title)
+
   claim every word in result { word.start < word.end <= title.size }
+  claim covers(result, title, title.size)
+  claim every word in result { is_unbroken(title, word.start, word.end) }
   claim every later, word in result {
     every earlier in result[..later] { earlier.end <= word.start }
   }
 
   var words = List<Word>(), place = Place.opening, is_in_word = false
   for at, c in title {
+    invariant covers(words, title, at)
+    invariant every word in words { is_unbroken(title, word.start, word.end) }
+    invariant if is_in_word {
+      words.size > 0 and is_unbroken(title, words[words.size - 1].start, at)
+    }
+
     if unicode.is_letter(c) or unicode.is_digit(c) {
       if not is_in_word { words.push(Word { start: at, end: at, place }) }
       words[words.size - 1].end = at + 1
@@ -101,8 +79,13 @@ fn words_of(title: [Char], protection: [Protection]) -> List<Word> {
 
 fn propose_changes(title: [Char], protection: [Protection], style: Style) -> List<Change> {
   require protection.size == title.size
+  proved require describes(protection, title)
 
   claim result.size == title.size
+  claim every at in 0..title.size {
+    if is_fixed_letter(title, at) { result[at] == :keep }
+  }
+
   claim every word in words_of(title, protection) {
     if is_fixed(title, protection, word) {
       every at in word.start..word.end { result[at] == :keep }
@@ -117,6 +100,14 @@ fn propose_changes(title: [Char], protection: [Protection], style: Style) -> Lis
       for at in word.start..word.end { changes[at] = :keep }
     } else {
       changes[word.start] = change_of_initial(title, word, index == words.size - 1, style)
+    }
+  }
+
+  prove every at in 0..title.size {
+    if is_fixed_letter(title, at) { changes[at] == :keep }
+  } by {
+    if words.first_where(word => word.start <= at < word.end) is some(word) {
+      word_is_fixed(title, protection, word, at)
     }
   }
 

@@ -1,11 +1,12 @@
 // What a citation comes to: a record of the work, or a report of why there's none.
 
-import ./capitals { Style, is_styled, recapitalize }
+import ./capitals { Style, recapitalize }
 import ./catalog { Catalog, Reason, entry_named, folded, named }
 import ./inheritance { ancestors_of, inherit, lineage, value_of }
 import ./mistakes { Fault, Mistake }
 import ./names { People, is_sound_list }
 import ./parser { Definition, Entry, Fields }
+import ./title_rules { is_styled }
 
 // A cited work. `key` is spelled as it was first cited, and `kind` is its type, such as "article".
 pub data Record { key: Text, kind: Text, fields: Fields, authors: People, editors: People }

@@ -1,0 +1,48 @@
+// Ties the words that the recapitalizer finds to those that title_rules.stet describes.
+
+part of capitals
+
+spec fn describes(protection: [Protection], title: [Char]) -> Bool {
+  protection.size == title.size and every at, found in protection { found.is_right(title, at) }
+}
+
+// Whether each letter and digit before `end` is in a word.
+spec fn covers(words: [Word], title: [Char], end: Int) -> Bool {
+  require 0 <= end <= title.size
+
+  every at in 0..end {
+    if is_word_char(title[at]) { words.any(word => word.start <= at < word.end) }
+  }
+}
+
+spec fn is_unbroken(title: [Char], start: Int, end: Int) -> Bool {
+  every at in start..end { not is_word_break(title, at) }
+}
+
+// No style may change a Roman numeral, or a word of one letter other than a small "a".
+spec fn is_fixed(title: [Char], protection: [Protection], word: Word) -> Bool {
+  require word.start < word.end <= title.size, protection.size == title.size
+
+  is_roman_numeral(title, protection, word)
+    or (title[word.start..word.end].count(unicode.is_letter) == 1 and title[word.start] != 'a')
+}
+
+proof fn word_is_fixed(title: [Char], protection: [Protection], word: Word, at: Int) {
+  require word.start <= at < word.end <= title.size, describes(protection, title)
+  require is_unbroken(title, word.start, word.end), is_fixed_letter(title, at)
+
+  claim is_fixed(title, protection, word)
+
+  prove every end in at + 1..=title.size {
+    every start in 0..=at {
+      if is_symbol_or_numeral(title, start, end) { is_fixed(title, protection, word) }
+    }
+  } by {
+    prove start <= word.start and word.end <= end
+    prove title[start..end]
+      == title[start..word.start] + title[word.start..word.end] + title[word.end..end]
+    prove title[word.start..word.end][at - word.start] == title[at]
+    prove title[word.start..word.end].count(unicode.is_letter) >= 1
+    prove title[start..end][word.start - start] == title[word.start]
+  }
+}

@@ -1,0 +1,69 @@
+// What recapitalizing may do to a title. Only claims use these. They call none of the code that
+// finds words, numerals or formulas, so they can't share a slip with it.
+
+import unicode
+import ./capitals { Style }
+import ./protection { is_exposed, is_formula_text, is_in_braces, is_in_command, is_in_formula }
+
+pub spec fn is_styled(before: Str, after: Str, style: Style) -> Bool {
+  keeps_protected(before.char_list(), after.char_list())
+    and differs_only_in_case(before.char_list(), after.char_list())
+    and keeps_symbols_and_numerals(before.char_list(), after.char_list())
+    and (style != :as_written or after == before)
+}
+
+spec fn keeps_protected(before: [Char], after: [Char]) -> Bool {
+  after.size == before.size and every at in 0..before.size {
+    if is_in_braces(before, at) or is_in_formula(before, at) or is_in_command(before, at) {
+      after[at] == before[at]
+    }
+  }
+}
+
+spec fn differs_only_in_case(before: [Char], after: [Char]) -> Bool {
+  after.size == before.size and every at, c in before {
+    after[at] == c or after[at] == unicode.lower_char(c) or after[at] == unicode.title_char(c)
+  }
+}
+
+spec fn keeps_symbols_and_numerals(before: [Char], after: [Char]) -> Bool {
+  after.size == before.size and every at, c in before {
+    if is_fixed_letter(before, at) { after[at] == c }
+  }
+}
+
+pub spec fn is_fixed_letter(title: [Char], at: Int) -> Bool {
+  require 0 <= at < title.size
+
+  unicode.is_letter(title[at]) and any end in at + 1..=title.size {
+    any start in 0..=at { is_symbol_or_numeral(title, start, end) }
+  }
+}
+
+// Whether what stands between two word breaks is a Roman numeral, or has just one letter. A small
+// "a" is left out, since it may be raised.
+pub spec fn is_symbol_or_numeral(title: [Char], start: Int, end: Int) -> Bool {
+  require 0 <= start <= end <= title.size
+
+  is_word_break(title, start - 1)
+    and is_word_break(title, end)
+    and (is_written_in(title, start, end, ['I', 'V', 'X'])
+      or is_written_in(title, start, end, ['i', 'v', 'x'])
+      or (title[start..end].count(unicode.is_letter) == 1 and not title[start..end].has('a')))
+}
+
+pub spec fn is_written_in(title: [Char], start: Int, end: Int, letters: [Char]) -> Bool {
+  require 0 <= start <= end <= title.size
+
+  every at in start..end {
+    if unicode.is_letter(title[at]) and not is_formula_text(title, at) { letters.has(title[at]) }
+  }
+}
+
+// Each end of the title is one too.
+pub spec fn is_word_break(title: [Char], at: Int) -> Bool {
+  if at < 0 or at >= title.size { return true }
+  title[at] is ' ' | '~' | '\u{a0}' | '-' | '–' | '—' | '/' and is_exposed(title, at)
+}
+
+pub spec fn is_word_char(c: Char) -> Bool { unicode.is_letter(c) or unicode.is_digit(c) }
