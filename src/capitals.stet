@@ -6,7 +6,7 @@ part capitals_proofs
 import unicode
 import ./protection { Protection, find_protection }
 import ./title_rules {
-  is_fixed_letter, is_styled, is_symbol_or_numeral, is_word_break, is_word_char,
+  is_fixed_letter, is_inner_letter, is_styled, is_symbol_or_numeral, is_word_break, is_word_char,
 }
 
 // How a journal capitalizes titles: "On the theory of knots" is sentence case, and "On the Theory
@@ -45,6 +45,7 @@ fn words_of(title: [Char], protection: [Protection]) -> List<Word> {
   proved require describes(protection, title)
 
   claim every word in result { word.start < word.end <= title.size }
+  claim every word in result { not is_inner_letter(title, word.start) }
   claim covers(result, title, title.size)
   claim every word in result { is_unbroken(title, word.start, word.end) }
   claim every later, word in result {
@@ -53,6 +54,8 @@ fn words_of(title: [Char], protection: [Protection]) -> List<Word> {
 
   var words = List<Word>(), place = Place.opening, is_in_word = false
   for at, c in title {
+    invariant if at > 0 and is_word_char(title[at - 1]) { is_in_word }
+    invariant every word in words { not is_inner_letter(title, word.start) }
     invariant covers(words, title, at)
     invariant every word in words { is_unbroken(title, word.start, word.end) }
     invariant if is_in_word {
@@ -86,6 +89,7 @@ fn propose_changes(title: [Char], protection: [Protection], style: Style) -> Lis
     if is_fixed_letter(title, at) { result[at] == :keep }
   }
 
+  claim every at, change in result { change.suits(title, protection, at, style) }
   claim every word in words_of(title, protection) {
     if is_fixed(title, protection, word) {
       every at in word.start..word.end { result[at] == :keep }
@@ -96,6 +100,9 @@ fn propose_changes(title: [Char], protection: [Protection], style: Style) -> Lis
     List.filled(title.size, if style == :sentence_case { Change.lower } else { Change.keep })
   words = words_of(title, protection)
   for index, word in words {
+    invariant every at, change in changes { change.suits(title, protection, at, style) }
+
+    proof has_two_letters(title, word)
     if is_symbol(title, word) or is_roman_numeral(title, protection, word) {
       for at in word.start..word.end { changes[at] = :keep }
     } else {

@@ -178,3 +178,63 @@ test "any other letter stops a word being a numeral, even in braces" {
 
   expect recapitalize("On {word}", :sentence_case) == "On {expected}"
 }
+
+// What each style makes of a word in the middle of a title.
+table Sample      | source: Str | in_sentence: Str | in_title: Str | raised: Str {
+  small           | "knots"     | "knots"          | "Knots"       | "Knots"
+  capital         | "Élan"      | "élan"           | "Élan"        | "Élan"
+  acronym         | "PDEs"      | "pdes"           | "PDEs"        | "PDEs"
+  minor           | "of"        | "of"             | "of"          | "Of"
+  raised_minor    | "The"       | "the"            | "the"         | "The"
+  minor_acronym   | "OR"        | "or"             | "OR"          | "OR"
+  particle        | "von"       | "von"            | "von"         | "Von"
+  raised_particle | "De"        | "de"             | "De"          | "De"
+  possessive      | "abel's"    | "abel's"         | "Abel's"      | "Abel's"
+  symbol          | "p"         | "p"              | "p"           | "p"
+  numeral         | "iv"        | "iv"             | "iv"          | "iv"
+  braced          | `{e}Book`   | `{e}book`        | `{e}Book`     | `{e}Book`
+}
+
+table Ending  | source: Str {
+  nothing     | ""
+  comma       | ","
+  full_stop   | "."
+  colon       | ":"
+  question    | "?"
+  exclamation | "!"
+}
+
+// `previous` is none for the first word.
+fn Sample.expected(self, previous: Ending?, is_last: Bool, style: Style) -> Text {
+  if style == :as_written { return @source }
+  middle = if style == :sentence_case {
+    @in_sentence
+  } else if is_last and self is :minor | :raised_minor {
+    @raised
+  } else {
+    @in_title
+  }
+
+  initial = match previous {
+    some(:nothing | :comma) => middle
+    some(:full_stop) => @source
+    else => @raised
+  }
+
+  Text.from_chars(initial.char_list()[..1] + middle.char_list()[1..])
+}
+
+test "each word comes out as its place and the style say" (
+  words: List<(Sample, Ending, WordBreak)>,
+  style: Style,
+) {
+  var title = "", expected = "", previous: Ending? = none
+  for at, (word, ending, gap) in words {
+    tail = ending.source + word_breaks[gap]
+    title.add(word.source + tail)
+    expected.add(word.expected(previous, at == words.size - 1, style) + tail)
+    previous = ending
+  }
+
+  expect recapitalize(title, style) == expected
+}

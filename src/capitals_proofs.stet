@@ -46,3 +46,22 @@ proof fn word_is_fixed(title: [Char], protection: [Protection], word: Word, at: 
     prove title[start..end][word.start - start] == title[word.start]
   }
 }
+
+spec fn Change.suits(self, title: [Char], protection: [Protection], at: Int, style: Style) -> Bool {
+  require 0 <= at < title.size, protection.size == title.size
+
+  if not is_inner_letter(title, at) { return true }
+  if style != :sentence_case { return self == :keep }
+  self == :lower or protection[at] == :formula or title[at] is 'I' | 'V' | 'X' | 'i' | 'v' | 'x'
+}
+
+proof fn has_two_letters(title: [Char], word: Word) {
+  require word.start < word.end <= title.size
+
+  claim every at in word.start + 1..word.end {
+    if is_inner_letter(title, at) { title[word.start..word.end].count(unicode.is_letter) >= 2 }
+  } by {
+    prove title[word.start..word.end]
+      == title[word.start..at - 1] + [title[at - 1], title[at]] + title[at + 1..word.end]
+  }
+}

@@ -9,7 +9,32 @@ pub spec fn is_styled(before: Str, after: Str, style: Style) -> Bool {
   keeps_protected(before.char_list(), after.char_list())
     and differs_only_in_case(before.char_list(), after.char_list())
     and keeps_symbols_and_numerals(before.char_list(), after.char_list())
-    and (style != :as_written or after == before)
+    and match style {
+      :as_written => after == before
+      :sentence_case => lowers_inside_words(before.char_list(), after.char_list())
+      :title_case => keeps_inside_words(before.char_list(), after.char_list())
+    }
+}
+
+// The letters of numerals are left out.
+spec fn lowers_inside_words(before: [Char], after: [Char]) -> Bool {
+  after.size == before.size and every at, c in before {
+    if is_inner_letter(before, at)
+        and is_exposed(before, at)
+        and c is not 'I' | 'V' | 'X' | 'i' | 'v' | 'x' {
+      after[at] == unicode.lower_char(c)
+    }
+  }
+}
+
+spec fn keeps_inside_words(before: [Char], after: [Char]) -> Bool {
+  after.size == before.size and every at, c in before {
+    if is_inner_letter(before, at) { after[at] == c }
+  }
+}
+
+pub spec fn is_inner_letter(title: [Char], at: Int) -> Bool {
+  0 < at < title.size and unicode.is_letter(title[at - 1]) and unicode.is_letter(title[at])
 }
 
 spec fn keeps_protected(before: [Char], after: [Char]) -> Bool {
