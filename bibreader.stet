@@ -48,6 +48,9 @@ export fn extract(text: [u8], keys: [Text], style: Style) -> Extract {
   // A report gives the right reason.
   claim every report in result.reports { report.is_true_to(all) }
 
+  // The bibliography is the file's preambles and those records, and nothing else.
+  claim result.bibliography == writer.layout(parse(text).preambles, result.records)
+
   source = parse(text)
   catalog = Catalog(source.definitions)
   var records = List<Record>(), reports = List<Report>(), seen = Set<Text>()
