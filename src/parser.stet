@@ -5,7 +5,12 @@ import ./mistakes { Fault, Mistake }
 import ./sections {
   find_later_line, kind_letters, next_section, starts_with_commented_header, starts_with_header,
 }
-import ./values { Strings, collapse_spaces, name_ends, read_name, read_value, skip_past }
+import ./values {
+  Strings, are_balanced, collapse_spaces, name_ends, read_name, read_value, skip_past,
+}
+import ./well_formed {
+  are_fields, has_no_delimiter, is_balanced, is_entry_kind, is_label, is_value,
+}
 
 // Values by their lower-case names, in the order that they were written.
 pub type Fields = Map<Text, Text>
@@ -26,6 +31,21 @@ pub data Source {
   strings: Strings = values.standard_strings(),
 }
 
+pub spec fn Source.is_well_formed(self) -> Bool {
+  are_well_formed(@definitions)
+    and are_balanced(@strings)
+    and every text in @preambles { is_value(text) }
+}
+
+pub spec fn are_well_formed(definitions: [Definition]) -> Bool {
+  every definition in definitions {
+    is_label(definition.key)
+      and if definition.body is :sound(entry) { entry.is_well_formed() } else { true }
+  }
+}
+
+pub spec fn Entry.is_well_formed(self) -> Bool { is_entry_kind(@kind) and are_fields(@fields) }
+
 // `closer` is none if the type or the opening brace is missing.
 data Header { line: Int, kind: Text, closer: u8? }
 
@@ -34,12 +54,16 @@ const parenthesized_key_ends = ascii_set(" \t\r\n\u{c},=\{})")
 const free_word_ends = ascii_set(" \t\r\n\u{c}%")
 
 pub fn parse(text: [u8]) -> Source {
+  claim result.is_well_formed()
+
   var source = Source {}, file = Cursor { rest: text, line: 1 }
   while not file.rest.is_empty() { source.read_section(next_section(edit file)) }
   source
 }
 
 fn Source.read_section(edit self, take cursor: Cursor) {
+  claim if (old self).is_well_formed() { @is_well_formed() }
+
   var is_commented_out = false  // Whether the latest header was.
   loop {
     cursor.skip_white_space()
@@ -105,6 +129,8 @@ fn skip_value(edit cursor: Cursor) -> Bool {
 
 // Reads what follows an @.
 fn Source.read_item(edit self, edit cursor: Cursor) {
+  claim if (old self).is_well_formed() { @is_well_formed() }
+
   header = read_header(edit cursor)
   match header.kind {
     "comment" => skip_comment(edit cursor, header)
@@ -115,6 +141,8 @@ fn Source.read_item(edit self, edit cursor: Cursor) {
 }
 
 fn read_header(edit cursor: Cursor) -> Header {
+  claim if succeeds and result.closer is not none { is_label(result.kind) }
+
   line = cursor.line
   cursor.skip_blanks()
   kind = cursor.read_text(cursor.rest.skip(0, kind_letters)).lower_ascii()
@@ -131,6 +159,8 @@ fn skip_comment(edit cursor: Cursor, header: Header) {
 }
 
 fn Source.read_string(edit self, edit cursor: Cursor, header: Header) {
+  claim if (old self).is_well_formed() { @is_well_formed() }
+
   cursor.skip_blanks()
   name = read_name(edit cursor)
   value = {
@@ -146,6 +176,8 @@ fn Source.read_string(edit self, edit cursor: Cursor, header: Header) {
 }
 
 fn read_last_value(edit cursor: Cursor, header: Header, strings: Strings) -> Text {
+  claim if succeeds and are_balanced(strings) { is_balanced(result) }
+
   closer = header.closer else fail header.mistake(:missing_opener)
   value = read_value(edit cursor, strings)
   _ = skip_commas(edit cursor)
@@ -156,6 +188,10 @@ fn read_last_value(edit cursor: Cursor, header: Header, strings: Strings) -> Tex
 // Once its key is known, an entry with a mistake is still recorded, so that a citation of it is
 // reported as broken and not as missing.
 fn Source.read_definition(edit self, edit cursor: Cursor, header: Header) {
+  proved require header.closer is none or is_entry_kind(header.kind)
+
+  claim if (old self).is_well_formed() { @is_well_formed() }
+
   key = read_key(edit cursor, header)
   fields = read_fields(edit cursor, header, @strings) catch mistake {
     @definitions.push(Definition { key, line: header.line, body: :broken(mistake) })
@@ -167,6 +203,8 @@ fn Source.read_definition(edit self, edit cursor: Cursor, header: Header) {
 }
 
 fn read_key(edit cursor: Cursor, header: Header) -> Text {
+  claim if succeeds { is_label(result) }
+
   cursor.skip_blanks()
   ends = if header.closer == ')' { parenthesized_key_ends } else { braced_key_ends }
   key = if starts_with_header(cursor.rest) { "" } else { cursor.read_until(ends) }
@@ -181,6 +219,9 @@ fn read_key(edit cursor: Cursor, header: Header) -> Text {
 }
 
 fn read_fields(edit cursor: Cursor, header: Header, strings: Strings) -> Fields {
+  claim if succeeds and are_balanced(strings) { are_fields(result) }
+  claim if header.closer is none { fails }
+
   closer = header.closer else fail header.mistake(:missing_opener)
   var fields = Fields()
   loop {
@@ -219,6 +260,8 @@ fn skip_commas(edit cursor: Cursor) -> Bool {
 }
 
 fn read_field(edit cursor: Cursor, edit fields: Fields, strings: Strings) {
+  claim if are_balanced(strings) and are_fields(old fields) { are_fields(fields) }
+
   line = cursor.line
   name = read_name(edit cursor)
   read_equals(edit cursor, name)

@@ -1,0 +1,72 @@
+// What a key, a name or a value has to be like, so that it can't be taken for anything else once
+// it's written out. Only claims use these.
+
+// A key, a kind or a field's name.
+pub spec fn is_label(bytes: [u8]) -> Bool { bytes.size > 0 and has_no_delimiter(bytes) }
+
+pub spec fn is_entry_kind(kind: [u8]) -> Bool {
+  is_label(kind) and kind != "comment" and kind != "preamble" and kind != "string"
+}
+
+pub spec fn has_no_delimiter(bytes: [u8]) -> Bool {
+  every byte in bytes { byte is not ' ' | '\t' | '\r' | '\n' | ',' | '=' | '{' | '}' }
+}
+
+// A value can't end early, stay open or begin a line.
+pub spec fn is_value(bytes: [u8]) -> Bool { is_balanced(bytes) and is_one_line(bytes) }
+
+pub spec fn are_fields(fields: Map<Text, Text>) -> Bool {
+  every name, value in fields { is_label(name) and is_value(value) }
+}
+
+pub spec fn is_one_line(bytes: [u8]) -> Bool {
+  every byte in bytes { byte is not '\r' | '\n' }
+}
+
+pub spec fn is_balanced(bytes: [u8]) -> Bool { open_braces(bytes) == 0 }
+
+// It's none if a brace closes that wasn't opened.
+pub spec fn open_braces(bytes: [u8]) -> Int? {
+  claim if result is some(count) { count >= 0 }
+
+  last = bytes.last() else return 0
+  count = try open_braces(bytes[..bytes.size - 1])
+  match last {
+    '{' => count + 1
+    '}' => if count > 0 { count - 1 } else { none }
+    else => count
+  }
+}
+
+pub spec fn braces_of(bytes: [u8]) -> [u8] { bytes.filter(byte => byte is '{' | '}') }
+
+pub proof fn only_braces_count(bytes: [u8]) {
+  claim open_braces(bytes) == open_braces(braces_of(bytes))
+
+  if bytes.size > 0 { only_braces_count(bytes[..bytes.size - 1]) }
+}
+
+pub proof fn open_braces_add_up(first: [u8], second: [u8]) {
+  claim if open_braces(first) is some(a) and open_braces(second) is some(b) {
+    open_braces(first + second) == a + b
+  }
+
+  if second.size > 0 { open_braces_add_up(first, second[..second.size - 1]) }
+}
+
+pub proof fn no_braces_are_balanced(bytes: [u8]) {
+  claim if has_no_delimiter(bytes) { is_balanced(bytes) }
+}
+
+pub proof fn words_keep_braces(bytes: [u8]) {
+  decreases bytes.size
+  claim bytes.word_list().flat_map(braces_of) == braces_of(bytes)
+
+  start = bytes.word_start(0)
+  prove braces_of(bytes[..start]).size == 0
+  if start < bytes.size {
+    end = bytes.word_end(start + 1)
+    prove bytes == bytes[..start] + bytes[start..end] + bytes[end..]
+    words_keep_braces(bytes[end..])
+  }
+}
