@@ -51,6 +51,9 @@ export fn extract(text: [u8], keys: [Text], style: Style) -> Extract {
   // The bibliography is the file's preambles and those records, and nothing else.
   claim result.bibliography == writer.layout(parse(text).preambles, result.records)
 
+  // No key, name or value can end its entry early, or spill into the next one.
+  claim every record in result.records { record.is_well_formed() }
+
   source = parse(text)
   catalog = Catalog(source.definitions)
   var records = List<Record>(), reports = List<Report>(), seen = Set<Text>()

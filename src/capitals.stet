@@ -8,6 +8,7 @@ import ./protection { Protection, find_protection }
 import ./title_rules {
   is_fixed_letter, is_inner_letter, is_styled, is_symbol_or_numeral, is_word_break, is_word_char,
 }
+import ./well_formed { marks_decide, is_value }
 
 // How a journal capitalizes titles: "On the theory of knots" is sentence case, and "On the Theory
 // of Knots" is title case.
@@ -17,6 +18,7 @@ type Change = keep | lower | raise
 
 pub fn recapitalize(title: Str, style: Style) -> Text {
   claim is_styled(title, result, style)
+  claim if is_value(title) { is_value(result) } by { marks_decide(title, result) }
 
   if style == :as_written { return title }
   chars = title.char_list()
@@ -28,12 +30,21 @@ pub fn recapitalize(title: Str, style: Style) -> Text {
 }
 
 fn Change.apply(self, c: Char) -> Char {
-  match self {
+  changed = match self {
     :keep => c
     :lower => unicode.lower_char(c)
     :raise => unicode.title_char(c)
   }
+
+  // The writer relies on this, and Unicode's tables are too large for a proof to go through.
+  if changed != c and (is_brace_or_line_end(c) or is_brace_or_line_end(changed)) {
+    panic("braces and line ends have no case")
+  }
+
+  changed
 }
+
+fn is_brace_or_line_end(c: Char) -> Bool { c is '{' | '}' | '\r' | '\n' }
 
 // A full stop may end a sentence or just an abbreviation, so the word after one keeps its initial.
 type Place = opening | after_full_stop | middle

@@ -238,3 +238,12 @@ test "each word comes out as its place and the style say" (
 
   expect recapitalize(title, style) == expected
 }
+
+test "no character's other case is a brace or a line end" {
+  set_time_limit(120s)
+  for code in 0..0x110000 {
+    c = Char.of(u32(code)) else continue
+    expect Change.lower.apply(c) == unicode.lower_char(c)
+    expect Change.raise.apply(c) == unicode.title_char(c)
+  }
+}

@@ -1,7 +1,8 @@
 // Finds the entry that a key names.
 
 import ./mistakes { Mistake }
-import ./parser { Definition, Entry }
+import ./parser { Definition, Entry, are_well_formed }
+import ./well_formed { is_label }
 
 // Why a key has no entry. `defined_twice` has the line of each definition.
 pub type Reason = missing | broken(Mistake) | defined_twice(List<Int>)
@@ -50,6 +51,7 @@ pub fn Catalog.find(self, key: Str) -> Entry {
   claim (fails Reason.defined_twice(_)) == (matches.size > 1)
   claim (fails Reason.broken(_)) == (matches.size == 1 and matches[0].body is :broken(_))
   claim if succeeds { identical(entry_named(@all, key), result) }
+  claim if succeeds and are_well_formed(@all) { is_label(key) and result.is_well_formed() }
 
   found = @by_folded_key.get(folded(key)) else fail Reason.missing
   if found.size > 1 {

@@ -2,7 +2,8 @@
 
 import ./catalog { Catalog, entry_named, folded, named }
 import ./mistakes { Fault }
-import ./parser { Definition, Entry, Fields }
+import ./parser { Definition, Entry, Fields, are_well_formed }
+import ./well_formed { are_fields }
 
 // The entry's parent, then that one's parent, and so on. It's none if a crossref names no entry.
 // Each parent is left out of the rest of the search, so a circle ends in that way too.
@@ -30,6 +31,9 @@ proof fn leaving_out(all: [Definition], key: Text) {
 pub fn ancestors_of(entry: Entry, catalog: Catalog) -> List<Entry> {
   claim fails == (lineage(catalog.all, entry) is none)
   claim if succeeds { identical(lineage(catalog.all, entry), result) }
+  claim if succeeds and are_well_formed(catalog.all) {
+    every ancestor in result { ancestor.is_well_formed() }
+  }
 
   spec var unvisited: [Definition] = catalog.all
   spec var latest = entry
@@ -109,6 +113,10 @@ pub fn inherit(entry: Entry, ancestors: [Entry]) -> Fields {
       ancestor.fields.get(name) == value
         or (name == "booktitle" and ancestor.fields.get("title") == value)
     }
+  }
+
+  claim if entry.is_well_formed() and ancestors.all(ancestor => ancestor.is_well_formed()) {
+    are_fields(result)
   }
 
   var fields = copy entry.fields

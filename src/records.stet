@@ -5,8 +5,9 @@ import ./catalog { Catalog, Reason, entry_named, folded, named }
 import ./inheritance { ancestors_of, inherit, lineage, value_of }
 import ./mistakes { Fault, Mistake }
 import ./names { People, is_sound_list }
-import ./parser { Definition, Entry, Fields }
+import ./parser { Definition, Entry, Fields, are_well_formed }
 import ./title_rules { is_styled }
+import ./well_formed { are_fields, is_entry_kind, is_label }
 
 // A cited work. `key` is spelled as it was first cited, and `kind` is its type, such as "article".
 pub data Record { key: Text, kind: Text, fields: Fields, authors: People, editors: People }
@@ -52,6 +53,10 @@ spec fn Record.has_people_of_its_fields(self) -> Bool {
     and names.split(@fields.get("editor") else "") == @editors
 }
 
+pub spec fn Record.is_well_formed(self) -> Bool {
+  is_label(@key) and is_entry_kind(@kind) and are_fields(@fields)
+}
+
 pub spec fn Report.is_true_to(self, all: [Definition]) -> Bool {
   definitions = named(all, folded(@key))
   match @reason {
@@ -77,6 +82,7 @@ pub fn record_for(catalog: Catalog, key: Str, style: Style) -> Record {
 
   claim succeeds == is_usable(key, catalog.all)
   claim if succeeds { result.key == key and result.is_true_to(catalog.all, style) }
+  claim if succeeds and are_well_formed(catalog.all) { result.is_well_formed() }
   claim (fails Reason.missing) == (definitions.size == 0)
   claim (fails Reason.defined_twice(_)) == (definitions.size > 1)
 
@@ -89,6 +95,10 @@ pub fn record_for(catalog: Catalog, key: Str, style: Style) -> Record {
 fn complete(key: Str, entry: Entry, catalog: Catalog, style: Style) -> Record {
   claim if succeeds {
     result.key == key and result.completes(entry, catalog.all, style)
+  }
+
+  claim if succeeds and entry.is_well_formed() and are_well_formed(catalog.all) {
+    are_fields(result.fields)
   }
 
   var fields = inherit(entry, ancestors_of(entry, catalog))

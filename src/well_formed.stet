@@ -70,3 +70,62 @@ pub proof fn words_keep_braces(bytes: [u8]) {
     words_keep_braces(bytes[end..])
   }
 }
+
+// A mark is a brace or a line end.
+spec fn is_mark(code: Int) -> Bool { code is 10 | 13 | 123 | 125 }
+
+spec fn marks_of(bytes: [u8]) -> [Int] { bytes.map(byte => Int(byte)).filter(is_mark) }
+
+spec fn marks_in(chars: [Char]) -> [Int] { chars.map(c => Int(u32(c))).filter(is_mark) }
+
+pub spec fn keeps_marks(before: [Char], after: [Char]) -> Bool {
+  after.size == before.size and every at, c in before {
+    after[at] == c or not (is_mark(Int(c)) or is_mark(Int(after[at])))
+  }
+}
+
+proof fn decoding_keeps_marks(bytes: [u8]) {
+  require is_utf8(bytes)
+  decreases bytes.size
+
+  claim utf8_chars(bytes).filter(is_mark) == marks_of(bytes)
+
+  if bytes.size > 0 {
+    width = utf8_width(bytes[0])
+    decoding_keeps_marks(bytes[width..])
+    prove bytes == bytes[..width] + bytes[width..]
+    prove [utf8_point(bytes, 0)].filter(is_mark) == marks_of(bytes[..width])
+  }
+}
+
+proof fn same_marks(before: [Char], after: [Char]) {
+  require keeps_marks(before, after)
+
+  claim marks_in(before) == marks_in(after)
+
+  if before.size > 0 {
+    same_marks(before[..before.size - 1], after[..after.size - 1])
+  }
+}
+
+proof fn only_marks_count(bytes: [u8]) {
+  claim braces_of(bytes).map(byte => Int(byte)) == marks_of(bytes).filter(code => code > 13)
+  claim is_one_line(bytes) == every code in marks_of(bytes) { code > 13 }
+
+  if bytes.size > 0 { only_marks_count(bytes[..bytes.size - 1]) }
+}
+
+pub proof fn marks_decide(before: Str, after: Str) {
+  require keeps_marks(before.char_list(), after.char_list())
+
+  claim is_value(before) == is_value(after)
+
+  same_marks(before.char_list(), after.char_list())
+  decoding_keeps_marks(before)
+  decoding_keeps_marks(after)
+  only_marks_count(before)
+  only_marks_count(after)
+  prove braces_of(before) == braces_of(after)
+  only_braces_count(before)
+  only_braces_count(after)
+}
