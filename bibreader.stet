@@ -51,6 +51,11 @@ export fn extract(text: [u8], keys: [Text], style: Style) -> Extract {
   // The bibliography is the file's preambles and those records, and nothing else.
   claim result.bibliography == writer.layout(parse(text).preambles, result.records)
 
+  // So each record opens one entry of it, and no other line begins with an @.
+  claim writer.opening_lines(result.bibliography)
+    == parse(text).preambles.map(preamble => writer.preamble_line(preamble))
+      + result.records.map(writer.first_line)
+
   // No key, name or value can end its entry early, or spill into the next one.
   claim every record in result.records { record.is_well_formed() }
 

@@ -30,7 +30,7 @@ pub fn standard_strings() -> Strings {
 
 // Names ignore case, so this returns one in lower case. It's empty if there's no name here.
 pub fn read_name(edit cursor: Cursor) -> Text {
-  claim if succeeds { has_no_delimiter(result) }
+  claim if succeeds { has_no_delimiter(result) and result.bytes.first() != '@' }
 
   cursor.read_until(name_ends).lower_ascii()
 }

@@ -9,14 +9,16 @@ pub spec fn is_entry_kind(kind: [u8]) -> Bool {
 }
 
 pub spec fn has_no_delimiter(bytes: [u8]) -> Bool {
-  every byte in bytes { byte is not ' ' | '\t' | '\r' | '\n' | ',' | '=' | '{' | '}' }
+  every byte in bytes {
+    byte is not ' ' | '\t' | '\r' | '\n' | '\u{c}' | ',' | '=' | '{' | '}'
+  }
 }
 
 // A value can't end early, stay open or begin a line.
 pub spec fn is_value(bytes: [u8]) -> Bool { is_balanced(bytes) and is_one_line(bytes) }
 
 pub spec fn are_fields(fields: Map<Text, Text>) -> Bool {
-  every name, value in fields { is_label(name) and is_value(value) }
+  every name, value in fields { is_label(name) and name[0] != '@' and is_value(value) }
 }
 
 pub spec fn is_one_line(bytes: [u8]) -> Bool {

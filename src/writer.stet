@@ -1,7 +1,11 @@
 // Writes records as a bibliography. The parser has balanced each value's braces and put it on one
 // line, so no value can end early or be taken for a header.
 
+part writer_proofs
+
+import ./cursor { blanks }
 import ./records { Record }
+import ./well_formed { is_label, is_one_line, is_value }
 
 // The preambles and then the records, with an empty line between each and the next.
 pub spec fn layout(preambles: [Text], records: [Record]) -> [u8] {
@@ -21,8 +25,18 @@ pub spec fn first_line(record: Record) -> [u8] { "@".bytes + record.kind + `{` +
 
 spec fn field_line(name: [u8], value: [u8]) -> [u8] { "  ".bytes + name + ` = {` + value + "}," }
 
+// The lines that begin with an @, after any indentation.
+pub spec fn opening_lines(text: [u8]) -> [[u8]] {
+  text.parts('\n').filter(line => line.get(line.skip(0, blanks)) == '@')
+}
+
 pub fn write(preambles: [Text], records: [Record]) -> Text {
   claim result == layout(preambles, records)
+  claim if are_writable(preambles, records) {
+    opening_lines(result) == preambles.map(text => preamble_line(text)) + records.map(first_line)
+  } by {
+    layout_opens_each_once(preambles, records)
+  }
 
   (preambles.map(text => "@preamble\{\{{text}}}\n") + records.map(entry_text)).join("\n")
 }
