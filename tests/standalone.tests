@@ -2,6 +2,7 @@
 
 import /bibreader { extract }
 import /src/capitals { Style }
+import /src/parser { parse }
 
 const scraps: List<Text> = [
   `{`,
@@ -57,7 +58,7 @@ fn check_typed(field: FieldName, typed: Str, style: Style) {
 }
 
 test "scraps of syntax" (field: FieldName, typed: List<Scrap>, style: Style) {
-  check_typed(field, typed.map(scrap => scraps[scrap]).join(""), style)
+  check_typed(field, text_of(typed), style)
 }
 
 test "every three scraps" {
@@ -74,4 +75,46 @@ test "any text" (field: FieldName, typed: Text, style: Style) { check_typed(fiel
 test "a header at the start of a line defines its key, even inside a value" {
   result = extract("@inbook\{k, title = \{\n@a\{after}}\n@book\{after}", ["after"], :as_written)
   expect result.reports[0].reason == :defined_twice([2, 3])
+}
+
+fn text_of(typed: [Scrap]) -> Text { typed.map(scrap => scraps[scrap]).join("") }
+
+// Whatever the file turns out to define is cited.
+fn check_reads_back(text: Str, style: Style) {
+  keys = parse(text).definitions.map(definition => definition.key.upper_ascii())
+  first = extract(text, keys, style)
+  second = extract(first.bibliography, keys, :as_written)
+  expect second.records == first.records
+  expect second.bibliography == first.bibliography
+  expect second.mistakes == []
+  expect parse(first.bibliography).definitions.size == first.records.size
+}
+
+fn files_with(typed: Str) -> List<Text> {
+  [
+    "@misc\{{typed}, year = 1}",
+    "@misc({typed}, year = 1)",
+    "@{typed}\{k, year = 1}",
+    "@misc\{k, {typed} = 1}",
+    "@misc\{k, note = {typed}}",
+    "@misc\{k, title = \"{typed}\"}",
+    "@preamble\{\"{typed}\"} @misc\{k}",
+    "@string\{s = \{{typed}}} @preamble\{s # s} @misc\{k, title = s # s}",
+  ]
+}
+
+test "scraps in a key, a kind, a name, a preamble or a string" (typed: List<Scrap>, style: Style) {
+  for text in files_with(text_of(typed)) { check_reads_back(text, style) }
+}
+
+test "any text in those places" (typed: Text, style: Style) {
+  for text in files_with(typed) { check_reads_back(text, style) }
+}
+
+test "every two scraps in those places" {
+  for a in scraps {
+    for b in scraps {
+      for text in files_with(a + b) { check_reads_back(text, :sentence_case) }
+    }
+  }
 }
