@@ -5,6 +5,8 @@ SPEC.md is a brief. Where it's silent, the format is BibTeX's.
 - Is `B$_n$` a word of one letter? It isn't, since a formula's letters are only left out for Roman numerals. So sentence case gives `type b$_n$`, though it keeps `B$_2$` and `$B_n$`.
 - Should the space after a TeX command's name end a word? It doesn't, so `\S IV` is one word and no numeral, and sentence case gives `\S Iv`. It keeps `\S~IV`.
 - Does rule 7 cover a first line with other text before its `@`, as in `%old: @book{k,`? That's taken for a plain comment, so a field beneath it breaks the entry above.
+- Should `%article{k,`, with `%` in place of its `@`, count as a commented-out first line? It doesn't, so a field beneath it breaks the entry above, which is at odds with rule 4.
+- Rule 7 fails in one known case. If a value is still open at the end of a commented-out first line, and the next line begins with `%`, the whole entry is taken to be commented out line by line. An `@book{kept}` later in that value, in the middle of a line with no `%`, then defines `kept` again. Should such a value be followed? An unclosed one in a comment would then hide the text below it.
 
 ## Rules that must always hold
 1. Each key that I cite appears exactly once in the output, or else I'm told once that it's missing, broken or defined twice. No other work appears.
