@@ -38,12 +38,11 @@ proof fn word_is_fixed(title: [Char], protection: [Protection], word: Word, at: 
       if is_symbol_or_numeral(title, start, end) { is_fixed(title, protection, word) }
     }
   } by {
+    // The word has no break in it, so it lies between the two that surround its letter.
     prove start <= word.start and word.end <= end
     prove title[start..end]
       == title[start..word.start] + title[word.start..word.end] + title[word.end..end]
-    prove title[word.start..word.end][at - word.start] == title[at]
     prove title[word.start..word.end].count(unicode.is_letter) >= 1
-    prove title[start..end][word.start - start] == title[word.start]
   }
 }
 
@@ -60,8 +59,5 @@ proof fn has_two_letters(title: [Char], word: Word) {
 
   claim every at in word.start + 1..word.end {
     if is_inner_letter(title, at) { title[word.start..word.end].count(unicode.is_letter) >= 2 }
-  } by {
-    prove title[word.start..word.end]
-      == title[word.start..at - 1] + [title[at - 1], title[at]] + title[at + 1..word.end]
   }
 }

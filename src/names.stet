@@ -23,6 +23,7 @@ spec fn is_sound_name(tokens: [[u8]]) -> Bool {
   tokens[0] != "," and tokens[..last_word + 1].count(token => token == ",") <= 2
 }
 
+// The words and commas of a list. These rules go by position, where the code reads ahead.
 spec fn tokens_in(list: [u8]) -> [[u8]] {
   tokens_before(list, list.size) + word_before(list, list.size)
 }
@@ -98,6 +99,7 @@ pub fn split(list: Str) -> People? {
   people
 }
 
+// The code splits texts and the claim splits their bytes, which comes to the same.
 proof fn same_names(texts: [Str], bytes: [[u8]]) {
   require texts == bytes
   decreases texts.size
@@ -105,7 +107,6 @@ proof fn same_names(texts: [Str], bytes: [[u8]]) {
     == bytes.split_where(token => token.equals_no_case_ascii("and"))
 
   if texts.find_where(token => token.equals_no_case_ascii("and")) is some(end) {
-    prove bytes.find_where(token => token.equals_no_case_ascii("and")) == end
     same_names(texts[end + 1..], bytes[end + 1..])
   }
 }

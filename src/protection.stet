@@ -134,10 +134,6 @@ pub fn find_protection(title: [Char]) -> List<Protection> {
         or (found == :exposed) == (is_top_level(title, done) and not is_in_command(title, done))
     }
 
-    invariant every done in 0..at {
-      if is_in_braces(title, done) or is_in_formula(title, done) { protection[done] != :exposed }
-    }
-
     // A formula goes on to the end of its last command or group, so that it includes the whole of
     // \end{math}, and the Y in $\text{if $Y$}$.
     is_unfinished = command is :backslash | :in_name or nesting.tex_braces > braces_around_formula

@@ -24,7 +24,7 @@ const months: List<Text> = [
 pub fn standard_strings() -> Strings {
   claim are_balanced(result)
 
-  prove every month in months { is_balanced(month) } by { no_braces_are_balanced(month) }
+  prove every month in months { is_balanced(month) }
   Map.of(months, month => (month.first_bytes(3).lower_ascii(), month))
 }
 
@@ -41,8 +41,6 @@ pub fn read_value(edit cursor: Cursor, strings: Strings) -> Text {
 
   var value = read_piece(edit cursor, strings)
   loop {
-    invariant if are_balanced(strings) { is_balanced(value) }
-
     cursor.skip_blanks()
     if not cursor.accept('#') { return value }
     piece = read_piece(edit cursor, strings)
@@ -107,8 +105,6 @@ pub fn collapse_spaces(value: Str) -> Text {
   var collapsed = ""
   collapsed.reserve(value.size)
   for word in value.words() {
-    invariant is_one_line(collapsed)
-    invariant every later in _rest.remaining() { is_one_line(later) }
     invariant braces_of(collapsed) + _rest.remaining().flat_map(later => braces_of(later))
       == braces_of(value)
 
@@ -116,7 +112,8 @@ pub fn collapse_spaces(value: Str) -> Text {
     collapsed.add(word)
   }
 
-  proof only_braces_count(value)
+  // Both have the same braces, which are all that balance depends on.
   proof only_braces_count(collapsed)
+  proof only_braces_count(value)
   collapsed
 }

@@ -117,6 +117,7 @@ proof fn only_marks_count(bytes: [u8]) {
   if bytes.size > 0 { only_marks_count(bytes[..bytes.size - 1]) }
 }
 
+// Changing a value's other characters leaves it a value.
 pub proof fn marks_decide(before: Str, after: Str) {
   require keeps_marks(before.char_list(), after.char_list())
 
@@ -128,6 +129,8 @@ pub proof fn marks_decide(before: Str, after: Str) {
   only_marks_count(before)
   only_marks_count(after)
   prove braces_of(before) == braces_of(after)
-  only_braces_count(before)
+
+  // Balance depends on nothing else.
   only_braces_count(after)
+  only_braces_count(before)
 }

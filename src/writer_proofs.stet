@@ -8,16 +8,12 @@ spec fn are_writable(preambles: [Text], records: [Record]) -> Bool {
 
 proof fn cut_at_line_end(before: [u8], after: [u8]) {
   claim opening_lines(before + "\n" + after) == opening_lines(before) + opening_lines(after)
-
-  parts_join(before, '\n', after)
 }
 
 proof fn single_line(line: [u8]) {
   require is_one_line(line)
 
   claim opening_lines(line) == if line.get(line.skip(0, blanks)) == '@' { [line] } else { [] }
-
-  parts_one(line, '\n')
 }
 
 proof fn fields_open_nothing(fields: [MapEntry<Text, Text>], rest: [u8]) {
@@ -34,7 +30,6 @@ proof fn fields_open_nothing(fields: [MapEntry<Text, Text>], rest: [u8]) {
     cut_at_line_end(line, rest)
     prove line[0] == ' ' and line[1] == ' ' and line[2] == last.key[0]
     prove line.skip(0, blanks) == 2
-    single_line(line)
   }
 }
 
@@ -60,9 +55,7 @@ proof fn preamble_opens_once(text: [u8]) {
 
   claim opening_lines(preamble_line(text) + "\n") == [preamble_line(text)]
 
-  cut_at_line_end(preamble_line(text), "")
   single_line(preamble_line(text))
-  single_line("")
 }
 
 proof fn blocks_open_once(blocks: [[u8]], lines: [[u8]]) {
@@ -71,7 +64,6 @@ proof fn blocks_open_once(blocks: [[u8]], lines: [[u8]]) {
 
   claim opening_lines(blocks.join("\n")) == lines
 
-  single_line("")
   if blocks.size > 1 {
     blocks_open_once(blocks[..blocks.size - 1], lines[..lines.size - 1])
     cut_at_line_end(blocks[..blocks.size - 1].join("\n"), blocks[blocks.size - 1])
