@@ -46,19 +46,38 @@ To read several files, join their texts with a line break between them. A 50 MB 
 - A Roman numeral is a word whose letters, apart from any in a formula, are all among the capitals I, V and X, or all among the small i, v and x. Both styles leave one as written, wherever it stands, as with `XIV`, `ii` and `III$_\lambda$`. `MIX`, `XL` and `Xi` are ordinary words, so write `{XL}` to keep that numeral.
 
 ## What's proved
-These hold whenever the library's `extract` returns. They start from the entries that the parser found, and end at the records and reports.
-- Each cited key has exactly one record or one report, ignoring ASCII case, and no other key has either.
-- A key with no definition is reported as missing, and one with several as defined twice. A key with one definition gets a record or is reported as broken.
-- An entry's own field always beats an inherited one. Its record has each of them unchanged, except that `crossref` is dropped and the title is recapitalized.
-- Recapitalizing changes only the case of letters. It changes nothing inside braces, `$…$`, `$$…$$`, `\(…\)`, `\[…\]` or `\begin{…}…\end{…}`.
+These hold whenever the library's `extract` returns. They start from the entries and preambles that the parser found, and end at the records, the reports and the bibliography's text. **That the parser finds the right entries, and calls the right ones sound, is only tested.**
 
-Of the recapitalizer itself, it's also proved that among the words that it finds, it never lowers one of a single letter, and never changes one that it has recognized as a Roman numeral. Finding the words and recognizing the numerals are only tested.
+Keys:
+- Each cited key has exactly one record or one report, ignoring ASCII case, and no other key has either.
+- A key with no definition is reported as missing, and one with several as defined twice.
+- A key with one definition gets a record, unless the parser found a mistake in it, its crossrefs go in a circle or reach a key without exactly one sound definition, or one of its authors or editors has no surname or more than two commas. Just then is it reported as broken.
+
+Fields:
+- An entry's own field always beats an inherited one. Each field that it lacks has the value of the nearest ancestor that gives one, where a volume's title may serve as a `booktitle`.
+- A record has its entry's type, and all of those fields but `crossref`. It has no others, and only its title is changed.
+
+Titles, whether an entry's own or inherited:
+- A title is recapitalized in the style that was asked for, and as written it's unchanged. Where a letter follows another, title case keeps it. Sentence case lowers it, unless it's protected, or is an I, V or X, which may be part of a numeral.
+- Recapitalizing changes only case. It changes nothing inside braces, `$…$`, `$$…$$`, `\(…\)`, `\[…\]` or `\begin{…}…\end{…}`, and no TeX command.
+- It changes no letter of a Roman numeral, and no letter that's the only one in its word, other than a small a. [src/title_rules.stet](src/title_rules.stet) says what words and numerals are, without calling the code that finds them.
+
+The bibliography:
+- It's the preambles and then the records, in a fixed layout, and nothing else.
+- Each record opens exactly one entry. Apart from those and the preambles, no line begins with `@`.
+- Whatever the input, each field's value is on one line and in braces that balance, and no key, type or field name has a space, a comma, an `=` or a brace. So no entry can end early or spill into the next.
+
+## What's checked at run time
+A check that fails is a panic, which bib.hpp turns into an exception.
+- That changing a character's case never makes or loses a brace or a line end. The proofs about the bibliography rely on that, and a test tries every character.
+- Indexes and sums.
 
 ## What's only tested
-- Parsing, expanding strings, recovering from mistakes, which entries count as broken, and which parent a field comes from. These are also compared with a plain model on generated files.
-- That putting `%` before an entry's first line has the same effect as erasing the entry, if the one above it has closed.
-- That the written bibliography has each record once, and reads back as the same records.
-- Splitting names, which other letters a style raises or lowers, and sparing TeX commands.
-- The C++ interface and caller, and that no input makes the library panic or hang. Indexes and sums are checked at run time, and bib.hpp would turn a panic into an exception.
+- Parsing, expanding strings, recovering from mistakes, and which mistake and line a report gives. Generated files are compared with a plain model, and a sample of each kind of item is damaged at every byte.
+- That putting `%` before an entry's first line has the same effect as erasing the entry, if the one above it has closed. [NOTES.md](NOTES.md) has one known exception.
+- That the bibliography reads back as the same records.
+- That works come in the order that they were first cited, with their keys spelled that way.
+- Which part of a name each word goes to, and which initials a style raises or lowers.
+- The C++ interface and caller, and that no input makes the library panic or hang.
 
 The tests follow BibTeX's rules, but don't run BibTeX itself.
