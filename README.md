@@ -51,7 +51,7 @@ These hold whenever the library's `extract` returns. They start from the entries
 Keys:
 - Each cited key has exactly one record or one report, ignoring ASCII case, and no other key has either.
 - A key with no definition is reported as missing, and one with several as defined twice.
-- A key with one definition gets a record, unless the parser found a mistake in it, its crossrefs go in a circle or reach a key without exactly one sound definition, or one of its authors or editors has no surname or more than two commas. Just then is it reported as broken.
+- A key with one definition gets a record, unless the parser found a mistake in it, its crossrefs go in a circle or reach a key that's missing, defined twice or has such a mistake, or one of its authors or editors has no surname or more than two commas. Only then is it reported as broken.
 
 Fields:
 - An entry's own field always beats an inherited one. Each field that it lacks has the value of the nearest ancestor that gives one, where a volume's title may serve as a `booktitle`.
