@@ -41,6 +41,13 @@ test "a capital A that stands alone is kept, and a small one is raised at an ope
   expect recapitalize("Why? a knot! a link", :sentence_case) == "Why? A knot! A link"
 }
 
+test "a word of one letter is kept when a formula is attached to it" {
+  expect recapitalize(`On C$^\ast$-Algebras of Type B$_n$`, :sentence_case)
+    == `On C$^\ast$-algebras of type B$_n$`
+
+  expect recapitalize(`on p$^n$ roots`, :title_case) == `On p$^n$ Roots`
+}
+
 test "Roman numerals are left as written, and words that resemble them aren't" {
   mixed = "The MIX Machine, XL and the Xi Function, ii"
   (title, style, expected) = each(
