@@ -147,6 +147,15 @@ test "a word of one letter is never lowered, wherever it stands" (setting: Setti
   }
 }
 
+test "a formula's letters don't add to a word of one letter" (setting: Setting, inside: Filler) {
+  for wrapper in Wrapper.all.filter(wrapper => wrapper != :group) {
+    formula = "{wrapper.opener}a {inside.source}{wrapper.closer}"
+    for word in ["A{formula}", "{formula}B", "p{formula}", "a{formula}", "C\{{formula}}"] {
+      for style in Style.all { expect setting.recapitalized(word, style) == word }
+    }
+  }
+}
+
 type RomanDigit = i | v | x
 
 test "a Roman numeral is never changed, wherever it stands" (

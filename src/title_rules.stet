@@ -65,8 +65,8 @@ pub spec fn is_fixed_letter(title: [Char], at: Int) -> Bool {
   }
 }
 
-// Whether what stands between two word breaks is a Roman numeral, or has just one letter. A small
-// "a" is left out, since it may be raised.
+// Whether what stands between two word breaks is a Roman numeral, or has just one letter outside
+// its formulas. A small "a" is left out, since it may be raised.
 pub spec fn is_symbol_or_numeral(title: [Char], start: Int, end: Int) -> Bool {
   require 0 <= start <= end <= title.size
 
@@ -74,15 +74,29 @@ pub spec fn is_symbol_or_numeral(title: [Char], start: Int, end: Int) -> Bool {
     and is_word_break(title, end)
     and (is_written_in(title, start, end, ['I', 'V', 'X'])
       or is_written_in(title, start, end, ['i', 'v', 'x'])
-      or (title[start..end].count(unicode.is_letter) == 1 and not title[start..end].has('a')))
+      or has_one_letter(title, start, end))
 }
 
 pub spec fn is_written_in(title: [Char], start: Int, end: Int, letters: [Char]) -> Bool {
   require 0 <= start <= end <= title.size
 
   every at in start..end {
-    if unicode.is_letter(title[at]) and not is_formula_text(title, at) { letters.has(title[at]) }
+    if is_text_letter(title, at) { letters.has(title[at]) }
   }
+}
+
+pub spec fn has_one_letter(title: [Char], start: Int, end: Int) -> Bool {
+  require 0 <= start <= end <= title.size
+
+  any only in start..end {
+    title[only] != 'a' and every at in start..end { is_text_letter(title, at) == (at == only) }
+  }
+}
+
+spec fn is_text_letter(title: [Char], at: Int) -> Bool {
+  require 0 <= at < title.size
+
+  unicode.is_letter(title[at]) and not is_formula_text(title, at)
 }
 
 // Each end of the title is one too.
