@@ -2,7 +2,6 @@
 
 ## Open questions
 SPEC.md is a brief. Where it's silent, the format is BibTeX's.
-- Is `B$_n$` a word of one letter? It isn't, since a formula's letters are only left out for Roman numerals. So sentence case gives `type b$_n$`, though it keeps `B$_2$` and `$B_n$`.
 - Should the space after a TeX command's name end a word? It doesn't, so `\S IV` is one word and no numeral, and sentence case gives `\S Iv`. It keeps `\S~IV`.
 - Does rule 7 cover a first line with other text before its `@`, as in `%old: @book{k,`? That's taken for a plain comment, so a field beneath it breaks the entry above.
 - Should `%article{k,`, with `%` in place of its `@`, count as a commented-out first line? It doesn't, so a field beneath it breaks the entry above, which is at odds with rule 4.
@@ -37,5 +36,5 @@ SPEC.md is a brief. Where it's silent, the format is BibTeX's.
 - Only `title` is recapitalized, and not `booktitle`.
 - Recapitalizing also spares TeX commands, and a letter that may be a command's argument, as in `\Bbb R`. It spares `{\"O}`, which BibTeX would change. A title with an unmatched `$` or other formula mark is left as written.
 - A word of a title ends at a space, `~`, a hyphen, a dash or `/`, unless that's in braces or a formula, or is part of a TeX command or the space after its name.
-- Both styles raise the first word of a title and the word after `:`, `?` or `!`, unless it's a Roman numeral. Both leave the initial after a full stop, and a word of one letter (`p-adic`, `K3`, `3D`) other than the small article "a".
+- Both styles raise the first word of a title and the word after `:`, `?` or `!`, unless it's a Roman numeral. Both leave the initial after a full stop, and a word of one letter (`p-adic`, `K3`, `3D`, `B$_n$`) other than the small article "a".
 - Sentence case lowers all else, including unprotected names and acronyms. Title case changes only initials: it lowers short English articles, conjunctions and prepositions unless they come last, leaves particles such as "de", and raises the rest.

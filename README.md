@@ -42,7 +42,7 @@ int main() {
 To read several files, join their texts with a line break between them. A 50 MB file of 200,000 entries takes about half a second and 360 MB. Strings that are defined from each other can grow exponentially, so pass `extract` a memory limit for a file that you don't trust.
 
 ## Limits of recapitalizing
-- A title can't always settle whether an A is the article, so neither style lowers a capital A that stands alone. `Type A` keeps its A, and so does `On A Theorem`. In `A$_n$` it doesn't stand alone, so write `$A_n$`.
+- A title can't always settle whether an A is the article, so neither style lowers a capital A that stands alone. `Type A` keeps its A, and so does `On A Theorem`. A formula's letters don't count, so `A$_n$` and `C$^\ast$` are kept too.
 - A Roman numeral is a word whose letters, apart from any in a formula, are all among the capitals I, V and X, or all among the small i, v and x. Both styles leave one as written, wherever it stands, as with `XIV`, `ii` and `III$_\lambda$`. `MIX`, `XL` and `Xi` are ordinary words, so write `{XL}` to keep that numeral.
 
 ## What's proved
@@ -58,9 +58,9 @@ Fields:
 - A record has its entry's type, and all of those fields but `crossref`. It has no others, and only its title is changed.
 
 Titles, whether an entry's own or inherited:
-- A title is recapitalized in the style that was asked for, and as written it's unchanged. Where a letter follows another, title case keeps it. Sentence case lowers it, unless it's protected, or is an I, V or X, which may be part of a numeral.
+- A title is recapitalized in the style that was asked for, and as written it's unchanged. Where a letter follows another, title case keeps it. Sentence case lowers it, unless it's protected, the one before it is a formula's, or it's an I, V or X, which may be part of a numeral.
 - Recapitalizing changes only case. It changes nothing inside braces, `$…$`, `$$…$$`, `\(…\)`, `\[…\]` or `\begin{…}…\end{…}`, and no TeX command.
-- It changes no letter of a Roman numeral, and no letter that's the only one in its word, other than a small a. [src/title_rules.stet](src/title_rules.stet) says what words and numerals are, without calling the code that finds them.
+- It changes no letter of a Roman numeral, and no letter that's the only one in its word apart from any in a formula, other than a small a. [src/title_rules.stet](src/title_rules.stet) says what words and numerals are, without calling the code that finds them.
 
 The bibliography:
 - It's the preambles and then the records, in a fixed layout, and nothing else.

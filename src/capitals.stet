@@ -6,7 +6,8 @@ part capitals_proofs
 import unicode
 import ./protection { Protection, find_protection }
 import ./title_rules {
-  is_fixed_letter, is_inner_letter, is_styled, is_symbol_or_numeral, is_word_break, is_word_char,
+  has_one_letter, is_fixed_letter, is_inner_letter, is_styled, is_symbol_or_numeral, is_word_break,
+  is_word_char,
 }
 import ./well_formed { marks_decide, is_value }
 
@@ -113,8 +114,7 @@ fn propose_changes(title: [Char], protection: [Protection], style: Style) -> Lis
   for index, word in words {
     invariant every at, change in changes { change.suits(title, protection, at, style) }
 
-    proof has_two_letters(title, word)
-    if is_symbol(title, word) or is_roman_numeral(title, protection, word) {
+    if is_symbol(title, protection, word) or is_roman_numeral(title, protection, word) {
       for at in word.start..word.end { changes[at] = :keep }
     } else {
       changes[word.start] = change_of_initial(title, word, index == words.size - 1, style)
@@ -153,9 +153,24 @@ fn change_of_initial(title: [Char], word: Word, is_last: Bool, style: Style) -> 
 
 // A lone letter, as in p-adic, 3D or Type A, means something else in the other case. The small
 // article "a" is the exception, since it may have to be raised.
-fn is_symbol(title: [Char], word: Word) -> Bool {
-  if title[word.start..] is ['a', ' ' | '~', ..] { return false }
-  title[word.start..word.end].count(unicode.is_letter) == 1
+fn is_symbol(title: [Char], protection: [Protection], word: Word) -> Bool {
+  proved require describes(protection, title) and word.start < word.end <= title.size
+
+  claim if has_one_letter(title, word.start, word.end) { result }
+  claim if result {
+    every at in word.start + 1..word.end {
+      not (is_spelling(title, protection, at - 1) and is_spelling(title, protection, at))
+    }
+  }
+
+  if word.end == word.start + 1 and title[word.start..] is ['a', ' ' | '~', ..] { return false }
+  for first in word.start..word.end {
+    if is_spelling(title, protection, first) {
+      return every at in first + 1..word.end { not is_spelling(title, protection, at) }
+    }
+  }
+
+  false
 }
 
 // L, C, D and M aren't counted, since with them ordinary words such as "mix" would be numerals.
@@ -164,9 +179,13 @@ fn is_roman_numeral(title: [Char], protection: [Protection], word: Word) -> Bool
     or is_spelled_with(title, protection, word, ['i', 'v', 'x'])
 }
 
-// The letters of a formula, as in III$_\lambda$, are no part of a word's spelling.
 fn is_spelled_with(title: [Char], protection: [Protection], word: Word, letters: [Char]) -> Bool {
   every at in word.start..word.end {
-    letters.has(title[at]) or protection[at] == :formula or not unicode.is_letter(title[at])
+    letters.has(title[at]) or not is_spelling(title, protection, at)
   }
+}
+
+// The letters of a formula, as in III$_\lambda$ or B$_n$, are no part of a word's spelling.
+fn is_spelling(title: [Char], protection: [Protection], at: Int) -> Bool {
+  unicode.is_letter(title[at]) and protection[at] != :formula
 }

@@ -23,8 +23,7 @@ spec fn is_unbroken(title: [Char], start: Int, end: Int) -> Bool {
 spec fn is_fixed(title: [Char], protection: [Protection], word: Word) -> Bool {
   require word.start < word.end <= title.size, protection.size == title.size
 
-  is_roman_numeral(title, protection, word)
-    or (title[word.start..word.end].count(unicode.is_letter) == 1 and title[word.start] != 'a')
+  is_roman_numeral(title, protection, word) or has_one_letter(title, word.start, word.end)
 }
 
 proof fn word_is_fixed(title: [Char], protection: [Protection], word: Word, at: Int) {
@@ -40,9 +39,6 @@ proof fn word_is_fixed(title: [Char], protection: [Protection], word: Word, at: 
   } by {
     // The word has no break in it, so it lies between the two that surround its letter.
     prove start <= word.start and word.end <= end
-    prove title[start..end]
-      == title[start..word.start] + title[word.start..word.end] + title[word.end..end]
-    prove title[word.start..word.end].count(unicode.is_letter) >= 1
   }
 }
 
@@ -51,13 +47,8 @@ spec fn Change.suits(self, title: [Char], protection: [Protection], at: Int, sty
 
   if not is_inner_letter(title, at) { return true }
   if style != :sentence_case { return self == :keep }
-  self == :lower or protection[at] == :formula or title[at] is 'I' | 'V' | 'X' | 'i' | 'v' | 'x'
-}
-
-proof fn has_two_letters(title: [Char], word: Word) {
-  require word.start < word.end <= title.size
-
-  claim every at in word.start + 1..word.end {
-    if is_inner_letter(title, at) { title[word.start..word.end].count(unicode.is_letter) >= 2 }
-  }
+  self == :lower
+    or protection[at - 1] == :formula
+    or protection[at] == :formula
+    or title[at] is 'I' | 'V' | 'X' | 'i' | 'v' | 'x'
 }
