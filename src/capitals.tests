@@ -41,6 +41,10 @@ test "a capital A that stands alone is kept, and a small one is raised at an ope
   expect recapitalize("Why? a knot! a link", :sentence_case) == "Why? A knot! A link"
 }
 
+test "the article is raised before a no-break space or one of TeX's" {
+  expect recapitalize("a\u{a0}note: a\\ survey", :sentence_case) == "A\u{a0}note: A\\ survey"
+}
+
 test "a word of one letter is kept when a formula is attached to it" {
   expect recapitalize(`On C$^\ast$-Algebras of Type B$_n$`, :sentence_case)
     == `On C$^\ast$-algebras of type B$_n$`
