@@ -160,6 +160,19 @@ test "a formula's letters don't add to a word of one letter" (setting: Setting, 
   }
 }
 
+test "a small a at an opening is raised just when a space follows it" (setting: Setting) {
+  spaces: List<Text> = [" ", "~", "\u{a0}", `\ `]
+  head = setting.before.map(((other, gap)) => neighbors[other] + word_breaks[gap]).join("")
+  for opening in ["", "{head}: ", "{head}? ", "{head}! "] {
+    for gap in word_breaks + spaces {
+      for style in [Style.sentence_case, Style.title_case] {
+        result = recapitalize("{opening}a{gap}note", style)
+        expect result[opening.size] == if spaces.has(gap) { 'A' } else { 'a' }
+      }
+    }
+  }
+}
+
 type RomanDigit = i | v | x
 
 test "a Roman numeral is never changed, wherever it stands" (
