@@ -163,7 +163,7 @@ fn is_symbol(title: [Char], protection: [Protection], word: Word) -> Bool {
     }
   }
 
-  if word.end == word.start + 1 and title[word.start..] is ['a', ' ' | '~', ..] { return false }
+  if is_article(title, word) { return false }
   for first in word.start..word.end {
     if is_spelling(title, protection, first) {
       return every at in first + 1..word.end { not is_spelling(title, protection, at) }
@@ -171,6 +171,11 @@ fn is_symbol(title: [Char], protection: [Protection], word: Word) -> Bool {
   }
 
   false
+}
+
+fn is_article(title: [Char], word: Word) -> Bool {
+  word.end == word.start + 1
+    and title[word.start..] is ['a', ' ' | '~' | '\u{a0}', ..] | ['a', '\\', ' ', ..]
 }
 
 // L, C, D and M aren't counted, since with them ordinary words such as "mix" would be numerals.
