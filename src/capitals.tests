@@ -70,6 +70,11 @@ test "Roman numerals are left as written, and words that resemble them aren't" {
   expect recapitalize(title, style) == expected
 }
 
+test "a space after \\begin and \\end doesn't expose a formula" {
+  expect recapitalize(`On \begin {math}AB = BA\end {math} In Rings`, :sentence_case)
+    == `On \begin {math}AB = BA\end {math} in rings`
+}
+
 table Wrapper    | opener: Str    | closer: Str {
   group          | `{`            | `}`
   dollars        | `$`            | `$`
