@@ -75,13 +75,15 @@ test "a space after \\begin and \\end doesn't expose a formula" {
     == `On \begin {math}AB = BA\end {math} in rings`
 }
 
-table Wrapper    | opener: Str    | closer: Str {
-  group          | `{`            | `}`
-  dollars        | `$`            | `$`
-  double_dollars | `$$`           | `$$`
-  parentheses    | `\(`           | `\)`
-  brackets       | `\[`           | `\]`
-  environment    | `\begin{math}` | `\end{math}`
+table Wrapper    | opener: Str     | closer: Str {
+  group          | `{`             | `}`
+  dollars        | `$`             | `$`
+  double_dollars | `$$`            | `$$`
+  parentheses    | `\(`            | `\)`
+  brackets       | `\[`            | `\]`
+  environment    | `\begin{math}`  | `\end{math}`
+  spaced         | `\begin {math}` | `\end {math}`
+  half_spaced    | `\begin{math}`  | `\end {math}`
 }
 
 table Filler | source: Str {

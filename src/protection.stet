@@ -17,7 +17,13 @@ pub spec fn is_in_formula(title: [Char], at: Int) -> Bool {
     or double_dollars_before(title, at) % 2 == 1
     or depth(title, at, ['\\', '('], ['\\', ')']) > 0
     or depth(title, at, ['\\', '['], ['\\', ']']) > 0
-    or depth(title, at, ['\\', 'b', 'e', 'g', 'i', 'n', '{'], ['\\', 'e', 'n', 'd', '{']) > 0
+    or environment_depth(title, at) > 0
+}
+
+// TeX skips white space after a command's name, and a value never has more than one space in a row.
+spec fn environment_depth(title: [Char], at: Int) -> Int {
+  depth(title, at, ['\\', 'b', 'e', 'g', 'i', 'n', '{'], ['\\', 'e', 'n', 'd', '{'])
+    + depth(title, at, ['\\', 'b', 'e', 'g', 'i', 'n', ' ', '{'], ['\\', 'e', 'n', 'd', ' ', '{'])
 }
 
 spec fn depth(title: [Char], at: Int, opener: [Char], closer: [Char]) -> Int {
@@ -75,7 +81,7 @@ spec fn formula_opener(title: [Char], at: Int) -> Int? {
   if is_in_formula(title, at) { return formula_opener(title, at - 1) else at - 1 }
   opener = try formula_opener(title, at - 1)
   is_in_group = depth(title, at, ['{'], ['}']) > depth(title, opener, ['{'], ['}'])
-  if is_in_group or is_escaped(title, at) or is_in_name(title, at - 1) { opener } else { none }
+  if is_in_group or is_escaped(title, at) or follows_name(title, at) { opener } else { none }
 }
 
 // A command includes the spaces after its name, and one letter after those.
@@ -170,8 +176,7 @@ spec fn Nesting.describes(self, title: [Char], at: Int) -> Bool {
     and @tex_braces == depth(title, at, ['{'], ['}'])
     and @parentheses == depth(title, at, ['\\', '('], ['\\', ')'])
     and @brackets == depth(title, at, ['\\', '['], ['\\', ']'])
-    and @environments
-      == depth(title, at, ['\\', 'b', 'e', 'g', 'i', 'n', '{'], ['\\', 'e', 'n', 'd', '{'])
+    and @environments == environment_depth(title, at)
     and @is_in_dollars == (marks_before(title, at, ['$']) % 2 == 1)
     and @is_in_double_dollars == (double_dollars_before(title, at) % 2 == 1)
 }
