@@ -142,7 +142,7 @@ pub fn find_protection(title: [Char]) -> List<Protection> {
 
     // A formula goes on to the end of its last command or group, so that it includes the whole of
     // \end{math}, and the Y in $\text{if $Y$}$.
-    is_unfinished = command is :backslash | :in_name or nesting.tex_braces > braces_around_formula
+    is_unfinished = command != :outside or nesting.tex_braces > braces_around_formula
     if nesting.has_open_formula() or (is_unfinished and protection.last() == :formula) {
       protection.push(:formula)
     } else {
@@ -199,6 +199,8 @@ fn Nesting.advance(edit self, rest: [Char], follows_backslash: Bool) {
     ['\\', ']', ..] => @brackets -= 1
     ['\\', 'b', 'e', 'g', 'i', 'n', '{', ..] => @environments += 1
     ['\\', 'e', 'n', 'd', '{', ..] => @environments -= 1
+    ['\\', 'b', 'e', 'g', 'i', 'n', ' ', '{', ..] => @environments += 1
+    ['\\', 'e', 'n', 'd', ' ', '{', ..] => @environments -= 1
     ['$', ..] => {
       if rest is ['$', '$', ..] and not @is_in_dollars {
         @is_in_double_dollars = not @is_in_double_dollars
