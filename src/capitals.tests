@@ -75,6 +75,11 @@ test "a space after \\begin and \\end doesn't expose a formula" {
     == `On \begin {math}AB = BA\end {math} in rings`
 }
 
+test "two stray marks don't cancel out and expose the formula between them" {
+  title = each(`On \url{a$} and $AB$ and \url{b$}`, `On \]0, 1] and \[AB\] and [0, 1\[`)
+  expect recapitalize(title, :sentence_case) == title
+}
+
 table Wrapper    | opener: Str     | closer: Str {
   group          | `{`             | `}`
   dollars        | `$`             | `$`
