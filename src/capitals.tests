@@ -120,6 +120,31 @@ test "whatever was wrapped comes through unchanged" (pieces: List<Piece>, style:
   }
 }
 
+const strays: List<Text> = [
+  `\(`,
+  `\)`,
+  `\[`,
+  `\]`,
+  `\begin{math}`,
+  `\end{math}`,
+  `\url{$}`,
+  `{$$}`,
+  `{a{$}}`,
+  `\{}`,
+  `{\}`,
+]
+
+test "no two stray marks expose what's wrapped between them" (wrapper: Wrapper, inside: Filler) {
+  wrapped = "{wrapper.opener}aB {inside.source} cD{wrapper.closer}"
+  for first in strays {
+    for second in strays {
+      for style in Style.all {
+        expect recapitalize("On {first} {wrapped} {second}", style).contains(wrapped)
+      }
+    }
+  }
+}
+
 const word_breaks: List<Text> = [" ", "~", "\u{a0}", "-", "–", "—", "/"]
 const punctuation: List<(Text, Text)> = [("", ""), ("(", ")"), ("", ","), ("", "."), ("", ":")]
 

@@ -65,7 +65,29 @@ pub spec fn is_exposed(title: [Char], at: Int) -> Bool {
 
 // With a mark unmatched, the whole title counts as a formula.
 pub spec fn is_formula_text(title: [Char], at: Int) -> Bool {
-  not is_top_level(title, title.size) or formula_opener(title, at) is not none
+  not is_top_level(title, title.size)
+    or has_stray_mark(title, title.size)
+    or formula_opener(title, at) is not none
+}
+
+// Whether a mark before `end` closes what isn't open, or a group has a $ with no partner. Two such
+// marks can make the totals right, and turn the formula between them inside out.
+spec fn has_stray_mark(title: [Char], end: Int) -> Bool {
+  end > 0
+    and (has_stray_mark(title, end - 1)
+      or depth(title, end, ['{'], ['}']) < 0
+      or depth(title, end, ['\\', '('], ['\\', ')']) < 0
+      or depth(title, end, ['\\', '['], ['\\', ']']) < 0
+      or environment_depth(title, end) < 0
+      or (depth(title, end, ['{'], ['}']) == 0 and braced_dollars_before(title, end) % 2 == 1))
+}
+
+spec fn braced_dollars_before(title: [Char], at: Int) -> Int {
+  claim result >= 0
+
+  if at <= 0 { return 0 }
+  counts = is_mark(title, at - 1, ['$']) and depth(title, at - 1, ['{'], ['}']) > 0
+  braced_dollars_before(title, at - 1) + if counts { 1 } else { 0 }
 }
 
 spec fn is_top_level(title: [Char], at: Int) -> Bool {
