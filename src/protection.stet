@@ -70,8 +70,8 @@ pub spec fn is_formula_text(title: [Char], at: Int) -> Bool {
     or formula_opener(title, at) is not none
 }
 
-// Whether a mark before `end` closes what isn't open, or a group has a $ with no partner. Two such
-// marks can make the totals right, and turn the formula between them inside out.
+// Whether a mark before `end` closes what isn't open, or a group has a $ or $$ with no partner. Two
+// such marks can make the totals right, and turn the formula between them inside out.
 spec fn has_stray_mark(title: [Char], end: Int) -> Bool {
   end > 0
     and (has_stray_mark(title, end - 1)
@@ -79,15 +79,19 @@ spec fn has_stray_mark(title: [Char], end: Int) -> Bool {
       or depth(title, end, ['\\', '('], ['\\', ')']) < 0
       or depth(title, end, ['\\', '['], ['\\', ']']) < 0
       or environment_depth(title, end) < 0
-      or (depth(title, end, ['{'], ['}']) == 0 and braced_dollars_before(title, end) % 2 == 1))
+      or (depth(title, end - 1, ['{'], ['}']) > 0
+        and depth(title, end, ['{'], ['}']) == 0
+        and open_dollars(title, end) != open_dollars(title, group_start(title, end - 1))))
 }
 
-spec fn braced_dollars_before(title: [Char], at: Int) -> Int {
-  claim result >= 0
+// Whether a $ is open, and whether a $$ is.
+spec fn open_dollars(title: [Char], at: Int) -> (Bool, Bool) {
+  (marks_before(title, at, ['$']) % 2 == 1, double_dollars_before(title, at) % 2 == 1)
+}
 
-  if at <= 0 { return 0 }
-  counts = is_mark(title, at - 1, ['$']) and depth(title, at - 1, ['{'], ['}']) > 0
-  braced_dollars_before(title, at - 1) + if counts { 1 } else { 0 }
+// Where the outermost group that a character is in was opened.
+spec fn group_start(title: [Char], at: Int) -> Int {
+  if at <= 0 or depth(title, at, ['{'], ['}']) <= 0 { at } else { group_start(title, at - 1) }
 }
 
 spec fn is_top_level(title: [Char], at: Int) -> Bool {
@@ -144,10 +148,15 @@ pub fn find_protection(title: [Char]) -> List<Protection> {
   claim every at, found in result { found.is_right(title, at) }
 
   var protection = List<Protection>(), nesting = Nesting {}, command = Command.outside
-  var braces_around_formula = 0
+  var braces_around_formula = 0, dollars_around_group = (false, false), has_stray = false
   for at, c in title {
     invariant protection.size == at
     invariant nesting.describes(title, at)
+    invariant if nesting.tex_braces > 0 {
+      dollars_around_group == open_dollars(title, group_start(title, at))
+    }
+
+    invariant has_stray == has_stray_mark(title, at)
     invariant (command == :backslash) == is_escaped(title, at)
     invariant (command == :in_name) == is_in_name(title, at - 1)
     invariant (command is :in_name | :after_name) == follows_name(title, at)
@@ -172,12 +181,21 @@ pub fn find_protection(title: [Char]) -> List<Protection> {
       braces_around_formula = nesting.tex_braces
     }
 
+    was_in_group = nesting.tex_braces > 0
+    if not was_in_group { dollars_around_group = nesting.dollars() }
     nesting.advance(title[at..], command == :backslash)
+    has_left_group = was_in_group and nesting.tex_braces == 0
+    if nesting.has_closed_too_much()
+        or (has_left_group and nesting.dollars() != dollars_around_group) {
+      has_stray = true
+    }
+
     command = command.after(c)
   }
 
   // With a mark unmatched, as in "$5 for $X$", there's no telling which part is the formula.
-  if nesting == Nesting {} { protection } else { List.filled(title.size, Protection.formula) }
+  if has_stray or nesting != Nesting {} { return List.filled(title.size, Protection.formula) }
+  protection
 }
 
 // What's open at one point in a title.
@@ -205,6 +223,12 @@ spec fn Nesting.describes(self, title: [Char], at: Int) -> Bool {
 
 fn Nesting.has_open_formula(self) -> Bool {
   @is_in_dollars or @is_in_double_dollars or @parentheses > 0 or @brackets > 0 or @environments > 0
+}
+
+fn Nesting.dollars(self) -> (Bool, Bool) { (@is_in_dollars, @is_in_double_dollars) }
+
+fn Nesting.has_closed_too_much(self) -> Bool {
+  @tex_braces < 0 or @parentheses < 0 or @brackets < 0 or @environments < 0
 }
 
 // Moves past the first character of `rest`.
