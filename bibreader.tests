@@ -138,6 +138,17 @@ test "an own or inherited title is written in the style that's asked for" {
   expect result.bibliography.count(" title = \{{expected}},") == 2
 }
 
+test "a quoted value of a broken entry defines nothing" {
+  text = [
+    `@book{kept}`,
+    `@misc{bad, month = sept, note = "cite as @book{kept} or @book{ghost, year = 1}"}`,
+  ].join("\n")
+
+  result = extract(text, ["kept", "ghost"], :as_written)
+  expect result.records.map(record => record.key) == ["kept"]
+  expect result.reports.map(report => report.message()) == ["ghost is missing"]
+}
+
 fn file_with_third_line(line: Str) -> Text {
   [`@book{kept, title = {New}}`, "", line, `  title = {Old},`, `}`].join("\n")
 }
