@@ -49,3 +49,51 @@ test "an item is cut short" {
   item = each(items).bytes
   for size in 0..item.size { check_neighbors(item[..size]) }
 }
+
+// How an entry begins, up to and including its mistake.
+table Botch    | source: Str {
+  no_opener    | `@misc bad, year = 1`
+  no_key       | `@misc{year = 1`
+  no_comma     | `@misc{bad, year = 1 title = "T"`
+  no_name      | `@misc{bad, = "T"`
+  no_equals    | `@misc{bad, title {T}`
+  no_value     | `@misc{bad, title =`
+  undefined    | `@misc{bad, month = sept`
+  repeated     | `@misc{bad, year = 1, year = 2`
+  closed_early | `@misc{bad, title = {T}}`
+}
+
+table Quoting  | opener: Str | closer: Str {
+  braces       | `{`         | `}`
+  quotes       | `"`         | `"`
+  joined       | `jan # "`   | `"`
+  on_next_line | "% why\n\"" | `"`
+}
+
+table Phrase | source: Str {
+  entry      | ` @book{before}`
+  string     | ` @string{s = {T}}`
+  preamble   | ` @preamble{1}`
+  handle     | " @emmy after,"
+  percent    | "50%"
+  quote      | `{"}`
+  new_line   | "\nsee"
+}
+
+test "it makes no difference what a broken entry's later values say" (
+  botch: Botch,
+  values: List<(Quoting, List<Phrase>)>,
+) {
+  var written = "", blanked = ""
+  for (quoting, phrases) in values {
+    value = quoting.opener + phrases.map(phrase => phrase.source).join("") + quoting.closer
+    written.add(", note = {value}")
+    blanked.add(", note = 1" + "\n".repeat(value.count("\n")))
+  }
+
+  keys: List<Text> = ["before", "bad", "beside", "after"]
+  tail = `} @misc{beside}` + below
+  result = extract(above + botch.source + written + tail, keys, :as_written)
+  expect result.records.map(record => record.key) == ["before", "beside", "after"]
+  expect result == extract(above + botch.source + blanked + tail, keys, :as_written)
+}
