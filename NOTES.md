@@ -18,7 +18,7 @@ SPEC.md is a brief. Where it's silent, the format is BibTeX's.
 
 ## Other rules
 - A line that begins with `@type{` or `@type(` always begins an entry, even inside a value or an `@comment`.
-- After a mistake, reading also goes on at an `@type{` in the middle of a line, unless it's inside braces or a value that was left open. An entry that's hidden like that is missing.
+- After a mistake, reading also goes on at an `@type{` in the middle of a line, unless it's inside braces, a value in quotes after an `=` or a `#`, or a value that was left open. An entry that's hidden like that is missing.
 - Outside a value, `%` comments out the rest of its line. Other text between entries is ignored, but a word that begins with `@` is a mistake.
 - A commented-out first line begins with any run of `%` signs and blanks that has a `%`, and then `@type{` or `@type(`. Between entries, the fields beneath one are ignored, with no mistake, and an `@` in their values begins nothing unless it begins a line as `@type{` or `@type(`. Inside an entry that's still open, the line is a plain comment.
 - As in BibTeX, `\{` and `\}` count as braces, and `\"` ends a value in quotes.

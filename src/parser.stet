@@ -64,32 +64,35 @@ pub fn parse(text: [u8]) -> Source {
 fn Source.read_section(edit self, take cursor: Cursor) {
   claim if (old self).is_well_formed() { @is_well_formed() }
 
-  var is_commented_out = false  // Whether the latest header was.
+  var is_dropped = false  // Whether the latest item was broken or commented out.
   loop {
     cursor.skip_white_space()
     if cursor.rest.is_empty() { return }
     if cursor.accept('@') {
-      is_commented_out = false
-      @read_item(edit cursor) catch mistake { @mistakes.push(mistake) }
+      is_dropped = false
+      @read_item(edit cursor) catch mistake {
+        is_dropped = true
+        @mistakes.push(mistake)
+      }
     } else if starts_with_commented_header(cursor.rest) {
-      is_commented_out = true
+      is_dropped = true
       skip_commented_first_line(edit cursor)
     } else if cursor.is_at('%') {
       cursor.skip_line()
     } else {
-      skip_free_word(edit cursor, is_commented_out)
+      skip_free_word(edit cursor, is_dropped)
     }
   }
 }
 
 // Text between entries is a comment, and so is what's left of a broken entry. It's skipped by whole
 // words and braced groups, so that an @ in an e-mail address or a leftover value begins nothing. In
-// an entry that's commented out, a value in quotes is skipped whole too.
-fn skip_free_word(edit cursor: Cursor, is_commented_out: Bool) {
+// an entry that's dropped, a value in quotes is skipped whole too.
+fn skip_free_word(edit cursor: Cursor, is_dropped: Bool) {
   loop {
     if cursor.accept('{') {
       _ = skip_past(edit cursor, '}')
-    } else if not (is_commented_out and skip_value(edit cursor)) {
+    } else if not (is_dropped and skip_value(edit cursor)) {
       cursor.advance(1)
     }
 

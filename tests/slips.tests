@@ -60,7 +60,7 @@ table Botch    | source: Str {
   no_value     | `@misc{bad, title =`
   undefined    | `@misc{bad, month = sept`
   repeated     | `@misc{bad, year = 1, year = 2`
-  closed_early | `@misc{bad, title = {T}}`
+  closed_early | `@misc{bad, title = {T}}, year = 1`
 }
 
 table Quoting  | opener: Str | closer: Str {
