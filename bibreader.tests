@@ -161,6 +161,17 @@ test "commenting out an entry's first line keeps the entry above it" {
   expect result.mistakes == []
 }
 
+test "a value that begins on a commented-out first line defines nothing" {
+  dropped = each(
+    [`%@book{dropped, note = {a`, `% b`, `see @book{kept}}}`],
+    [`%@book{dropped, note =`, `% b`, `"see @book{kept}"}`],
+    [`%@book{drop%20ped, note = {a`, `b`, `see @book{kept}}}`],
+  )
+
+  result = extract(`@book{kept}` + "\n" + dropped.join("\n"), ["kept"], :as_written)
+  expect result.reports == [] and result.mistakes == []
+}
+
 test "a field beneath any other comment breaks the entry above it" {
   text = each(
     file_with_third_line(each("% an old title", `% see @book{dropped,`, "%@book", `%@{dropped,`)),
