@@ -49,7 +49,8 @@ for mistake in '@misc{%d, title = {{{a\n' '@misc{%d, title = "a ' '@misc(%d, tit
 done
 
 # So would these, if each commented-out entry did.
-for dropped in '%%@misc{%d,\n title = "a @b"}\n' '%%@misc{%d, title = {{{a\n' '%%@misc(%d, a = "\nb\n'; do
+for dropped in '%%@misc{%d,\n title = "a @b"}\n' '%%@misc{%d, title = {{{a\n' '%%@misc(%d, a = "\nb\n' \
+  '%%@misc{%d, title =\n' '%%@misc{%d, a = {\n%%}, b = {\n%%}}\n'; do
   { echo '@misc{first}'; repeat "$dropped"; echo '@misc{last}'; } | expect_exit 0 title first last
   diff /dev/null dist/errors.txt
 done

@@ -9,11 +9,13 @@ table Marker | source: Str {
   spaced     | " % % "
 }
 
-table Delimiters | opener: Str | closer: Str {
-  braces         | `@book{`    | `}`
-  parentheses    | `@Book(`    | `)`
-  spaced         | `@ misc { ` | `}`
-  key_below      | "@misc\{\n" | `}`
+table Delimiters | opener: Str     | closer: Str {
+  braces         | `@book{`        | `}`
+  parentheses    | `@Book(`        | `)`
+  spaced         | `@ misc { `     | `}`
+  key_below      | "@misc\{\n"     | `}`
+  odd_key        | `@book{a%20#"`  | `}`
+  odd_key_below  | "@book(\n a%20" | `)`
 }
 
 // Several of these would be an entry or a mistake if they were read as text between entries.
@@ -25,6 +27,9 @@ table Value      | source: Str {
   joined         | `jan#" see @book{0}"`
   wrapped        | "\{see\n also @book\{0}}"
   wrapped_quoted | "\"see\n @emmy\""
+  percent_last   | "\{see\n% also @book\{0}}"
+  percent_inside | "\"see\n % b\n also @book\{0}\""
+  below_comment  | "\n% a \" or a \{\n \"see @book\{0}\""
 }
 
 // What follows an entry. It has to be read the same way whether or not that's commented out.
@@ -36,16 +41,22 @@ table Sequel    | source: Str {
   entry         | " a 5\" disk @misc\{beside}"
   mistake       | "\n@misc bad, year = 1}"
   all_commented | "\n% @book\{0, title = \"a\n% b\"} @book\{0}"
+  value_below   | "\n% @book\{0, title =\n%   \{a}}"
 }
 
-data Field { is_on_new_line: Bool, value: Value }
+table Gap  | source: Str {
+  space    | " "
+  new_line | "\n  "
+  comment  | "\n  % a \" or a \{\n  "
+}
+
+data Field { gap: Gap, value: Value }
 data Work { marker: Marker?, delimiters: Delimiters, fields: List<Field>, sequel: Sequel }
 
 fn Work.source(self, key: Int) -> Text {
   var text = "{@delimiters.opener}{key},"
   for at, field in @fields {
-    text.add(if field.is_on_new_line { "\n  " } else { " " })
-    text.add("note{at} = {field.value.source},")
+    text.add("{field.gap.source}note{at} = {field.value.source},")
   }
 
   "{text}\n{@delimiters.closer}"
