@@ -5,7 +5,7 @@ SPEC.md is a brief. Where it's silent, the format is BibTeX's.
 - Should the space after a TeX command's name end a word? It doesn't, so `\S IV` is one word and no numeral, and sentence case gives `\S Iv`. It keeps `\S~IV`.
 - Does rule 7 cover a first line with other text before its `@`, as in `%old: @book{k,`? That's taken for a plain comment, so a field beneath it breaks the entry above.
 - Should `%article{k,`, with `%` in place of its `@`, count as a commented-out first line? It doesn't, so a field beneath it breaks the entry above, which is at odds with rule 4.
-- Rule 7 fails in one known case. If a value is still open at the end of a commented-out first line, and the next line begins with `%`, the whole entry is taken to be commented out line by line. An `@book{kept}` later in that value, in the middle of a line with no `%`, then defines `kept` again. Should such a value be followed? An unclosed one in a comment would then hide the text below it.
+- Rules 4 and 7 can fail where it can't be told what's inside a value, if that value also has `@book{kept}` in the middle of a line, which then defines `kept` again. For rule 4, that takes a lost or stray quote or brace, or a lost `=` or `#` before a quote. For rule 7, it takes such a slip in a commented-out entry, or a second commented-out first line inside one. Should only an `@` that begins a line begin an entry, after a broken or commented-out one? That would close both, but lose an entry that shares a line with other text.
 
 ## Rules that must always hold
 1. Each key that I cite appears exactly once in the output, or else I'm told once that it's missing, broken or defined twice. No other work appears.
@@ -20,7 +20,7 @@ SPEC.md is a brief. Where it's silent, the format is BibTeX's.
 - A line that begins with `@type{` or `@type(` always begins an entry, even inside a value or an `@comment`.
 - After a mistake, reading also goes on at an `@type{` in the middle of a line, unless it's inside braces, a value in quotes after an `=` or a `#`, or a value that was left open. An entry that's hidden like that is missing.
 - Outside a value, `%` comments out the rest of its line. Other text between entries is ignored, but a word that begins with `@` is a mistake.
-- A commented-out first line begins with any run of `%` signs and blanks that has a `%`, and then `@type{` or `@type(`. Between entries, the fields beneath one are ignored, with no mistake, and an `@` in their values begins nothing unless it begins a line as `@type{` or `@type(`. Inside an entry that's still open, the line is a plain comment.
+- A commented-out first line begins with any run of `%` signs and blanks that has a `%`, and then `@type{` or `@type(`. Between entries, the fields beneath one are ignored, with no mistake, and an `@` in their values begins nothing unless it begins a line as `@type{` or `@type(`. A value that begins on the line is followed to its end, even through other comments. Inside an entry that's still open, the line is a plain comment.
 - As in BibTeX, `\{` and `\}` count as braces, and `\"` ends a value in quotes.
 - An entry is broken if it isn't UTF-8, if it gives one field two different values, or if a field follows its closing brace with no commented-out first line between them.
 - Types and field names are put in lower case. White space in a value is collapsed to single spaces, and trimmed.

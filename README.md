@@ -74,7 +74,7 @@ A check that fails is a panic, which bib.hpp turns into an exception.
 
 ## What's only tested
 - Parsing, expanding strings, recovering from mistakes, and which mistake and line a report gives. Generated files are compared with a plain model, and a sample of each kind of item is damaged at every byte.
-- That putting `%` before an entry's first line has the same effect as erasing the entry, if the one above it has closed. [NOTES.md](NOTES.md) has one known exception.
+- That putting `%` before an entry's first line has the same effect as erasing the entry, if the one above it has closed. [NOTES.md](NOTES.md) has the known exceptions.
 - That the bibliography reads back as the same records.
 - That works come in the order that they were first cited, with their keys spelled that way.
 - Which part of a name each word goes to, and which initials a style raises or lowers.

@@ -49,6 +49,7 @@ pub spec fn Entry.is_well_formed(self) -> Bool { is_entry_kind(@kind) and are_fi
 // `closer` is none if the type or the opening brace is missing.
 data Header { line: Int, kind: Text, closer: u8? }
 
+const openers = ascii_set("\{(")
 const braced_key_ends = ascii_set(" \t\r\n\u{c},=\{}")
 const parenthesized_key_ends = ascii_set(" \t\r\n\u{c},=\{})")
 const free_word_ends = ascii_set(" \t\r\n\u{c}%")
@@ -90,32 +91,56 @@ fn Source.read_section(edit self, take cursor: Cursor) {
 // an entry that's dropped, a value in quotes is skipped whole too.
 fn skip_free_word(edit cursor: Cursor, is_dropped: Bool) {
   loop {
-    if cursor.accept('{') {
-      _ = skip_past(edit cursor, '}')
-    } else if not (is_dropped and skip_value(edit cursor)) {
-      cursor.advance(1)
-    }
-
+    skip_piece(edit cursor, is_dropped)
     byte = cursor.rest.first() else return
     if free_word_ends.has(byte) or starts_with_header(cursor.rest) { return }
   }
 }
 
-// Skips the line, and the rest of any value that begins on it.
+// Skips the line, and the rest of any value that begins on it. If that ends on another line that's
+// commented out, the rest of that one is skipped in the same way.
 fn skip_commented_first_line(edit cursor: Cursor) {
-  var next_line = copy cursor
+  var next_line = copy cursor, is_in_comment = true
   next_line.skip_line()
+  skip_header_and_key(edit cursor)
+  loop {
+    while next_line.rest.size > cursor.rest.size {
+      is_in_comment = next_line.is_at('%')
+      next_line.skip_line()
+    }
 
-  // To follow a value into another comment would expose the rest of that comment.
-  if next_line.is_at('%') {
-    cursor = next_line
-    return
+    if not is_in_comment or cursor.rest.size == next_line.rest.size { return }
+    if cursor.is_at('%') { cursor.skip_line() } else { skip_piece(edit cursor, true) }
   }
+}
 
-  cursor.advance(cursor.rest.find_or_end('@'))
-  while cursor.rest.size > next_line.rest.size {
-    if skip_value(edit cursor) { continue }
-    if cursor.is_at('%') { cursor.skip_line() } else { cursor.advance(1) }
+// A % or a quote inside a key is just a part of it. Without a comma after it, the word may be text
+// that follows the entry, so it's left.
+fn skip_header_and_key(edit cursor: Cursor) {
+  opener = cursor.rest.find_in(openers) else panic("a header has an opening brace")
+  cursor.advance(opener + 1)
+
+  var ahead = cursor
+  skip_gap(edit ahead)
+  key_size = ahead.rest.find_in(braced_key_ends) else return
+  ahead.advance(key_size)
+  skip_gap(edit ahead)
+  if ahead.accept(',') { cursor = ahead }
+}
+
+// Skips white space and comments. If it looked past the next commented-out entry, a run of those
+// would take quadratic time.
+fn skip_gap(edit cursor: Cursor) {
+  cursor.skip_white_space()
+  while cursor.is_at('%') and not starts_with_commented_header(cursor.rest) { cursor.skip_line() }
+}
+
+// Steps over a braced group, a dropped entry's value, or else one byte.
+fn skip_piece(edit cursor: Cursor, is_dropped: Bool) {
+  if cursor.accept('{') {
+    _ = skip_past(edit cursor, '}')
+  } else if not (is_dropped and skip_value(edit cursor)) {
+    cursor.advance(1)
   }
 }
 
@@ -123,7 +148,7 @@ fn skip_commented_first_line(edit cursor: Cursor) {
 fn skip_value(edit cursor: Cursor) -> Bool {
   var ahead = cursor
   if not (ahead.accept('=') or ahead.accept('#')) { return false }
-  ahead.skip_blanks()
+  skip_gap(edit ahead)
   closer: u8 = if ahead.accept('{') { '}' } else if ahead.accept('"') { '"' } else { return false }
   _ = skip_past(edit ahead, closer)
   cursor = ahead

@@ -9,13 +9,13 @@ table Marker | source: Str {
   spaced     | " % % "
 }
 
-table Delimiters | opener: Str     | closer: Str {
-  braces         | `@book{`        | `}`
-  parentheses    | `@Book(`        | `)`
-  spaced         | `@ misc { `     | `}`
-  key_below      | "@misc\{\n"     | `}`
-  odd_key        | `@book{a%20#"`  | `}`
-  odd_key_below  | "@book(\n a%20" | `)`
+table Delimiters | opener: Str                  | closer: Str {
+  braces         | `@book{`                     | `}`
+  parentheses    | `@Book(`                     | `)`
+  spaced         | `@ misc { `                  | `}`
+  key_below      | "@misc\{\n"                  | `}`
+  odd_key        | `@book{a%20#"`               | `}`
+  odd_key_below  | "@book(\n% a comment\n a%20" | `)`
 }
 
 // Several of these would be an entry or a mistake if they were read as text between entries.
