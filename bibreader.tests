@@ -149,6 +149,13 @@ test "a quoted value of a broken entry defines nothing" {
   expect result.reports.map(report => report.message()) == ["ghost is missing"]
 }
 
+test "an entry that's closed before its journal is broken" {
+  rest = each(" journal = ann,", "}, year = 1995,")
+  text = [`@string{ann = "Annals"}`, `@article{k, title = {T},}`, rest, ` pages = 1}`].join("\n")
+  expect extract(text, ["k"], :as_written).reports.map(report => report.message())
+    == ["k is broken: line 2: the entry is closed before its last field"]
+}
+
 fn file_with_third_line(line: Str) -> Text {
   [`@book{kept, title = {New}}`, "", line, `  title = {Old},`, `}`].join("\n")
 }
