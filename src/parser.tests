@@ -106,7 +106,9 @@ test "comments and free text are skipped" {
 }
 
 test "free text after an entry isn't taken for a lost field" {
-  expect parse("@misc\{k}\n" + each("Algebra\n=======", "JAMS = the journal", ",")).mistakes == []
+  text =
+    each("Algebra\n=======", "JAMS = the journal", ",", "TODO = sort, later", "it = may do", "}}")
+  expect parse("@misc\{k}\n" + text).mistakes == []
   expect parse("@misc\{k,}\n year = 1}").mistakes == [Mistake { line: 1, fault: :closed_early }]
 }
 

@@ -97,3 +97,27 @@ test "it makes no difference what a broken entry's later values say" (
   expect result.records.map(record => record.key) == ["before", "beside", "after"]
   expect result == extract(above + botch.source + blanked + tail, keys, :as_written)
 }
+
+table Value | source: Str {
+  braced    | `{T}`
+  quoted    | `"T"`
+  number    | "1995"
+  string    | "s"
+  month     | "Jan"
+  joined    | `s # {T}`
+  commented | "% why\n s % and why not\n"
+}
+
+test "stray closers before a field never cost it silently" (first: Value, more: List<Value>) {
+  (opener, closer) = each((`{`, `}`), ("(", ")"))
+  var parts: List<Text> = ["@misc{opener}k"]
+  for at, value in [first] + more { parts.extend([",\n", "note{at} = {value.source}"]) }
+
+  for at in 1..parts.size {
+    for stray in [closer, closer + closer, " {closer}\n{closer} ", "{closer},{closer}"] {
+      entry = parts[..at].join("") + stray + parts[at..].join("") + closer
+      reports = extract(above + entry + below, ["k"], :as_written).reports
+      expect reports.map(report => report.reason) is [:broken(Mistake { fault: :closed_early, .. })]
+    }
+  }
+}
