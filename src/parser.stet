@@ -261,22 +261,34 @@ fn read_fields(edit cursor: Cursor, header: Header, strings: Strings) -> Fields 
   }
 
   // One closing brace too many would otherwise turn the remaining fields into a comment.
-  if starts_with_field(cursor.rest) { fail cursor.mistake(:closed_early) }
+  if starts_with_field(cursor.rest, closer, strings) { fail cursor.mistake(:closed_early) }
   fields
 }
 
 // Free text can have an = too, so this also wants a comma before the name, or a value after it.
 // A field beneath a commented-out first line doesn't count, since it belongs to that line's entry.
-fn starts_with_field(bytes: [u8]) -> Bool {
+fn starts_with_field(bytes: [u8], closer: u8, strings: Strings) -> Bool {
   var ahead = Cursor { rest: bytes, line: 1 }
-  has_comma = skip_commas(edit ahead)
+  var has_comma = skip_commas(edit ahead)
+  while ahead.accept(closer) {
+    if skip_commas(edit ahead) { has_comma = true }
+  }
+
   gap = bytes[..bytes.size - ahead.rest.size]
   if find_later_line(gap, starts_with_commented_header) is not none { return false }
   name_size = ahead.rest.find_in(name_ends) else return false
   ahead.advance(ahead.rest.skip(name_size, blanks))
   if name_size == 0 or not ahead.accept('=') { return false }
+  has_comma or starts_with_value(ahead, closer, strings)
+}
+
+// A bare word only counts if it names a string, and is followed as one in an entry would be.
+fn starts_with_value(take ahead: Cursor, closer: u8, strings: Strings) -> Bool {
   ahead.skip_blanks()
-  has_comma or ahead.rest.first() is some('{' | '"' | '0'..='9')
+  if ahead.rest.first() is some('{' | '"' | '0'..='9') { return true }
+  name = read_name(edit ahead) catch _ { return false }
+  ahead.skip_blanks()
+  strings.has(name) and (ahead.is_at(',') or ahead.is_at('#') or ahead.is_at(closer))
 }
 
 // Skips blanks and commas, and returns whether there was a comma.

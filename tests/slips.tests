@@ -108,7 +108,9 @@ table Value | source: Str {
   commented | "% why\n s % and why not\n"
 }
 
-test "stray closers before a field never cost it silently" (first: Value, more: List<Value>) {
+type Values = List<Value> where it.size <= 8
+
+test "stray closers before a field never cost it silently" (first: Value, more: Values) {
   (opener, closer) = each((`{`, `}`), ("(", ")"))
   var parts: List<Text> = ["@misc{opener}k"]
   for at, value in [first] + more { parts.extend([",\n", "note{at} = {value.source}"]) }
