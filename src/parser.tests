@@ -79,6 +79,11 @@ test "a mistake has the number of its own line" {
   expect source.mistakes == [Mistake { line: 5, fault: :missing_comma }]
 }
 
+test "a carriage return alone ends a line" {
+  expect parse("@misc\{a}\r\r@misc\{k, title}").mistakes
+    == [Mistake { line: 3, fault: :missing_equals("title") }]
+}
+
 test "an entry without a key defines nothing" {
   source = parse(each(`@misc{title = {a}}`, `@misc{, title = {a}}`, `@misc{}`))
   expect source == Source { mistakes: [Mistake { line: 1, fault: :missing_key }] }
