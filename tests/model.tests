@@ -144,3 +144,12 @@ test "a chain of parents agrees with the model" (works: [Work; 5]) {
 
   compare(items, Label.all)
 }
+
+test "the kind of line end makes no difference, even to a line's number" (items: List<Item>) {
+  text = items.map(item => item.source()).join("\n")
+  keys = Label.all.map(key => "{key}")
+  for line_end in ["\r\n", "\r"] {
+    expect extract(text.replace("\n", line_end), keys, :as_written)
+      == extract(text, keys, :as_written)
+  }
+}
