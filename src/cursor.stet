@@ -14,7 +14,10 @@ pub fn Cursor.mistake(self, take fault: Fault) -> Mistake { Mistake { line: @lin
 pub fn Cursor.advance(edit self, size: Int) {
   require 0 <= size <= @rest.size
 
-  @line += @rest[..size].count(byte => byte == '\n')
+  for at, byte in @rest[..size] {
+    if byte == '\n' or (byte == '\r' and @rest.get(at + 1) != '\n') { @line += 1 }
+  }
+
   @rest = @rest[size..]
 }
 
