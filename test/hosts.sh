@@ -14,7 +14,7 @@ expect_exit() {
   expected=$1
   shift
   status=0
-  dist/bibcite "$@" > dist/output.bib 2> dist/errors.txt || status=$?
+  timeout 30 dist/bibcite "$@" > dist/output.bib 2> dist/errors.txt || status=$?
   [ "$status" = "$expected" ] || { echo "bibcite $* exited with $status" >&2; exit 1; }
 }
 
@@ -47,6 +47,9 @@ repeat() { awk -v format="$1" 'BEGIN { for (i = 1; i <= 200000; i++) printf form
 for mistake in '@misc{%d, title = {{{a\n' '@misc{%d, title = "a ' '@misc(%d, title = "{ '; do
   { repeat "$mistake"; printf '\n@misc{last}'; } | expect_exit 0 title last
 done
+
+# So would this, if a key that isn't UTF-8 were scanned again from each @ inside it.
+{ repeat '@misc(%050d'; printf '\351\n@misc{last}'; } | expect_exit 0 title last
 
 # So would these, if each commented-out entry did.
 for dropped in '%%@misc{%d,\n title = "a @b"}\n' '%%@misc{%d, title = {{{a\n' '%%@misc(%d, a = "\nb\n' \
