@@ -45,6 +45,9 @@ pub fn Cursor.skip_line(edit self) {
 pub fn Cursor.read_text(edit self, size: Int) -> Text {
   require 0 <= size <= @rest.size
 
+  // Even a failure moves past all that it looked at, or recovery would scan those bytes again.
+  claim @rest.size == old @rest.size - size
+
   text: Text = @rest[..size].utf8() else fail @mistake(:not_utf8)
   @advance(size)
   text
