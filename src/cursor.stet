@@ -48,9 +48,9 @@ pub fn Cursor.read_text(edit self, size: Int) -> Text {
   // Even a failure moves past all that it looked at, or recovery would scan those bytes again.
   claim @rest.size == old @rest.size - size
 
-  text: Text = @rest[..size].utf8() else fail @mistake(:not_utf8)
+  bytes = @rest[..size]
   @advance(size)
-  text
+  bytes.utf8() else fail @mistake(:not_utf8)
 }
 
 pub fn Cursor.read_until(edit self, ends: AsciiSet) -> Text {
