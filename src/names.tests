@@ -27,6 +27,10 @@ test "a name is split into its parts" {
   expect parts_of(name) == [parts]
 }
 
+test "braces around an accent's letter don't hide a particle" {
+  expect parts_of("Thomas \{\\`\{a}} Kempis") == ["Thomas|\{\\`\{a}}|Kempis|"]
+}
+
 test "a list is split at the word 'and'" {
   expect parts_of("Hardy, G., AND Sandy Rand and Wright")
     == ["G.||Hardy|", "Sandy||Rand|", "||Wright|"]
