@@ -48,6 +48,18 @@ test "a list that can't be split is refused" {
   expect split(each("A and", "and A", "A and and B", ", A", "A and ,", "A, B, C, D")) is none
 }
 
+test "however an accent is written, its letter's case says whether a word is a particle" {
+  accent = each("`", "'", "^", `"`, "~", "=", ".", "u ", "v ", "H ", "c ")
+  for letter in ["e", "E", `\i`, `\O`] {
+    bare = "\\{accent}{letter}"
+    braced = "\\{accent.trim()}\{{letter}}"
+    for word in [bare, braced, "\{{bare}}", "\{{braced}}"] {
+      expected = if letter == letter.lower_ascii() { "Jo|{word}|Doe|" } else { "Jo {word}||Doe|" }
+      expect parts_of("Jo {word} Doe") == [expected]
+    }
+  }
+}
+
 table Word  | source: Str {
   plain     | "Emmy"
   initial   | "E."
