@@ -10,6 +10,7 @@ pub data Name { given: Text, particle: Text, family: Text, suffix: Text }
 pub data People { names: List<Name> = [], has_others: Bool = false }
 
 const accent_letters = ascii_set("bcdHkrtuv")
+const accent_signs = ascii_set("`'^\"~=.")
 const command_letters = ascii_set_where(c => c is 'a'..='z' | 'A'..='Z')
 
 // Whether each name in the list has a surname, and few enough commas to tell its parts apart.
@@ -189,7 +190,8 @@ fn is_lower_case(word: Str) -> Bool {
     if unicode.is_letter(c) { return unicode.is_lower(c) }
     if c == '{' and not rest.starts_with(`\`) { return false }
     if c == '\\' {
-      command = rest[..rest.skip(0, command_letters)]
+      is_sign = rest.get(0) is some(byte) and accent_signs.has(byte)
+      command = rest[..if is_sign { 1 } else { rest.skip(0, command_letters) }]
       if not is_letter_command(command) { rest = rest[command.size..].trim_prefix(`{`) }
     }
   }
