@@ -7,6 +7,7 @@ import ./protection { is_exposed, is_formula_text, is_in_braces, is_in_command, 
 
 pub spec fn is_styled(before: Str, after: Str, style: Style) -> Bool {
   keeps_protected(before.char_list(), after.char_list())
+    and keeps_formula_text(before.char_list(), after.char_list())
     and differs_only_in_case(before.char_list(), after.char_list())
     and keeps_symbols_and_numerals(before.char_list(), after.char_list())
     and match style {
@@ -43,6 +44,13 @@ spec fn keeps_protected(before: [Char], after: [Char]) -> Bool {
     if is_in_braces(before, at) or is_in_formula(before, at) or is_in_command(before, at) {
       after[at] == before[at]
     }
+  }
+}
+
+// This covers the whole of a title that has an unmatched mark.
+spec fn keeps_formula_text(before: [Char], after: [Char]) -> Bool {
+  after.size == before.size and every at, c in before {
+    if is_formula_text(before, at) { after[at] == c }
   }
 }
 
