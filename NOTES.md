@@ -2,10 +2,15 @@
 
 ## Open questions
 SPEC.md is a brief. Where it's silent, the format is BibTeX's.
-- Should the space after a TeX command's name end a word? It doesn't, so `\S IV` is one word and no numeral, and sentence case gives `\S Iv`. It keeps `\S~IV`.
+- Should a TeX command end a word, or its name be left out of the word's letters? Neither is so, so sentence case gives `\S Iv`, `iii\dots`, `part\,ii` and `c\textsuperscript{*}`, though it keeps `\S~IV`. Other punctuation ends no word either, so it gives `type a's` and `J.p. Serre`.
+- Should `\verb|…|` and signs such as `Ⅳ` be protected? They aren't, and a `$` in a `\verb` counts as a formula's.
 - Does rule 7 cover a first line with other text before its `@`, as in `%old: @book{k,`? That's taken for a plain comment, so a field beneath it breaks the entry above.
 - Should `%article{k,`, with `%` in place of its `@`, count as a commented-out first line? It doesn't, so a field beneath it breaks the entry above, which is at odds with rule 4.
 - Rules 4 and 7 can fail where it can't be told what's inside a value, if that value also has `@book{kept}` in the middle of a line, which then defines `kept` again. For rule 4, that takes a lost or stray quote or brace, or a lost `=` or `#` before a quote. For rule 7, it takes such a slip in a commented-out entry, or a second commented-out first line inside one. Should only an `@` that begins a line begin an entry, after a broken or commented-out one? That would close both, but lose an entry that shares a line with other text.
+- Should an entry be broken if other text follows its closing brace? It isn't, so a stray `}` inside a value, as in `year = 19}95,` or `{a}} # {b},`, can cut the entry short with no report.
+- Should `@book{Serre 1973,` count as a broken definition of `Serre`? It does, as a comma may have been lost there, so a sound `Serre` is then defined twice, which is at odds with rule 4.
+- Should a cited key that isn't UTF-8 be reported as missing, as rule 1 says? The whole call is refused, by an exception that doesn't name the key.
+- Should the space after a command that prints a letter end a word of a name? It does, as in BibTeX, so the surname of `A. S\o rensen` is `rensen`. If it didn't, `Micha\l Kowalski` would be one word.
 
 ## Rules that must always hold
 1. Each key that I cite appears exactly once in the output, or else I'm told once that it's missing, broken or defined twice. No other work appears.

@@ -39,7 +39,7 @@ int main() {
   std::cout << result.bibliography;
 }
 ```
-To read several files, join their texts with a line break between them. A 50 MB file of 200,000 entries takes about half a second and 360 MB. Strings that are defined from each other can grow exponentially, so pass `extract` a memory limit for a file that you don't trust.
+To read several files, join their texts with a line break between them. A 50 MB file of 200,000 entries takes up to a second and 360 MB. Each cited work follows its own chain of crossrefs, so citing every link of a chain of 4,000 takes two seconds. Strings that are defined from each other can grow exponentially, so pass `extract` a memory limit for a file that you don't trust.
 
 ## Limits of recapitalizing
 - A title can't always settle whether an A is the article, so neither style lowers a capital A that stands alone. `Type A` keeps its A, and so does `On A Theorem`. A formula's letters don't count, so `A$_n$` and `C$^\ast$` are kept too.
