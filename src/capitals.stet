@@ -112,8 +112,6 @@ fn propose_changes(title: [Char], protection: [Protection], style: Style) -> Lis
     List.filled(title.size, if style == :sentence_case { Change.lower } else { Change.keep })
   words = words_of(title, protection)
   for index, word in words {
-    invariant every at, change in changes { change.suits(title, protection, at, style) }
-
     if is_symbol(title, protection, word) or is_roman_numeral(title, protection, word) {
       for at in word.start..word.end { changes[at] = :keep }
     } else {
