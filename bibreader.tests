@@ -156,6 +156,51 @@ test "an entry that's closed before its journal is broken" {
     == ["k is broken: line 2: the entry is closed before its last field"]
 }
 
+test "stray braces that cut an entry short break it" {
+  text = each(
+    [
+      `@book{a, title = {On $\mathbb{Z}}}$ actions}, year = 1999}`,
+      `@book{b,`,
+      `  year = 19}95,`,
+      `  title = {B}`,
+      `}`,
+    ].join("\n"),
+    [
+      `@book{a, title = {On Banach}}`,
+      `  spaces}, year = 1999}`,
+      `@book{b, note = {x}} # {y}}`,
+    ].join("\n"),
+  )
+
+  result = extract(text + "\n" + `@book{c, title = {C}}`, ["a", "b", "c"], :as_written)
+  expect result.records.map(record => record.key) == ["c"]
+  expect result.reports.map(report => report.message()) == [
+    "a is broken: line 1: the entry is closed before its last field",
+    "b is broken: line 3: the entry is closed before its last field",
+  ]
+}
+
+test "a stray brace that lets a value's parenthesis close the entry breaks it" {
+  text = `@book(k, title = {On f(x})}` + each(")", ", year = 1999)", ` # " and g")`)
+  expect extract(text, ["k"], :as_written).reports.map(report => report.message())
+    == ["k is broken: line 1: the entry is closed before its last field"]
+}
+
+test "other text between entries is harmless" {
+  text = [
+    `@book{a, title = {A}} read this {twice}`,
+    `@book{b, title = {B}}},`,
+    `article{old, title = {Old}}`,
+    `% a stray } in a comment`,
+    `@book{c, title = {C}}`,
+  ].join("\n")
+
+  result = extract(text, ["a", "b", "c", "old"], :as_written)
+  expect result.records.map(record => record.key) == ["a", "b", "c"]
+  expect result.reports.map(report => report.message()) == ["old is missing"]
+  expect result.mistakes == []
+}
+
 fn file_with_third_line(line: Str) -> Text {
   [`@book{kept, title = {New}}`, "", line, `  title = {Old},`, `}`].join("\n")
 }
