@@ -1,0 +1,91 @@
+// A closing brace too many is reported if it may have cost an entry anything, and only then.
+
+import /bibreader { extract }
+import /src/mistakes { Mistake }
+
+table Delimiters | opener: Str | closer: Str {
+  braces         | `{`         | `}`
+  parentheses    | "("         | ")"
+}
+
+// None of these is one of the exceptions to rule 8 in NOTES.md.
+table Value | source: Str {
+  braced    | `{On $\mathbb{Z}$ actions}`
+  bracketed | `{f(g(x)) or h(y)}`
+  wrapped   | "\{see\n also @book\{other}, or not}"
+  quoted    | `"50% by @emmy in {@book{other}}"`
+  number    | "1995"
+  string    | "ss"
+  joined    | `s # {f(x)} # " @emmy" # 12`
+}
+
+table Gap  | source: Str {
+  space    | ", "
+  new_line | ",\n  "
+  leading  | "\n, "
+  comment  | ", % a \" or a \{ by @emmy\n"
+  old_key  | ", %@book\{old,\n"
+}
+
+type Fields = List<(Gap, Value)> where it.size <= 4
+
+test "a stray brace in a value costs nothing, or else is reported" (
+  delimiters: Delimiters,
+  fields: Fields,
+) {
+  var text = `@string{s = "S"} @string{ss = "SS"} @book` + delimiters.opener + "k"
+  var places = List<Int>()
+  for at, (gap, value) in fields {
+    text.add("{gap.source}note{at} = ")
+    for offset in 1..value.source.size { places.push(text.size + offset) }
+    text.add(value.source)
+  }
+
+  text.add(delimiters.closer)
+  intact = extract(text, ["k"], :as_written).records
+  expect intact[0].fields.size == fields.size
+  for at in places {
+    result = extract(text[..at] + `}` + text[at..], ["k"], :as_written)
+    expect result.records == intact or result.reports.map(report => report.reason) is [:broken(_)]
+  }
+}
+
+// What a piece of the text after an entry counts as. Nothing after an `end` belongs to that text.
+type Role = nothing | text | brace | end
+
+table Piece     | source: Str                 | role: Role {
+  comma         | ","                         | :nothing
+  new_line      | "\n"                        | :nothing
+  comment       | "% a } or a \{ by @emmy\n"  | :nothing
+  late_header   | ", %@book\{old,\n"          | :nothing
+  labeled       | "\n%old: @book\{old,\n"     | :nothing
+  word          | "(see)"                     | :text
+  address       | "emmy@example.org"          | :text
+  inches        | `5"`                        | :text
+  group         | `{50% by @emmy @book{x}}`   | :text
+  wrapped_group | "\{a\n%@book\{old,}\n}"     | :text
+  quoted        | `# "50% by @emmy @book{x}"` | :text
+  brace         | `}`                         | :brace
+  entry         | `,@comment{x}`              | :end
+  handle        | " @comment "                | :end
+  first_line    | "\n %@book\{old,\n"         | :end
+}
+
+type Pieces = List<Piece> where it.size <= 8
+
+test "a note breaks the entry above it just if it closes a brace after some text" (
+  delimiters: Delimiters,
+  pieces: Pieces,
+) {
+  roles = pieces.map(piece => piece.role)
+  own = roles[..roles.find(:end) else roles.size]
+  is_broken = own.find(:text) is some(at) and own[at..].has(:brace)
+
+  entry = "@book{delimiters.opener}k,\n year = 1{delimiters.closer}"
+  for gap in ["", " "] {
+    result = extract(entry + pieces.map(piece => piece.source).join(gap), ["k"], :as_written)
+    expect result.records.is_empty() == is_broken
+    expect result.mistakes
+      == if is_broken { [Mistake { line: 2, fault: :closed_early }] } else { [] }
+  }
+}
