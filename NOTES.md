@@ -7,7 +7,8 @@ SPEC.md is a brief. Where it's silent, the format is BibTeX's.
 - Does rule 7 cover a first line with other text before its `@`, as in `%old: @book{k,`? That's taken for a plain comment, so a field beneath it breaks the entry above.
 - Should `%article{k,`, with `%` in place of its `@`, count as a commented-out first line? It doesn't, so a field beneath it breaks the entry above, which is at odds with rule 4.
 - Rules 4 and 7 can fail where it can't be told what's inside a value, if that value also has `@book{kept}` in the middle of a line, which then defines `kept` again. For rule 4, that takes a lost or stray quote or brace, or a lost `=` or `#` before a quote. For rule 7, it takes such a slip in a commented-out entry, or a second commented-out first line inside one. Should only an `@` that begins a line begin an entry, after a broken or commented-out one? That would close both, but lose an entry that shares a line with other text.
-- Should an entry be broken if other text follows its closing brace? It isn't, so a stray `}` inside a value, as in `year = 19}95,` or `{a}} # {b},`, can cut the entry short with no report.
+- Are rule 8's exceptions acceptable? It was asked for with none, but each leaves a text that other rules call sound. The likeliest is `url = {a}%20b}` as a last field, above the entry's closing brace. Counting a `}` in a comment inside an entry would catch that, but would break an entry whose `title = {Short}%: and long}` was meant.
+- Should a stray `}` after an `@string` or a `@preamble` break it, as it does an entry? It doesn't, so `@string{y = 19}95}` defines `y` as 19 with no report. If it did, a note with such a brace would cost every entry that uses the string.
 - Should `@book{Serre 1973,` count as a broken definition of `Serre`? It does, as a comma may have been lost there, so a sound `Serre` is then defined twice, which is at odds with rule 4.
 - Should a cited key that isn't UTF-8 be reported as missing, as rule 1 says? The whole call is refused, by an exception that doesn't name the key.
 - Should the space after a command that prints a letter end a word of a name? It does, as in BibTeX, so the surname of `A. S\o rensen` is `rensen`. If it didn't, `Micha\l Kowalski` would be one word.
@@ -20,6 +21,9 @@ SPEC.md is a brief. Where it's silent, the format is BibTeX's.
 5. The file that I send to the journal stands alone. It needs no abbreviation or parent from my big file, and reading it gives the same records.
 6. Recapitalizing never lowers a word of one letter, and never changes a Roman numeral, as README.md defines it.
 7. Putting `%` before an entry's first line never breaks the sound entry above it, unless that one inherits from it.
+8. One stray `}` inside a value of a sound entry never shortens that value or drops a later field without a report, except where:
+   - the part that's cut off reads as commas, whole fields or a `%` comment, as in a last field `note = {a},}`, `note = {a}, n = 2}` or `url = {a}%20b}`
+   - a commented-out first line, or an `@` that the brace exposed, comes before the `}` that would show the mistake.
 
 ## Other rules
 - A line that begins with `@type{` or `@type(` always begins an entry, even inside a value or an `@comment`.
@@ -28,6 +32,8 @@ SPEC.md is a brief. Where it's silent, the format is BibTeX's.
 - A commented-out first line begins with any run of `%` signs and blanks that has a `%`, and then `@type{` or `@type(`. Between entries, the fields beneath one are ignored, with no mistake, and an `@` in their values begins nothing unless it begins a line as `@type{` or `@type(`. A value that begins on the line is followed to its end, even through other comments. Inside an entry that's still open, the line is a plain comment.
 - As in BibTeX, `\{` and `\}` count as braces, and `\"` ends a value in quotes.
 - An entry is broken if it isn't UTF-8, if it gives one field two different values, or if a field follows its closing brace with no commented-out first line between them. Such a field is a name and an `=`, with a comma before them or a value after them, and only comments, commas and more closing braces may come first.
+- An entry is also broken, on the line where it closed, if the text after it has a `}` that it didn't open, after anything but blanks, commas and closing braces. That text runs to the next `@type{` or `@type(`, word that begins with `@`, or commented-out first line, and leaves out `%` comments. Braces and quoted values hide a `%` or an `@` in it, as they do after a mistake.
+- An entry in parentheses is broken too if such a `}` comes first and a `)` or a `#` next, as in `@book(k, title = {f(x})})`, since rule 8 needs that.
 - Types and field names are put in lower case. White space in a value is collapsed to single spaces, and trimmed.
 - An entry uses the latest `@string` of that name above it, ignoring case, and is broken if there's none or that one is broken. `jan` to `dec` start out as the months' English names.
 - Keys ignore ASCII case, as in BibTeX. The output spells a key as it was first cited, and lists works in that order. `*` is a key like any other.

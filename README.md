@@ -41,6 +41,9 @@ int main() {
 ```
 To read several files, join their texts with a line break between them. A 50 MB file of 200,000 entries takes up to a second and 360 MB. Each cited work follows its own chain of crossrefs, so citing every link of a chain of 4,000 takes two seconds. Strings that are defined from each other can grow exponentially, so pass `extract` a memory limit for a file that you don't trust.
 
+## Limits of reading
+- A note between entries that has a `}` which it didn't open, as in `see page 5}`, breaks the entry above it, since it looks like the rest of that entry. Put `%` before the note.
+
 ## Limits of recapitalizing
 - A title can't always settle whether an A is the article, so neither style lowers a capital A that stands alone. `Type A` keeps its A, and so does `On A Theorem`. A formula's letters don't count, so `A$_n$` and `C$^\ast$` are kept too.
 - A Roman numeral is a word whose letters, apart from any in a formula, are all among the capitals I, V and X, or all among the small i, v and x. Both styles leave one as written, wherever it stands, as with `XIV`, `ii` and `III$_\lambda$`. `MIX`, `XL` and `Xi` are ordinary words, so write `{XL}` to keep that numeral.

@@ -36,9 +36,11 @@ pub fn Cursor.skip_blanks(edit self) {
 
 pub fn Cursor.skip_white_space(edit self) { @advance(@rest.skip(0, blanks)) }
 
+pub fn Cursor.skip_to_line_end(edit self) { @advance(@rest.find_in(line_ends) else @rest.size) }
+
 // Skips the rest of the line, and the white space after it.
 pub fn Cursor.skip_line(edit self) {
-  @advance(@rest.find_in(line_ends) else @rest.size)
+  @skip_to_line_end()
   @skip_white_space()
 }
 

@@ -1,6 +1,6 @@
 // Reads the entries of a bibliography, and goes on at the next one after a mistake.
 
-import ./cursor { Cursor, blanks }
+import ./cursor { Cursor, blanks, line_ends }
 import ./mistakes { Fault, Mistake }
 import ./sections {
   find_later_line, kind_letters, next_section, starts_with_commented_header, starts_with_header,
@@ -260,9 +260,38 @@ fn read_fields(edit cursor: Cursor, header: Header, strings: Strings) -> Fields 
     read_field(edit cursor, edit fields, strings)
   }
 
-  // One closing brace too many would otherwise turn the remaining fields into a comment.
-  if starts_with_field(cursor.rest, closer, strings) { fail cursor.mistake(:closed_early) }
+  // One closing brace too many would otherwise turn the rest of the entry into a comment.
+  if starts_with_field(cursor.rest, closer, strings) or has_stray_brace(cursor.rest, closer) {
+    fail cursor.mistake(:closed_early)
+  }
+
   fields
+}
+
+// Whether the text between an entry and the next item closes a brace that it didn't open, after
+// something that may have been cut off from the entry. It's read as a broken entry's rest would be.
+fn has_stray_brace(bytes: [u8], closer: u8) -> Bool {
+  var ahead = Cursor { rest: bytes, line: 1 }, has_text = false, has_brace = false
+  loop {
+    gap = ahead.rest[..ahead.rest.skip(0, blanks)]
+    begins_word = not gap.is_empty() or ahead.rest.size == bytes.size
+    begins_line = gap.find_in(line_ends) is not none
+    ahead.advance(gap.size)
+    byte = ahead.rest.first() else return false
+    match byte {
+      '@' if begins_word or starts_with_header(ahead.rest) => return false
+      '%' if begins_line and starts_with_commented_header(ahead.rest) => return false
+      '%' | ',' => {}
+      '}' if has_text => return true
+      '}' => has_brace = true
+
+      // In @book(k, title = {f(x})}), it's the value's own ) that closed the entry.
+      ')' | '#' if closer == ')' and has_brace and not has_text => return true
+      else => has_text = true
+    }
+
+    if byte == '%' { ahead.skip_to_line_end() } else { skip_piece(edit ahead, true) }
+  }
 }
 
 // Free text can have an = too, so this also wants a comma before the name, or a value after it.
@@ -270,7 +299,7 @@ fn read_fields(edit cursor: Cursor, header: Header, strings: Strings) -> Fields 
 fn starts_with_field(bytes: [u8], closer: u8, strings: Strings) -> Bool {
   var ahead = Cursor { rest: bytes, line: 1 }
   var has_comma = skip_commas(edit ahead)
-  while ahead.accept(closer) {
+  while ahead.accept(closer) or ahead.accept('}') {
     if skip_commas(edit ahead) { has_comma = true }
   }
 
