@@ -3,7 +3,8 @@
 import ./cursor { Cursor, blanks, line_ends }
 import ./mistakes { Fault, Mistake }
 import ./sections {
-  find_later_line, kind_letters, next_section, starts_with_commented_header, starts_with_header,
+  find_header, find_later_line, kind_letters, next_section, starts_with_commented_header,
+  starts_with_header,
 }
 import ./values {
   Strings, are_balanced, collapse_spaces, name_ends, read_name, read_value, skip_past,
@@ -65,13 +66,14 @@ pub fn parse(text: [u8]) -> Source {
 fn Source.read_section(edit self, take cursor: Cursor) {
   claim if (old self).is_well_formed() { @is_well_formed() }
 
-  var is_dropped = false  // Whether the latest item was broken or commented out.
+  var is_dropped = false               // Whether the latest item was broken or commented out.
+  var unseen: Size = cursor.rest.size  // How much lies beyond every search for a stray brace.
   loop {
     cursor.skip_white_space()
     if cursor.rest.is_empty() { return }
     if cursor.accept('@') {
       is_dropped = false
-      @read_item(edit cursor) catch mistake {
+      @read_item(edit cursor, edit unseen) catch mistake {
         is_dropped = true
         @mistakes.push(mistake)
       }
@@ -156,7 +158,7 @@ fn skip_value(edit cursor: Cursor) -> Bool {
 }
 
 // Reads what follows an @.
-fn Source.read_item(edit self, edit cursor: Cursor) {
+fn Source.read_item(edit self, edit cursor: Cursor, edit unseen: Size) {
   claim if (old self).is_well_formed() { @is_well_formed() }
 
   header = read_header(edit cursor)
@@ -164,7 +166,7 @@ fn Source.read_item(edit self, edit cursor: Cursor) {
     "comment" => skip_comment(edit cursor, header)
     "string" => @read_string(edit cursor, header)
     "preamble" => @preambles.push(collapse_spaces(read_last_value(edit cursor, header, @strings)))
-    else => @read_definition(edit cursor, header)
+    else => @read_definition(edit cursor, header, edit unseen)
   }
 }
 
@@ -215,13 +217,13 @@ fn read_last_value(edit cursor: Cursor, header: Header, strings: Strings) -> Tex
 
 // Once its key is known, an entry with a mistake is still recorded, so that a citation of it is
 // reported as broken and not as missing.
-fn Source.read_definition(edit self, edit cursor: Cursor, header: Header) {
+fn Source.read_definition(edit self, edit cursor: Cursor, header: Header, edit unseen: Size) {
   proved require header.closer is none or is_entry_kind(header.kind)
 
   claim if (old self).is_well_formed() { @is_well_formed() }
 
   key = read_key(edit cursor, header)
-  fields = read_fields(edit cursor, header, @strings) catch mistake {
+  fields = read_fields(edit cursor, header, @strings, edit unseen) catch mistake {
     @definitions.push(Definition { key, line: header.line, body: :broken(mistake) })
     fail mistake
   }
@@ -246,7 +248,7 @@ fn read_key(edit cursor: Cursor, header: Header) -> Text {
   key
 }
 
-fn read_fields(edit cursor: Cursor, header: Header, strings: Strings) -> Fields {
+fn read_fields(edit cursor: Cursor, header: Header, strings: Strings, edit unseen: Size) -> Fields {
   claim if succeeds and are_balanced(strings) { are_fields(result) }
   claim if header.closer is none { fails }
 
@@ -261,20 +263,32 @@ fn read_fields(edit cursor: Cursor, header: Header, strings: Strings) -> Fields 
   }
 
   // One closing brace too many would otherwise turn the rest of the entry into a comment.
-  if starts_with_field(cursor.rest, closer, strings) or has_stray_brace(cursor.rest, closer) {
+  if starts_with_field(cursor.rest, closer, strings)
+      or has_stray_brace(cursor.rest, closer, edit unseen) {
     fail cursor.mistake(:closed_early)
   }
 
   fields
 }
 
-// Whether the text between an entry and the next item closes a brace that it didn't open, after
-// something that may have been cut off from the entry. It's read as a broken entry's rest would be.
-fn has_stray_brace(bytes: [u8], closer: u8) -> Bool {
-  var ahead = Cursor { rest: bytes, line: 1 }, has_text = false, has_brace = false
+// Quotes in a note hide an entry from this search, but the entry is still read. Its own search
+// stops at any header, or a run of such entries would take quadratic time.
+fn has_stray_brace(bytes: [u8], closer: u8, edit unseen: Size) -> Bool {
+  size = if bytes.size > unseen { find_header(bytes) else bytes.size } else { bytes.size }
+  var ahead = Cursor { rest: bytes[..size], line: 1 }
+  is_found = skip_to_stray_brace(edit ahead, closer)
+  unseen = min(unseen, bytes.size - size + ahead.rest.size)
+  is_found
+}
+
+// Looks, as far as the next item, for a brace that closes nothing and follows text that may have
+// been cut off from an entry. That text is read as the rest of a broken entry would be.
+fn skip_to_stray_brace(edit ahead: Cursor, closer: u8) -> Bool {
+  size = ahead.rest.size
+  var has_text = false, has_brace = false
   loop {
     gap = ahead.rest[..ahead.rest.skip(0, blanks)]
-    begins_word = not gap.is_empty() or ahead.rest.size == bytes.size
+    begins_word = not gap.is_empty() or ahead.rest.size == size
     begins_line = gap.find_in(line_ends) is not none
     ahead.advance(gap.size)
     byte = ahead.rest.first() else return false

@@ -117,6 +117,11 @@ test "free text after an entry isn't taken for a lost field" {
   expect parse("@misc\{k,}\n year = 1}").mistakes == [Mistake { line: 1, fault: :closed_early }]
 }
 
+test "an entry inside a note's quotes is read, and a stray brace breaks it" {
+  text = `@misc{a} see # "% {` + "\n" + `also @misc{b} @misc{c, year = 19}95} @misc{d}`
+  expect parse(text).sound_keys() == ["a", "b", "d"]
+}
+
 test "strings are expanded and joined, whatever the case of their names" {
   strings = `@String{AMS = "Amer. Math. Soc."} @string(j = {J. }) @string{jams = J # ams,}`
   expect title_of(strings + `@misc{k, title = Jams # { } # 7}`) == "J. Amer. Math. Soc. 7"

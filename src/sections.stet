@@ -14,6 +14,14 @@ pub fn starts_with_header(bytes: [u8]) -> Bool {
   kind_end > kind_start and bytes.get(bytes.skip(kind_end, blanks)) is some('{' | '(')
 }
 
+pub fn find_header(bytes: [u8]) -> Size? {
+  for at in 0..bytes.size {
+    if starts_with_header(bytes[at..]) { return at }
+  }
+
+  none
+}
+
 pub fn starts_with_commented_header(bytes: [u8]) -> Bool {
   bytes.starts_with("%") and starts_with_header(bytes[bytes.skip(0, comment_marks)..])
 }

@@ -51,6 +51,11 @@ done
 # So would this, if a key that isn't UTF-8 were scanned again from each @ inside it.
 { repeat '@misc(%050d'; printf '\351\n@misc{last}'; } | expect_exit 0 title last
 
+# So would these, if each entry's search for a stray brace passed over all the later ones.
+for entry in '@misc{%d} " =" ' 'x @misc{%d} ="%% {\n' '@misc{%d} %%@a\n{k, '; do
+  repeat "$entry" | expect_exit 0 title 1 200000
+done
+
 # So would these, if each commented-out entry did.
 for dropped in '%%@misc{%d,\n title = "a @b"}\n' '%%@misc{%d, title = {{{a\n' '%%@misc(%d, a = "\nb\n' \
   '%%@misc{%d, title =\n' '%%@misc{%d, a = {\n%%}, b = {\n%%}}\n'; do
