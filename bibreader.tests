@@ -213,6 +213,24 @@ test "commenting out an entry's first line keeps the entry above it" {
   expect result.mistakes == []
 }
 
+test "a % in place of an entry's @ keeps the entry above it" {
+  text = [
+    `@book{a, title = {A}}`,
+    `%article{k,`,
+    `  title = {K},`,
+    `}`,
+    `@book{b, title = {B}},`,
+    `% see (Serre, 1973)`,
+    `  year = 1999}`,
+  ].join("\n")
+
+  result = extract(text, ["a", "k", "b"], :as_written)
+  expect result.reports.map(report => report.message())
+    == ["k is missing", "b is broken: line 5: the entry is closed before its last field"]
+  expect result.mistakes == [Mistake { line: 5, fault: :closed_early }]
+  expect fields_of("a", [text]) == ["title=A"]
+}
+
 test "a value that begins on a commented-out first line defines nothing" {
   dropped = each(
     [`%@book{dropped, note = {a`, `% b`, `see @book{kept}}}`],
@@ -227,6 +245,8 @@ test "a value that begins on a commented-out first line defines nothing" {
 test "a field beneath any other comment breaks the entry above it" {
   text = each(
     file_with_third_line(each("% an old title", `% see @book{dropped,`, "%@book", `%@{dropped,`)),
+    file_with_third_line(each(`%book {k,`, `%book(k,`, `%{k,`, `%book{,`, `%book{k`, `%book{a b,`)),
+    file_with_third_line(each("%book\{\n%k,", `%book{%k,`, `% \cite{a,`, `%old: @book{k,`)),
     [`@book{kept, title = {New}} %@book{dropped,`, `title = {Old}}`].join("\n"),
     [`@book{kept, title = {New}}`, "year = 1,", `%@book{dropped,`, `title = {Old}}`].join("\n"),
   )
