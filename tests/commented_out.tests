@@ -79,3 +79,42 @@ test "commenting out any entries is the same as erasing them" (works: List<Work>
       == extract(erased.replace("\n", line_end), keys, :as_written)
   }
 }
+
+// These make sound, broken, open and commented-out entries around the line that's disabled.
+const scraps: List<Text> = [
+  `@book{a, year = 1}`,
+  `@book{b,`,
+  `%@book{c,`,
+  ` note = `,
+  `{`,
+  `}`,
+  `"`,
+  "%",
+  ",",
+  "1",
+  " ",
+  "\n",
+  "\r",
+  `see @book{d}`,
+]
+
+type Scrap = Int where 0 <= it < scraps.size
+type Scraps = List<Scrap> where it.size <= 8
+
+test "a % over an entry's @ is the same as one before it" (
+  above: Scraps,
+  marker: Marker,
+  below: Scraps,
+) {
+  head = `@book{first}` + above.map(scrap => scraps[scrap]).join("") + "\n" + marker.source
+  tail = below.map(scrap => scraps[scrap]).join("") + "\n pages = 1}"
+  keys: List<Text> = ["first", "a", "b", "c", "d", "k"]
+  for line in [`book{k,`, "Tech-Report\{ k\t,", `misc{a%20#"(@é),`, `string{k,`] {
+    over = extract("{head}{line}{tail}", keys, :as_written)
+    before = extract("{head}@{line}{tail}", keys, :as_written)
+    expect over.reports == before.reports and over.mistakes == before.mistakes
+
+    // Inside a value, the line is just a part of its text.
+    expect over.bibliography.replace("@", "") == before.bibliography.replace("@", "")
+  }
+}

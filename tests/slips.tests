@@ -22,16 +22,7 @@ const stray_bytes: List<u8> = [
 fn check_neighbors(damaged: [u8]) {
   keys: List<Text> = ["before", "after"]
   intact = extract(above + below, keys, :as_written).records
-  result = extract(concat([above, damaged, below]), keys, :as_written)
-
-  // With a % in place of its @, a first line is a plain comment. By the rule in NOTES.md, the
-  // fields beneath it then count against the entry above.
-  if damaged.starts_with("%article\{") {
-    expect result.records == intact[1..]
-    expect result.reports[0].reason == :broken(Mistake { line: 1, fault: :closed_early })
-  } else {
-    expect result.records == intact
-  }
+  expect extract(concat([above, damaged, below]), keys, :as_written).records == intact
 }
 
 test "a byte is lost, added or mistyped" {
