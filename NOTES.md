@@ -5,7 +5,6 @@ SPEC.md is a brief. Where it's silent, the format is BibTeX's.
 - Should a TeX command end a word, or its name be left out of the word's letters? Neither is so, so sentence case gives `\S Iv`, `iii\dots`, `part\,ii` and `c\textsuperscript{*}`, though it keeps `\S~IV`. Other punctuation ends no word either, so it gives `type a's` and `J.p. Serre`.
 - Should `\verb|…|` and signs such as `Ⅳ` be protected? They aren't, and a `$` in a `\verb` counts as a formula's.
 - Does rule 7 cover a first line with other text before its `@`, as in `%old: @book{k,`? That's taken for a plain comment, so a field beneath it breaks the entry above.
-- Should `%article{k,`, with `%` in place of its `@`, count as a commented-out first line? It doesn't, so a field beneath it breaks the entry above, which is at odds with rule 4.
 - Rules 4 and 7 can fail where it can't be told what's inside a value, if that value also has `@book{kept}` in the middle of a line, which then defines `kept` again. For rule 4, that takes a lost or stray quote or brace, or a lost `=` or `#` before a quote. For rule 7, it takes such a slip in a commented-out entry, or a second commented-out first line inside one. Should only an `@` that begins a line begin an entry, after a broken or commented-out one? That would close both, but lose an entry that shares a line with other text.
 - Are rule 8's exceptions acceptable? It was asked for with none, but each leaves a text that other rules call sound. The likeliest is `url = {a}%20b}` as a last field, above the entry's closing brace. Counting a `}` in a comment inside an entry would catch that, but would break an entry whose `title = {Short}%: and long}` was meant.
 - Should a stray `}` after an `@string` or a `@preamble` break it, as it does an entry? It doesn't, so `@string{y = 19}95}` defines `y` as 19 with no report. If it did, a note with such a brace would cost every entry that uses the string.
@@ -29,7 +28,7 @@ SPEC.md is a brief. Where it's silent, the format is BibTeX's.
 - A line that begins with `@type{` or `@type(` always begins an entry, even inside a value or an `@comment`.
 - After a mistake, reading also goes on at an `@type{` in the middle of a line, unless it's inside braces, a value in quotes after an `=` or a `#`, or a value that was left open. An entry that's hidden like that is missing.
 - Outside a value, `%` comments out the rest of its line. Other text between entries is ignored, but a word that begins with `@` is a mistake.
-- A commented-out first line begins with any run of `%` signs and blanks that has a `%`, and then `@type{` or `@type(`. Between entries, the fields beneath one are ignored, with no mistake, and an `@` in their values begins nothing unless it begins a line as `@type{` or `@type(`. A value that begins on the line is followed to its end, even through other comments. Inside an entry that's still open, the line is a plain comment.
+- A commented-out first line begins with any run of `%` signs and blanks that has a `%`, and then `@type{`, `@type(` or `type{key,`. In that last form the `{` directly follows the type, blanks may surround the key, and all of it is on the one line. Between entries, the fields beneath one are ignored, with no mistake, and an `@` in their values begins nothing unless it begins a line as `@type{` or `@type(`. A value that begins on the line is followed to its end, even through other comments. Inside an entry that's still open, the line is a plain comment.
 - As in BibTeX, `\{` and `\}` count as braces, and `\"` ends a value in quotes.
 - An entry is broken if it isn't UTF-8, if it gives one field two different values, or if a field follows its closing brace with no commented-out first line between them. Such a field is a name and an `=`, with a comma before them or a value after them, and only comments, commas and more closing braces may come first.
 - An entry is also broken, on the line where it closed, if the text after it has a `}` that it didn't open, after anything but blanks, commas and closing braces. That text runs to the next `@type{` or `@type(`, word that begins with `@`, or commented-out first line, and leaves out `%` comments. Braces and quoted values hide a `%` or an `@` in it, as they do after a mistake. But if they hid the entry itself from an earlier one, its text ends at any `@type{` or `@type(`.

@@ -3,8 +3,8 @@
 import ./cursor { Cursor, blanks, line_ends }
 import ./mistakes { Fault, Mistake }
 import ./sections {
-  find_header, find_later_line, kind_letters, next_section, starts_with_commented_header,
-  starts_with_header,
+  braced_key_ends, find_header, find_later_line, kind_letters, next_section,
+  starts_with_commented_header, starts_with_header,
 }
 import ./values {
   Strings, are_balanced, collapse_spaces, name_ends, read_name, read_value, skip_past,
@@ -51,7 +51,6 @@ pub spec fn Entry.is_well_formed(self) -> Bool { is_entry_kind(@kind) and are_fi
 data Header { line: Int, kind: Text, closer: u8? }
 
 const openers = ascii_set("\{(")
-const braced_key_ends = ascii_set(" \t\r\n\u{c},=\{}")
 const parenthesized_key_ends = ascii_set(" \t\r\n\u{c},=\{})")
 const free_word_ends = ascii_set(" \t\r\n\u{c}%")
 

@@ -5,6 +5,8 @@
 import ./cursor { Cursor, blanks, line_ends }
 
 pub const kind_letters = ascii_set_where(c => c is 'a'..='z' | 'A'..='Z' | '0'..='9' | '_' | '-')
+pub const braced_key_ends = ascii_set(" \t\r\n\u{c},=\{}")
+const spaces = ascii_set(" \t\u{c}")
 const comment_marks = ascii_set("% \t\u{c}")
 
 pub fn starts_with_header(bytes: [u8]) -> Bool {
@@ -23,7 +25,18 @@ pub fn find_header(bytes: [u8]) -> Size? {
 }
 
 pub fn starts_with_commented_header(bytes: [u8]) -> Bool {
-  bytes.starts_with("%") and starts_with_header(bytes[bytes.skip(0, comment_marks)..])
+  if not bytes.starts_with("%") { return false }
+  text = bytes[bytes.skip(0, comment_marks)..]
+  starts_with_header(text) or starts_with_kind_and_key(text)
+}
+
+// With no @, it takes the whole of `article{key,` to tell a first line from prose.
+fn starts_with_kind_and_key(bytes: [u8]) -> Bool {
+  kind_end = bytes.skip(0, kind_letters)
+  if kind_end == 0 or bytes.get(kind_end) != '{' { return false }
+  rest = bytes[bytes.skip(kind_end + 1, spaces)..]
+  key_end = rest.find_in(braced_key_ends) else return false
+  key_end > 0 and rest[0] != '%' and rest.get(rest.skip(key_end, spaces)) == ','
 }
 
 // Returns a cursor over the next section, and moves `file` past it.

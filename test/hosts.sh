@@ -58,6 +58,7 @@ done
 
 # So would these, if each commented-out entry did.
 for dropped in '%%@misc{%d,\n title = "a @b"}\n' '%%@misc{%d, title = {{{a\n' '%%@misc(%d, a = "\nb\n' \
+  '%%misc{%d,\n title = 1}\n' '%%misc{%d, title =\n' \
   '%%@misc{%d, title =\n' '%%@misc{%d, a = {\n%%}, b = {\n%%}}\n'; do
   { echo '@misc{first}'; repeat "$dropped"; echo '@misc{last}'; } | expect_exit 0 title first last
   diff /dev/null dist/errors.txt
