@@ -25,6 +25,10 @@ echo 'error: nowhere is missing' | diff - dist/errors.txt
 expect_exit 2 < /dev/null
 expect_exit 2 shouting k < /dev/null
 
+echo '@book{a, title = {A}}' | expect_exit 1 as-written $(printf 'x g\366del a G\366DEL g\374del')
+printf '@book{a,\n  title = {A},\n}\n' | diff - dist/output.bib
+printf 'error: %s is missing\n' $(printf 'x g\366del g\374del') | diff - dist/errors.txt
+
 # This is README.md's example.
 expect_exit 1 sentence wiles95 tate67 serre73 weil49 < examples/library.bib
 diff examples/cited.bib dist/output.bib

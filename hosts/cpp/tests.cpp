@@ -58,14 +58,25 @@ static void each_reason_arrives() {
   assert(result.mistakes[0].line == 2 && result.mistakes[0].message == "the text isn't valid UTF-8");
 }
 
+static void a_key_that_is_not_utf8_is_missing() {
+  const auto result =
+      extract("@book{a, title = {A}}", {"x", "g\366del", "a", "G\366DEL", "g\374del"});
+  assert(result.records.size() == 1 && result.records[0].key == "a");
+
+  std::vector<std::string> reported;
+  for (const bib::Report& report : result.reports) {
+    assert(report.reason == bib::Reason::missing && report.message == report.key + " is missing");
+    reported.push_back(report.key);
+  }
+  assert((reported == std::vector<std::string>{"x", "g\366del", "g\374del"}));
+}
+
 static void empty_input_is_fine() {
   assert(extract({}, {}).bibliography.empty());
   assert(extract({}, {""}).reports.size() == 1);
 }
 
 static void a_call_that_stops_throws() {
-  assert(throws<std::runtime_error>([] { extract("", {"\xff"}); }));
-
   std::string doubling = "@string{s = {x}}";
   for (int i = 0; i < 26; ++i) doubling += "@string{s = s # s}";
   assert(throws<std::bad_alloc>(
@@ -91,6 +102,7 @@ int main() {
   records_outlive_the_text();
   names_arrive_in_parts();
   each_reason_arrives();
+  a_key_that_is_not_utf8_is_missing();
   empty_input_is_fine();
   a_call_that_stops_throws();
   threads_may_call_at_once();
