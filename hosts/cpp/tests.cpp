@@ -71,6 +71,28 @@ static void a_key_that_is_not_utf8_is_missing() {
   assert((reported == std::vector<std::string>{"x", "g\366del", "g\374del"}));
 }
 
+// The file has keys that a lossy or a Latin-1 reading of a cited one would match.
+static void any_two_bytes_are_answered_once_and_in_order() {
+  const auto is_small = [](int byte) { return 'a' <= byte && byte <= 'z'; };
+  std::vector<std::string> keys, missing;
+  for (int first = 0; first < 256; ++first) {
+    for (int second = 0; second < 256; ++second) {
+      const std::string key{static_cast<char>(first), static_cast<char>(second)};
+      keys.push_back(key);
+
+      // A key with a small letter has already been cited in capitals.
+      if (!is_small(first) && !is_small(second) && key != "\u00f6") missing.push_back(key);
+    }
+  }
+
+  const auto result =
+      extract("@misc{\u00f6} @misc{G\u00f6} @misc{G\ufffd} @misc{G\366} @misc{G\366}", keys);
+  assert(result.bibliography == "@misc{\u00f6,\n}\n" && result.reports.size() == missing.size());
+  for (std::size_t i = 0; i < missing.size(); ++i) {
+    assert(result.reports[i].key == missing[i] && result.reports[i].reason == bib::Reason::missing);
+  }
+}
+
 static void empty_input_is_fine() {
   assert(extract({}, {}).bibliography.empty());
   assert(extract({}, {""}).reports.size() == 1);
@@ -103,6 +125,7 @@ int main() {
   names_arrive_in_parts();
   each_reason_arrives();
   a_key_that_is_not_utf8_is_missing();
+  any_two_bytes_are_answered_once_and_in_order();
   empty_input_is_fine();
   a_call_that_stops_throws();
   threads_may_call_at_once();
