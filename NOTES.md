@@ -9,11 +9,10 @@ SPEC.md is a brief. Where it's silent, the format is BibTeX's.
 - Are rule 8's exceptions acceptable? It was asked for with none, but each leaves a text that other rules call sound. The likeliest is `url = {a}%20b}` as a last field, above the entry's closing brace. Counting a `}` in a comment inside an entry would catch that, but would break an entry whose `title = {Short}%: and long}` was meant.
 - Should a stray `}` after an `@string` or a `@preamble` break it, as it does an entry? It doesn't, so `@string{y = 19}95}` defines `y` as 19 with no report. If it did, a note with such a brace would cost every entry that uses the string.
 - Should `@book{Serre 1973,` count as a broken definition of `Serre`? It does, as a comma may have been lost there, so a sound `Serre` is then defined twice, which is at odds with rule 4.
-- Should a cited key that isn't UTF-8 be reported as missing, as rule 1 says? The whole call is refused, by an exception that doesn't name the key.
 - Should the space after a command that prints a letter end a word of a name? It does, as in BibTeX, so the surname of `A. S\o rensen` is `rensen`. If it didn't, `Micha\l Kowalski` would be one word.
 
 ## Rules that must always hold
-1. Each key that I cite appears exactly once in the output, or else I'm told once that it's missing, broken or defined twice. No other work appears.
+1. Each key that I cite, whatever its bytes, appears exactly once in the output, or else I'm told once that it's missing, broken or defined twice. No other work appears.
 2. Recapitalizing never changes a formula, or anything that I put in braces.
 3. An entry's own field always beats an inherited one.
 4. A mistake costs me only the entry that it's in, and those that depend on that one. Reading goes on at the next entry.
@@ -36,6 +35,7 @@ SPEC.md is a brief. Where it's silent, the format is BibTeX's.
 - Types and field names are put in lower case. White space in a value is collapsed to single spaces, and trimmed.
 - An entry uses the latest `@string` of that name above it, ignoring case, and is broken if there's none or that one is broken. `jan` to `dec` start out as the months' English names.
 - Keys ignore ASCII case, as in BibTeX. The output spells a key as it was first cited, and lists works in that order. `*` is a key like any other.
+- A cited key that isn't UTF-8 is missing, whatever the file holds. Its report and message have its bytes as they were first cited.
 - A key with several definitions is defined twice, even if they're alike or one is broken.
 - Every sound `@preamble` is written out, since any entry may use its macros.
 - An entry inherits every field that it lacks through `crossref`, from the nearest ancestor that has it. An empty field of its own blocks that. `crossref` itself is dropped, and a parent is only written out if it's cited.

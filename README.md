@@ -52,7 +52,7 @@ To read several files, join their texts with a line break between them. A 50 MB 
 These hold whenever the library's `extract` returns. They start from the entries and preambles that the parser found, and end at the records, the reports and the bibliography's text. **That the parser finds the right entries, and calls the right ones sound, is only tested.**
 
 Keys:
-- Each cited key has exactly one record or one report, ignoring ASCII case, and no other key has either.
+- Each cited key, whatever its bytes, has exactly one record or one report, ignoring ASCII case, and no other key has either.
 - A key with no definition is reported as missing, and one with several as defined twice.
 - A key with one definition gets a record, unless the parser found a mistake in it, its crossrefs go in a circle or reach a key that's missing, defined twice or has such a mistake, or one of its authors or editors has no surname or more than two commas. Only then is it reported as broken.
 
@@ -73,6 +73,7 @@ The bibliography:
 ## What's checked at run time
 A check that fails is a panic, which bib.hpp turns into an exception.
 - That changing a character's case never makes or loses a brace or a line end. The proofs about the bibliography rely on that, and a test tries every character.
+- That a cited key which matches one in the file is UTF-8, as that one is.
 - Indexes and sums.
 
 ## What's only tested

@@ -22,7 +22,8 @@ pub data Extract {
 }
 
 // Picks the works that `keys` cite out of a bibliography's text, with their titles in `style`.
-export fn extract(text: [u8], keys: [Text], style: Style) -> Extract {
+// A key may be any bytes. One that isn't UTF-8 matches no definition, so it's missing.
+export fn extract(text: [u8], keys: [List<u8>], style: Style) -> Extract {
   spec all = parse(text).definitions
 
   // Each cited key has one record or one report, and never both.
@@ -61,17 +62,17 @@ export fn extract(text: [u8], keys: [Text], style: Style) -> Extract {
 
   source = parse(text)
   catalog = Catalog(source.definitions)
-  var records = List<Record>(), reports = List<Report>(), seen = Set<Text>()
+  var records = List<Record>(), reports = List<Report>(), seen = Set<List<u8>>()
   for at, key in keys {
     invariant every done in keys[..at] { seen.has(folded(done)) }
     invariant every record in records { record.is_true_to(catalog.all, style) }
     invariant every report in reports { report.is_true_to(catalog.all) }
-    invariant every other: Text {
+    invariant every other: List<u8> {
       records.any(record => folded(record.key) == folded(other))
         == (seen.has(folded(other)) and is_usable(other, catalog.all))
     }
 
-    invariant every other: Text {
+    invariant every other: List<u8> {
       records.count(record => folded(record.key) == other)
           + reports.count(report => folded(report.key) == other)
         == if seen.has(other) { 1 } else { 0 }

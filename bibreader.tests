@@ -33,12 +33,19 @@ test "a key with no record is reported once, with the reason" {
   ]
 }
 
+test "a key that isn't UTF-8 is missing, even if the file has it" (head: List<u8>, tail: Text) {
+  key = concat([head, [0xf6], tail])
+  text = concat([`@book{`, key, "}\n", `@book{`, key.utf8_lossy(), `}`])
+  expect extract(text, [key, key.upper_ascii()], :as_written).reports
+    == [Report { key, reason: :missing }]
+}
+
 test "citing nothing gives an empty file" {
   expect extract(each("", `@misc{k}`), [], :as_written).bibliography == ""
 }
 
 fn fields_of(key: Str, entries: [Str]) -> List<Text> {
-  extract(entries.join("\n"), [key], :as_written).records[0].fields
+  extract(entries.join("\n"), [key.bytes], :as_written).records[0].fields
     .map((name, value) => "{name}={value}")
 }
 
@@ -89,7 +96,7 @@ test "an entry is broken if it can't inherit" {
 
   result = extract(parents + "\n" + `@inbook{k, crossref = "p"}`, ["k"], :as_written)
   expect result.bibliography == ""
-  expect result.reports.map(report => report.message()) == ["k is broken: line 2: {why}"]
+  expect result.reports.map(report => report.message()) == ["k is broken: line 2: {why}".bytes]
 }
 
 test "a record has its authors and its inherited editors" {

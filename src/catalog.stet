@@ -9,25 +9,25 @@ pub type Reason = missing | broken(Mistake) | defined_twice(List<Int>)
 
 // `all` is the file's definitions in order, which is what the claims talk about.
 pub type Catalog {
-  by_folded_key: Map<Text, List<Definition>>,
+  by_folded_key: Map<List<u8>, List<Definition>>,
   pub readonly all: ProofOnly<List<Definition>>,
 }
-  claim every key: Text { identical(@by_folded_key.get(key) else [], named(@all, key)) }
+  claim every key: List<u8> { identical(@by_folded_key.get(key) else [], named(@all, key)) }
 
 // BibTeX ignores the case of a key, and would refuse a file that had both Weil49 and weil49.
-pub fn folded(key: Str) -> Text {
+pub fn folded(key: [u8]) -> List<u8> {
   // The claims about keys call this too, so they wouldn't notice if it merged any others.
   claim result == key.lower_ascii()
 
   key.lower_ascii()
 }
 
-pub spec fn named(all: [Definition], folded_key: Text) -> [Definition] {
+pub spec fn named(all: [Definition], folded_key: [u8]) -> [Definition] {
   all.filter(found => folded(found.key) == folded_key)
 }
 
 // A key only names an entry if it has just one definition, and that one is sound.
-pub spec fn entry_named(all: [Definition], key: Text) -> Entry? {
+pub spec fn entry_named(all: [Definition], key: [u8]) -> Entry? {
   found = named(all, folded(key))
   if found.size == 1 and found[0].body is :sound(entry) { entry } else { none }
 }
@@ -36,7 +36,7 @@ pub fn Catalog.new(take definitions: List<Definition>) -> Catalog {
   claim identical(result.all, old definitions)
 
   spec all = definitions
-  var by_folded_key = Map<Text, List<Definition>>()
+  var by_folded_key = Map<List<u8>, List<Definition>>()
   for definition in take definitions {
     by_folded_key.get_or_insert(folded(definition.key), []).push(definition)
   }
@@ -44,7 +44,7 @@ pub fn Catalog.new(take definitions: List<Definition>) -> Catalog {
   Catalog { by_folded_key, all: proof_only(all) }
 }
 
-pub fn Catalog.find(self, key: Str) -> Entry {
+pub fn Catalog.find(self, key: [u8]) -> Entry {
   spec matches = named(@all, folded(key))
 
   claim (fails Reason.missing) == (matches.size == 0)

@@ -17,13 +17,13 @@ pub spec fn lineage(all: [Definition], entry: Entry) -> [Entry]? {
   [parent] + try lineage(without(all, folded(key)), parent)
 }
 
-spec fn without(all: [Definition], folded_key: Text) -> [Definition] {
+spec fn without(all: [Definition], folded_key: [u8]) -> [Definition] {
   all.filter(found => folded(found.key) != folded_key)
 }
 
-proof fn leaving_out(all: [Definition], key: Text) {
+proof fn leaving_out(all: [Definition], key: [u8]) {
   claim without(all, key).size == all.size - named(all, key).size
-  claim every other: Text {
+  claim every other: List<u8> {
     identical(named(without(all, key), other), if other == key { [] } else { named(all, other) })
   }
 }
@@ -37,10 +37,10 @@ pub fn ancestors_of(entry: Entry, catalog: Catalog) -> List<Entry> {
 
   spec var unvisited: [Definition] = catalog.all
   spec var latest = entry
-  var ancestors = List<Entry>(), visited = Set<Text>(), next = parent_key(entry)
+  var ancestors = List<Entry>(), visited = Set<List<u8>>(), next = parent_key(entry)
   while next is some(key) {
     invariant next == parent_key(latest)
-    invariant every other: Text {
+    invariant every other: List<u8> {
       identical(
         named(unvisited, other),
         if visited.has(other) { [] } else { named(catalog.all, other) },

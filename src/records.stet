@@ -12,8 +12,8 @@ import ./well_formed { are_fields, is_entry_kind, is_label }
 // A cited work. `key` is spelled as it was first cited, and `kind` is its type, such as "article".
 pub data Record { key: Text, kind: Text, fields: Fields, authors: People, editors: People }
 
-// A cited key that isn't in the output.
-pub data Report { key: Text, reason: Reason }
+// A cited key that isn't in the output, with its bytes as they were first cited.
+pub data Report { key: List<u8>, reason: Reason }
 
 // Whether the key names an entry, and the record is that entry with what it inherits.
 pub spec fn Record.is_true_to(self, all: [Definition], style: Style) -> Bool {
@@ -67,7 +67,7 @@ pub spec fn Report.is_true_to(self, all: [Definition]) -> Bool {
 }
 
 // Whether the key names an entry that nothing is wrong with.
-pub spec fn is_usable(key: Text, all: [Definition]) -> Bool {
+pub spec fn is_usable(key: [u8], all: [Definition]) -> Bool {
   entry_named(all, key) is some(entry) and can_complete(entry, all)
 }
 
@@ -77,7 +77,7 @@ spec fn can_complete(entry: Entry, all: [Definition]) -> Bool {
     and is_sound_list(value_of("editor", entry, ancestors) else "")
 }
 
-pub fn record_for(catalog: Catalog, key: Str, style: Style) -> Record {
+pub fn record_for(catalog: Catalog, key: [u8], style: Style) -> Record {
   spec definitions = named(catalog.all, folded(key))
 
   claim succeeds == is_usable(key, catalog.all)
@@ -87,7 +87,8 @@ pub fn record_for(catalog: Catalog, key: Str, style: Style) -> Record {
   claim (fails Reason.defined_twice(_)) == (definitions.size > 1)
 
   entry = catalog.find(key)
-  complete(key, entry, catalog, style) catch fault {
+  spelling = key.utf8() else panic("the file's keys are UTF-8, whatever their ASCII case")
+  complete(spelling, entry, catalog, style) catch fault {
     fail Reason.broken(Mistake { line: entry.line, fault })
   }
 }
@@ -117,10 +118,12 @@ fn people_in(fields: Fields, name: Str) -> People {
   names.split(fields.get(name) else "") else fail Fault.bad_names(name)
 }
 
-export fn Report.message(self) -> Text {
-  match @reason {
-    :missing => "{@key} is missing"
-    :broken(mistake) => "{@key} is broken: line {mistake.line}: {mistake.fault.message()}"
-    :defined_twice(lines) => "{@key} is defined twice: lines {lines.map(n => "{n}").join(", ")}"
+export fn Report.message(self) -> List<u8> {
+  why = match @reason {
+    :missing => "missing"
+    :broken(mistake) => "broken: line {mistake.line}: {mistake.fault.message()}"
+    :defined_twice(lines) => "defined twice: lines {lines.map(n => "{n}").join(", ")}"
   }
+
+  concat([@key, " is ", why])
 }

@@ -63,7 +63,7 @@ fn Work.source(self, key: Int) -> Text {
 }
 
 test "commenting out any entries is the same as erasing them" (works: List<Work>) {
-  var commented = "", erased = "", keys: List<Text> = ["beside", "bad"]
+  var commented = "", erased = "", keys: List<List<u8>> = ["beside", "bad"]
   for key, work in works {
     source = work.source(key)
     commented.add("{work.marker?.source else ""}{source}{work.sequel.source}\n")
@@ -71,7 +71,7 @@ test "commenting out any entries is the same as erasing them" (works: List<Work>
     // Empty lines are left, so that mistakes keep their line numbers.
     erased.add(if work.marker is none { source } else { "\n".repeat(source.count("\n")) })
     erased.add("{work.sequel.source}\n")
-    keys.push("{key}")
+    keys.push("{key}".bytes)
   }
 
   for line_end in ["\n", "\r\n", "\r"] {
@@ -108,7 +108,7 @@ test "a % over an entry's @ is the same as one before it" (
 ) {
   head = `@book{first}` + above.map(scrap => scraps[scrap]).join("") + "\n" + marker.source
   tail = below.map(scrap => scraps[scrap]).join("") + "\n pages = 1}"
-  keys: List<Text> = ["first", "a", "b", "c", "d", "k"]
+  keys: List<List<u8>> = ["first", "a", "b", "c", "d", "k"]
   for line in [`book{k,`, "Tech-Report\{ k\t,", `misc{a%20#"(@é),`, `string{k,`] {
     over = extract("{head}{line}{tail}", keys, :as_written)
     before = extract("{head}@{line}{tail}", keys, :as_written)

@@ -124,9 +124,9 @@ fn compare(items: [Item], cited: [Label]) {
   }
 
   text = items.map(item => item.source()).join("\n")
-  result = extract(text, cited.map(key => "{key}"), :as_written)
+  result = extract(text, cited.map(key => copy key.name.bytes), :as_written)
   expect result.records.map(record => (record.kind, record.key, record.fields)) == records
-  expect result.reports.map(report => "{report.message().cut(':').0}") == reports
+  expect result.reports.map(report => report.message().cut(':').0.utf8_lossy()) == reports
   expect result.bibliography.lines().filter(line => line.starts_with("@")).join("")
     == records.map(((kind, key, _)) => "@{kind}\{{key},").join("")
 }
@@ -147,7 +147,7 @@ test "a chain of parents agrees with the model" (works: [Work; 5]) {
 
 test "the kind of line end makes no difference, even to a line's number" (items: List<Item>) {
   text = items.map(item => item.source()).join("\n")
-  keys = Label.all.map(key => "{key}")
+  keys = Label.all.map(key => copy key.name.bytes)
   for line_end in ["\r\n", "\r"] {
     expect extract(text.replace("\n", line_end), keys, :as_written)
       == extract(text, keys, :as_written)

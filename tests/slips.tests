@@ -20,7 +20,7 @@ const stray_bytes: List<u8> = [
 ]
 
 fn check_neighbors(damaged: [u8]) {
-  keys: List<Text> = ["before", "after"]
+  keys: List<List<u8>> = ["before", "after"]
   intact = extract(above + below, keys, :as_written).records
   expect extract(concat([above, damaged, below]), keys, :as_written).records == intact
 }
@@ -82,7 +82,7 @@ test "it makes no difference what a broken entry's later values say" (
     blanked.add(", note = 1" + "\n".repeat(value.count("\n")))
   }
 
-  keys: List<Text> = ["before", "bad", "beside", "after"]
+  keys: List<List<u8>> = ["before", "bad", "beside", "after"]
   tail = `} @misc{beside}` + below
   result = extract(above + botch.source + written + tail, keys, :as_written)
   expect result.records.map(record => record.key) == ["before", "beside", "after"]

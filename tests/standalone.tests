@@ -46,7 +46,7 @@ fn check_typed(field: FieldName, typed: Str, style: Style) {
     "@book\{{after}, title = \{\{V}}, month = jan}",
   ].join("\n")
 
-  keys: List<Text> = [before, after, "k"]
+  keys: List<List<u8>> = [before.bytes, after.bytes, "k"]
   first = extract(text, keys, style)
   expect first.records[0].fields.values() == ["1"]
   expect first.records[1].fields.values() == [`{V}`, "January"]
@@ -81,7 +81,7 @@ fn text_of(typed: [Scrap]) -> Text { typed.map(scrap => scraps[scrap]).join("") 
 
 // Whatever the file turns out to define is cited.
 fn check_reads_back(text: Str, style: Style) {
-  keys = parse(text).definitions.map(definition => definition.key.upper_ascii())
+  keys = parse(text).definitions.map(definition => definition.key.bytes.upper_ascii())
   first = extract(text, keys, style)
   second = extract(first.bibliography, keys, :as_written)
   expect second.records == first.records

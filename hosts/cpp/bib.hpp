@@ -43,7 +43,7 @@ enum class Reason {
 };
 
 struct Report {
-  std::string key;
+  std::string key;  // As it was first cited, so this and `message` may not be UTF-8.
   Reason reason;
   std::string message;
 };
@@ -90,6 +90,8 @@ class Heap {
 
 inline std::string convert(const bibreader_Text& text) { return {text.data, text.data + text.size}; }
 
+inline std::string convert(const bibreader_U8List& raw) { return {raw.data, raw.data + raw.size}; }
+
 inline People convert(const bibreader_People& raw) {
   People people{{}, raw.has_others};
   for (std::size_t i = 0; i < raw.names.size; ++i) {
@@ -130,13 +132,17 @@ inline Extract convert(const bibreader_Extract& raw, Heap& heap) {
 }  // namespace detail
 
 // Picks the works that `keys` cite out of a bibliography's text. Mistakes in the text are part of
-// the result. It throws std::runtime_error if a key isn't UTF-8, and std::bad_alloc if the library
-// needs more than `memory_limit` bytes, where 0 means no limit.
+// the result. A key that isn't UTF-8 is reported as missing. It throws std::bad_alloc if the
+// library needs more than `memory_limit` bytes, where 0 means no limit.
 inline Extract extract(std::string_view text, const std::vector<std::string>& keys, Style style,
                        std::size_t memory_limit = 0) {
-  std::vector<bibreader_Text> key_texts;
-  for (const std::string& key : keys) key_texts.push_back({key.data(), key.size(), 0});
-  const bibreader_TextSlice cited{key_texts.data(), key_texts.size()};
+  // The library only reads the keys, though the type of a list doesn't say so.
+  std::vector<bibreader_U8List> key_lists;
+  for (const std::string& key : keys) {
+    auto* data = reinterpret_cast<std::uint8_t*>(const_cast<char*>(key.data()));
+    key_lists.push_back({data, key.size(), 0});
+  }
+  const bibreader_U8ListSlice cited{key_lists.data(), key_lists.size()};
   const bibreader_Bytes bytes{reinterpret_cast<const std::uint8_t*>(text.data()), text.size()};
 
   detail::Heap heap(memory_limit);
