@@ -109,6 +109,27 @@ test "a record has its authors and its inherited editors" {
   expect record.fields["author"] == "Tate, John"
 }
 
+test "the space after a command that prints a letter doesn't split a name in mid-word" {
+  authors =
+    `A. S\o rensen and Stanis\l aw Ulam and \O ystein Ore and S. \L ojasiewicz and A. Mart\'\i nez`
+  record = extract("@book\{k, author = \{{authors}}}", ["k"], :as_written).records[0]
+  expect record.fields["author"] == authors
+  expect record.authors.names.map(name => "{name.given}|{name.particle}|{name.family}") == [
+    `A.||S\o rensen`,
+    `Stanis\l aw||Ulam`,
+    `\O ystein||Ore`,
+    `S.||\L ojasiewicz`,
+    `A.||Mart\'\i nez`,
+  ]
+}
+
+test "that space still ends a word before a capital or an 'and', and after braces" {
+  text = `@book{k, editor = {Micha\l Kowalski and Nowak, Pawe\l and Micha\l{} van Dam}}`
+  editors = extract(text, ["k"], :as_written).records[0].editors
+  expect editors.names.map(name => "{name.given}|{name.particle}|{name.family}")
+    == [`Micha\l||Kowalski`, `Pawe\l||Nowak`, `Micha\l{}|van|Dam`]
+}
+
 test "an entry whose names can't be split is broken" {
   expect extract(`@book{k, author = "Tate and"}`, ["k"], :as_written).reports[0].message()
     == "k is broken: line 1: a name in 'author' has no surname, or more than two commas"
