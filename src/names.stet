@@ -59,7 +59,7 @@ spec fn is_separator_at(list: [u8], at: Int) -> Bool {
 
   depth_at(list, at) == 0 and match list[at] {
     ',' => true
-    ' ' => not is_spaced_accent(list, at - 2)
+    ' ' => not is_spaced_accent(list, at - 2) and not is_space_in_word(list, at)
     '~' => list.get(at - 1) != '\\'
     '\\' => list.get(at + 1) is some(' ' | ',')
     else => false
@@ -77,6 +77,37 @@ spec fn is_spaced_accent(list: [u8], at: Int) -> Bool {
     and list[at] == '\\'
     and accent_letters.has(list[at + 1])
     and list[at + 2] == ' '
+}
+
+// As in S\o rensen.
+spec fn is_space_in_word(list: [u8], at: Int) -> Bool {
+  require 0 <= at < list.size
+
+  (is_letter_command_at(list, at - 2, at) or is_letter_command_at(list, at - 3, at))
+    and list.get(at + 1) is some('a'..='z')
+    and not is_and_at(list, at + 1)
+}
+
+spec fn is_letter_command_at(list: [u8], start: Int, end: Int) -> Bool {
+  0 <= start < end <= list.size
+    and backslashes_before(list, start + 1) % 2 == 1
+    and prints_letter(list[start + 1..end])
+}
+
+spec fn backslashes_before(list: [u8], at: Int) -> Int {
+  claim result >= 0
+
+  if at > 0 and list.get(at - 1) == '\\' { backslashes_before(list, at - 1) + 1 } else { 0 }
+}
+
+spec fn is_and_at(list: [u8], at: Int) -> Bool {
+  list.slice(at, at + 3) is some(word)
+    and word.equals_no_case_ascii("and")
+    and match list.get(at + 3) {
+      none | some(' ' | '~' | ',') => true
+      some('\\') => list.get(at + 4) is some(' ' | ',')
+      else => false
+    }
 }
 
 pub fn split(list: Str) -> People? {
@@ -192,14 +223,15 @@ fn is_lower_case(word: Str) -> Bool {
     if c == '\\' {
       is_sign = rest.get(0) is some(byte) and accent_signs.has(byte)
       command = rest[..if is_sign { 1 } else { rest.skip(0, command_letters) }]
-      if not is_letter_command(command) { rest = rest[command.size..].trim_prefix(`{`) }
+      if not prints_letter(command.lower_ascii()) { rest = rest[command.size..].trim_prefix(`{`) }
     }
   }
 
   false
 }
 
-// These print a letter, whose case is that of their name.
-fn is_letter_command(name: Str) -> Bool {
-  name.lower_ascii() is "aa" | "ae" | "dh" | "dj" | "i" | "j" | "l" | "o" | "oe" | "ss" | "th"
+// These commands print a letter, whose case is that of their name.
+fn prints_letter(name: [u8]) -> Bool {
+  name is "aa" | "ae" | "dh" | "dj" | "i" | "j" | "l" | "o" | "oe" | "ss" | "th"
+    or name is "AA" | "AE" | "DH" | "DJ" | "I" | "J" | "L" | "O" | "OE" | "SS" | "TH"
 }

@@ -60,11 +60,42 @@ test "however an accent is written, its letter's case says whether a word is a p
   }
 }
 
+test "a command that prints a letter splits as that letter does" {
+  name = each("aa", "ae", "dh", "dj", "i", "j", "l", "o", "oe", "ss", "th")
+  for (command, letter) in [("\\{name} ", "ø"), ("\\{name.upper_ascii()} ", "Ø")] {
+    for head in ["", "S", "de", `\'`, `Erd\H o`, `S\\`] {
+      for tail in ["a", "z", "an", "andau", "and-Ek", `and\~a`, "a{letter}b"] {
+        for setting in ["*", "A. *", "* Ulam", "A. * Ulam", "*, A.", "de * Ek, *, * and * *"] {
+          list = setting.replace("*", head + letter + tail)
+          expect parts_of(list.replace(letter, command))
+            == parts_of(list).map(parts => parts.replace(letter, command))
+        }
+      }
+    }
+  }
+}
+
+test "any other gap after a command ends a word" {
+  word = each(`A\ll`, `A\Oe`, `A\relax`, `A\\l`, `A{\l}`, `A\l{}`, "Al")
+  expect parts_of("{word} van Dam") == ["{word}|van|Dam|"]
+  for rest in ["~van", `\ van`, `\,van`, " à", ` \"u`] {
+    expect split("A\\l{rest} Dam")?.names.first()?.given == `A\l`
+  }
+}
+
+test "the word 'and' is never joined to a command" {
+  word = each("and", "aND", "AND")
+  gap = each(" ", "~", `\ `, `\,`)
+  expect parts_of("Pawe\\l {word}{gap}Ek") == [`||Pawe\l|`, "||Ek|"]
+  expect split("Pawe\\l {word}") is none and split("Pawe\\l {word}, Ek") is none
+}
+
 table Word  | source: Str {
   plain     | "Emmy"
   initial   | "E."
   accented  | `Erd\H os`
   tilde     | `Pe\~na`
+  letter    | `\L ojasiewicz`
   hides_and | `{Sons and, Co}`
   like_and  | "Andy"
 }
