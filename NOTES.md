@@ -9,7 +9,7 @@ SPEC.md is a brief. Where it's silent, the format is BibTeX's.
 - Are rule 8's exceptions acceptable? It was asked for with none, but each leaves a text that other rules call sound. The likeliest is `url = {a}%20b}` as a last field, above the entry's closing brace. Counting a `}` in a comment inside an entry would catch that, but would break an entry whose `title = {Short}%: and long}` was meant.
 - Should a stray `}` after an `@string` or a `@preamble` break it, as it does an entry? It doesn't, so `@string{y = 19}95}` defines `y` as 19 with no report. If it did, a note with such a brace would cost every entry that uses the string.
 - Should `@book{Serre 1973,` count as a broken definition of `Serre`? It does, as a comma may have been lost there, so a sound `Serre` is then defined twice, which is at odds with rule 4.
-- Should the space after a command that prints a letter end a word of a name? It does, as in BibTeX, so the surname of `A. S\o rensen` is `rensen`. If it didn't, `Micha\l Kowalski` would be one word.
+- Should an `and` after a command such as `\l` count as the one between names if no name follows it? It does, so `Pawe\l and` and `Ro\l and, Jan` are reported as broken, where joining the words could hide a lost name.
 
 ## Rules that must always hold
 1. Each key that I cite, whatever its bytes, appears exactly once in the output, or else I'm told once that it's missing, broken or defined twice. No other work appears.
@@ -42,6 +42,7 @@ SPEC.md is a brief. Where it's silent, the format is BibTeX's.
 - For `@inbook`, `@incollection`, `@inproceedings` and `@conference`, a parent volume's `title` also serves as `booktitle` if neither has one.
 - An entry is broken if an ancestor is missing, broken or defined twice, or if its crossrefs go in a circle.
 - `author` and `editor` are split for the records, and written out as they were. An entry is broken if one of those names, its own or inherited, has no surname or more than two commas. Commas at the end of a name don't count. A parent's bad name doesn't break an entry that has its own field.
+- In a name, the space after `\aa`, `\ae`, `\dh`, `\dj`, `\i`, `\j`, `\l`, `\o`, `\oe`, `\ss` or `\th`, or one of those all in capitals, doesn't end a word if a small letter from a to z comes next, unless that begins the word `and`. The name's parts keep that space.
 - A `\cite` inside an entry doesn't bring that work in.
 - Only `title` is recapitalized, and not `booktitle`.
 - Recapitalizing also spares TeX commands, and a letter that may be a command's argument, as in `\Bbb R`. It spares `{\"O}`, which BibTeX would change. A title with an unmatched `$` or other formula mark is left as written. That includes a closing mark before its opening one, and a `$` or `$$` with no partner in its outermost braces.

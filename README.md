@@ -44,6 +44,9 @@ To read several files, join their texts with a line break between them. A 50 MB 
 ## Limits of reading
 - A note between entries that has a `}` which it didn't open, as in `see page 5}`, breaks the entry above it, since it looks like the rest of that entry. Put `%` before the note.
 
+## Limits of splitting names
+The space after a command that prints a letter is part of the word if a small letter follows, as in `S\o rensen`. So `Micha\l van Dam` has no particle. Write `Micha\l{} van Dam`.
+
 ## Limits of recapitalizing
 - A title can't always settle whether an A is the article, so neither style lowers a capital A that stands alone. `Type A` keeps its A, and so does `On A Theorem`. A formula's letters don't count, so `A$_n$` and `C$^\ast$` are kept too.
 - A Roman numeral is a word whose letters, apart from any in a formula, are all among the capitals I, V and X, or all among the small i, v and x. Both styles leave one as written, wherever it stands, as with `XIV`, `ii` and `III$_\lambda$`. `MIX`, `XL` and `Xi` are ordinary words, so write `{XL}` to keep that numeral.

@@ -95,7 +95,8 @@ spec fn is_letter_command_at(list: [u8], start: Int, end: Int) -> Bool {
 }
 
 spec fn backslashes_before(list: [u8], at: Int) -> Int {
-  claim result >= 0
+  claim result >= 0 and list.get(at - result - 1) != '\\'
+  claim every earlier in at - result..at { list.get(earlier) == '\\' }
 
   if at > 0 and list.get(at - 1) == '\\' { backslashes_before(list, at - 1) + 1 } else { 0 }
 }
@@ -155,7 +156,7 @@ fn tokens_of(list: Str) -> List<Str> {
 
     (size, is_separator) = next_unit(list.bytes[at..])
     if list[at] == '{' { depth += 1 } else if list[at] == '}' { depth -= 1 }
-    if is_separator and depth == 0 {
+    if is_separator and depth == 0 and not continues_word(list, at) {
       if at > start { tokens.push(list[start..at]) }
       if list[at] == ',' { tokens.push(",") }
       start = at + size
@@ -183,6 +184,34 @@ fn next_unit(bytes: [u8]) -> (Size, Bool) {
     ['\\', letter, ' ', ..] if accent_letters.has(letter) => (3, false)  // Erd\H os
     else => (1, false)
   }
+}
+
+// In S\o rensen the space only ends the command's name. TeX would drop the one in Micha\l Kowalski
+// too, but there it's meant.
+fn continues_word(list: [u8], at: Int) -> Bool {
+  require 0 <= at < list.size
+
+  claim result == (list[at] == ' ' and is_space_in_word(list, at))
+
+  list[at..] is [' ', 'a'..='z', ..]
+    and ends_with_letter_command(list[..at])
+    and not starts_with_and(list[at + 1..])
+}
+
+fn ends_with_letter_command(bytes: [u8]) -> Bool {
+  name_start = match bytes {
+    [.., '\\', _] => bytes.size - 1
+    [.., '\\', _, _] => bytes.size - 2
+    else => return false
+  }
+
+  // In \\l the command is \\.
+  backslashes = name_start - 1 - (bytes[..name_start].find_last_where(byte => byte != '\\') else -1)
+  backslashes % 2 == 1 and prints_letter(bytes[name_start..])
+}
+
+fn starts_with_and(bytes: [u8]) -> Bool {
+  bytes.first_items(3).equals_no_case_ascii("and") and (bytes.size == 3 or next_unit(bytes[3..]).1)
 }
 
 fn parse_name(tokens: [Str]) -> Name? {
