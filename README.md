@@ -64,7 +64,7 @@ Fields:
 - A record has its entry's type, and all of those fields but `crossref`. It has no others, and only its title is changed.
 
 Titles, whether an entry's own or inherited:
-- A title is recapitalized in the style that was asked for, and as written it's unchanged. Where a letter follows another, title case keeps it. Sentence case lowers it, unless it's protected, the one before it is a formula's, or it's an I, V or X, which may be part of a numeral.
+- A title is recapitalized in the style that was asked for, and as written it's unchanged. Where a letter follows another, title case keeps it. Sentence case lowers it, unless it's protected, or is an I, V or X, which may be part of a numeral.
 - Recapitalizing changes only case. It changes nothing inside braces, `$…$`, `$$…$$`, `\(…\)`, `\[…\]` or `\begin{…}…\end{…}`, no TeX command, and nothing in a title with an unmatched mark. The claims find formulas by counting those marks, as the code does, so that this is how TeX reads them is only tested.
 - It changes no letter of a Roman numeral, and no letter that's the only one in its word apart from any in a formula, other than a small a. [src/title_rules.stet](src/title_rules.stet) says what words and numerals are, without calling the code that finds them.
 

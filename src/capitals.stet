@@ -4,7 +4,7 @@
 part capitals_proofs
 
 import unicode
-import ./protection { Protection, find_protection }
+import ./protection { Protection, find_protection, formula_goes_past_letter }
 import ./title_rules {
   has_one_letter, is_fixed_letter, is_inner_letter, is_styled, is_symbol_or_numeral, is_word_break,
   is_word_char,
@@ -106,6 +106,12 @@ fn propose_changes(title: [Char], protection: [Protection], style: Style) -> Lis
     if is_fixed(title, protection, word) {
       every at in word.start..word.end { result[at] == :keep }
     }
+  }
+
+  prove every at in 1..title.size {
+    if is_inner_letter(title, at) and protection[at - 1] == :formula { protection[at] == :formula }
+  } by {
+    formula_goes_past_letter(title, at - 1)
   }
 
   var changes =

@@ -52,6 +52,11 @@ test "a word of one letter is kept when a formula is attached to it" {
   expect recapitalize(`on p$^n$ roots`, :title_case) == `On p$^n$ Roots`
 }
 
+test "sentence case lowers the letters that follow a formula" {
+  expect recapitalize(`The $N$TH Root of Type B$_n$`, :sentence_case)
+    == `The $N$th root of type B$_n$`
+}
+
 test "Roman numerals are left as written, and words that resemble them aren't" {
   mixed = "The MIX Machine, XL and the Xi Function, ii"
   (title, style, expected) = each(

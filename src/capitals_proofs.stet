@@ -47,8 +47,5 @@ spec fn Change.suits(self, title: [Char], protection: [Protection], at: Int, sty
 
   if not is_inner_letter(title, at) { return true }
   if style != :sentence_case { return self == :keep }
-  self == :lower
-    or protection[at - 1] == :formula
-    or protection[at] == :formula
-    or title[at] is 'I' | 'V' | 'X' | 'i' | 'v' | 'x'
+  self == :lower or protection[at] == :formula or title[at] is 'I' | 'V' | 'X' | 'i' | 'v' | 'x'
 }

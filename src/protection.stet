@@ -129,6 +129,38 @@ spec fn is_in_name(title: [Char], at: Int) -> Bool {
     and (is_escaped(title, at) or is_in_name(title, at - 1))
 }
 
+// No formula ends in a letter.
+pub proof fn formula_goes_past_letter(title: [Char], at: Int) {
+  require 0 <= at < title.size, unicode.is_letter(title[at]), is_formula_text(title, at)
+
+  claim is_formula_text(title, at + 1)
+
+  formula_ends_in_mark(title, at)
+}
+
+// Once a formula and its groups have closed, all that's left of it is the rest of a closing mark.
+proof fn formula_ends_in_mark(title: [Char], at: Int) {
+  require 0 <= at < title.size
+
+  claim if formula_opener(title, at) is some(opener) {
+    is_in_formula(title, at)
+      or depth(title, at, ['{'], ['}']) > depth(title, opener, ['{'], ['}'])
+      or title[at] is ')' | ']' | '{'
+      or title[at..] is [' ', '{', ..]
+      or (is_in_name(title, at) and name_meets_brace(title, at))
+  }
+
+  if at > 0 { formula_ends_in_mark(title, at - 1) }
+}
+
+// Whether what's left of the name `end` and then its brace come next.
+spec fn name_meets_brace(title: [Char], at: Int) -> Bool {
+  require 0 <= at <= title.size
+
+  title[at..] is ['e', 'n', 'd', '{', ..] | ['n', 'd', '{', ..] | ['d', '{', ..]
+    or title[at..] is ['e', 'n', 'd', ' ', '{', ..] | ['n', 'd', ' ', '{', ..] | ['d', ' ', '{', ..]
+}
+
 // `markup` is a TeX command or a group in braces, outside any formula.
 pub type Protection = exposed | formula | markup
 

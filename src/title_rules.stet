@@ -21,7 +21,6 @@ pub spec fn is_styled(before: Str, after: Str, style: Style) -> Bool {
 spec fn lowers_inside_words(before: [Char], after: [Char]) -> Bool {
   after.size == before.size and every at, c in before {
     if is_inner_letter(before, at)
-        and not is_formula_text(before, at - 1)
         and is_exposed(before, at)
         and c is not 'I' | 'V' | 'X' | 'i' | 'v' | 'x' {
       after[at] == unicode.lower_char(c)
