@@ -2,26 +2,28 @@
 
 ## Open questions
 SPEC.md is a brief. Where it's silent, the format is BibTeX's.
-- Should a TeX command end a word, or its name be left out of the word's letters? Neither is so, so sentence case gives `\S Iv`, `iii\dots`, `part\,ii` and `c\textsuperscript{*}`, though it keeps `\S~IV`. Other punctuation ends no word either, so it gives `type a's` and `J.p. Serre`.
-- Should `\verb|…|` and signs such as `Ⅳ` be protected? They aren't, and a `$` in a `\verb` counts as a formula's.
-- Does rule 7 cover a first line with other text before its `@`, as in `%old: @book{k,`? That's taken for a plain comment, so a field beneath it breaks the entry above.
-- Rules 4 and 7 can fail where it can't be told what's inside a value, if that value also has `@book{kept}` in the middle of a line, which then defines `kept` again. For rule 4, that takes a lost or stray quote or brace, or a lost `=` or `#` before a quote. For rule 7, it takes such a slip in a commented-out entry, or a second commented-out first line inside one. Should only an `@` that begins a line begin an entry, after a broken or commented-out one? That would close both, but lose an entry that shares a line with other text.
 - Are rule 8's exceptions acceptable? It was asked for with none, but each leaves a text that other rules call sound. The likeliest is `url = {a}%20b}` as a last field, above the entry's closing brace. Counting a `}` in a comment inside an entry would catch that, but would break an entry whose `title = {Short}%: and long}` was meant.
 - Should a stray `}` after an `@string` or a `@preamble` break it, as it does an entry? It doesn't, so `@string{y = 19}95}` defines `y` as 19 with no report. If it did, a note with such a brace would cost every entry that uses the string.
-- Should `@book{Serre 1973,` count as a broken definition of `Serre`? It does, as a comma may have been lost there, so a sound `Serre` is then defined twice, which is at odds with rule 4.
 - Should an `and` after a command such as `\l` count as the one between names if no name follows it? It does, so `Pawe\l and` and `Ro\l and, Jan` are reported as broken, where joining the words could hide a lost name.
 
 ## Rules that must always hold
 1. Each key that I cite, whatever its bytes, appears exactly once in the output, or else I'm told once that it's missing, broken or defined twice. No other work appears.
 2. Recapitalizing never changes a formula, or anything that I put in braces.
 3. An entry's own field always beats an inherited one.
-4. A mistake costs me only the entry that it's in, and those that depend on that one. Reading goes on at the next entry.
+4. A mistake costs me only the entry that it's in, and those that depend on that one. Reading goes on at the next entry. The exceptions are:
+   - A field or a stray `}` between entries breaks the entry above, as described below. So it may be broken if the next one's first line is lost, or becomes a plain comment such as `%book(k,`.
+   - A damaged key still counts as a definition, so `@book{Serre 1973,` makes a sound `Serre` defined twice.
+   - A lost or stray quote, brace or `%`, or a lost `=`, `#` or `@`, can hide where a value begins or ends. An `@book{kept}` inside the value may then define `kept` again, and a later entry that begins in mid-line may be missed.
 5. The file that I send to the journal stands alone. It needs no abbreviation or parent from my big file, and reading it gives the same records.
 6. Recapitalizing never lowers a word of one letter, and never changes a Roman numeral, as README.md defines it.
-7. Putting `%` before an entry's first line never breaks the sound entry above it, unless that one inherits from it.
+7. Putting `%` before an entry's first line never breaks the sound entry above it, unless that one inherits from an entry on that line, or:
+   - The line doesn't begin with `@type{` or `@type(`, so that it becomes a plain comment, as `%old: @book{k,` does.
+   - A note between the two leaves a brace, a quoted value or a field unfinished, and so runs on past the line.
+   - The commented-out entry is broken, or has a second commented-out first line inside it. An `@book{kept}` in one of its values may then define `kept` again.
 8. One stray `}` inside a value of a sound entry never shortens that value or drops a later field without a report, except where:
-   - the part that's cut off reads as commas, whole fields or a `%` comment, as in a last field `note = {a},}`, `note = {a}, n = 2}` or `url = {a}%20b}`
+   - the part that's cut off reads as commas, whole fields, more pieces after a `#`, or a `%` comment, as in a last field `note = {a},}`, `note = {a}, n = 2}` or `url = {a}%20b}`
    - the text after the entry ends, at a commented-out first line or an `@` as described below, before the `}` that would show the mistake.
+9. Typing `%` over the `@` of a line that begins `@type{key,` has the same effect as typing `%` before it.
 
 ## Other rules
 - A line that begins with `@type{` or `@type(` always begins an entry, even inside a value or an `@comment`.

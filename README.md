@@ -43,6 +43,10 @@ To read several files, join their texts with a line break between them. A 50 MB 
 
 ## Limits of reading
 - A note between entries that has a `}` which it didn't open, as in `see page 5}`, breaks the entry above it, since it looks like the rest of that entry. Put `%` before the note.
+- A stray `}` goes unnoticed if what it cuts off still reads as part of a sound entry, as in a last field `url = {a}%20b}`, or if it's in an `@string` or a `@preamble`. Rule 8 in [NOTES.md](NOTES.md) has the details.
+- To disable an entry, make its first line `%@book{k,` or `%book{k,`. `%old: @book{k,`, `%book {k,` and `%book(k,` are plain comments, so the fields beneath them break the entry above. Write `%@book{k, old`.
+- After a broken or commented-out entry, an `@type{` in mid-line may still begin an entry, even one that was meant as part of a value. Write `{@}book{kept}` in a value, and begin each real entry on a new line.
+- `@book{Serre 1973,` is a broken definition of `Serre`, so a sound `Serre` is then defined twice. Write `@book{Serre1973,`.
 
 ## Limits of splitting names
 The space after a command that prints a letter is part of the word if a small letter follows, as in `S\o rensen`. So `Micha\l van Dam` has no particle. Write `Micha\l{} van Dam`.
@@ -50,6 +54,8 @@ The space after a command that prints a letter is part of the word if a small le
 ## Limits of recapitalizing
 - A title can't always settle whether an A is the article, so neither style lowers a capital A that stands alone. `Type A` keeps its A, and so does `On A Theorem`. A formula's letters don't count, so `A$_n$` and `C$^\ast$` are kept too.
 - A Roman numeral is a word whose letters, apart from any in a formula, are all among the capitals I, V and X, or all among the small i, v and x. Both styles leave one as written, wherever it stands, as with `XIV`, `ii` and `III$_\lambda$`. `MIX`, `XL` and `Xi` are ordinary words, so write `{XL}` to keep that numeral.
+- A word ends only at a space, `~`, a hyphen, a dash or `/`, and not at other punctuation, a TeX command or the space after one. So sentence case gives `\S Iv`, `iii\dots`, `type a's` and `J.p. Serre`. Write `\S {IV}`, `{III}\dots`, `type {A}'s` and `J.~P. Serre`.
+- `\verb` and signs such as `Ⅳ` aren't protected, and a `$` in a `\verb` counts as a formula's. Write `{\verb|AB|}` and `{Ⅳ}`.
 
 ## What's proved
 These hold whenever the library's `extract` returns. They start from the entries and preambles that the parser found, and end at the records, the reports and the bibliography's text. **That the parser finds the right entries, and calls the right ones sound, is only tested.**
@@ -81,7 +87,8 @@ A check that fails is a panic, which bib.hpp turns into an exception.
 
 ## What's only tested
 - Parsing, expanding strings, recovering from mistakes, and which mistake and line a report gives. Generated files are compared with a plain model, and a sample of each kind of item is damaged at every byte.
-- That putting `%` before an entry's first line has the same effect as erasing the entry, if the one above it has closed. [NOTES.md](NOTES.md) has the known exceptions.
+- That putting `%` before an entry's first line has the same effect as erasing the entry, if the one above it has closed and no stray field or brace follows, and that a `%` over its `@` does too. [NOTES.md](NOTES.md) has the known exceptions.
+- That a stray `}` which cuts an entry short is reported, within the limits above.
 - That the bibliography reads back as the same records.
 - That works come in the order that they were first cited, with their keys spelled that way.
 - Which part of a name each word goes to, and which initials a style raises or lowers.
