@@ -79,7 +79,10 @@ test "a note breaks the entry above it just if it closes a brace after some text
 ) {
   roles = pieces.map(piece => piece.role)
   own = roles[..roles.find(:end) else roles.size]
-  is_broken = own.find(:text) is some(at) and own[at..].has(:brace)
+  is_broken = own.find(:text) is some(at)
+    and (own[at..].has(:brace)
+      // This is what's left of @book(k, title = {f(x})} # "y").
+      or (delimiters == :parentheses and own[..at].has(:brace) and pieces[at] == :quoted))
 
   entry = "@book{delimiters.opener}k,\n year = 1{delimiters.closer}"
   for gap in ["", " "] {
