@@ -1,10 +1,7 @@
 # Notes
 
 ## Open questions
-SPEC.md is a brief. Where it's silent, the format is BibTeX's.
-- Are rule 8's exceptions acceptable? It was asked for with none, but each leaves a text that other rules call sound. The likeliest is `url = {a}%20b}` as a last field, above the entry's closing brace. Counting a `}` in a comment inside an entry would catch that, but would break an entry whose `title = {Short}%: and long}` was meant.
-- Should a stray `}` after an `@string` or a `@preamble` break it, as it does an entry? It doesn't, so `@string{y = 19}95}` defines `y` as 19 with no report. If it did, a note with such a brace would cost every entry that uses the string.
-- Should an `and` after a command such as `\l` count as the one between names if no name follows it? It does, so `Pawe\l and` and `Ro\l and, Jan` are reported as broken, where joining the words could hide a lost name.
+None. SPEC.md is a brief. Where it's silent, the format is BibTeX's.
 
 ## Rules that must always hold
 1. Each key that I cite, whatever its bytes, appears exactly once in the output, or else I'm told once that it's missing, broken or defined twice. No other work appears.
@@ -33,6 +30,7 @@ SPEC.md is a brief. Where it's silent, the format is BibTeX's.
 - As in BibTeX, `\{` and `\}` count as braces, and `\"` ends a value in quotes.
 - An entry is broken if it isn't UTF-8, if it gives one field two different values, or if a field follows its closing brace with no commented-out first line between them. Such a field is a name and an `=`, with a comma before them or a value after them, and only comments, commas and more closing braces may come first.
 - An entry is also broken, on the line where it closed, if the text after it has a `}` that it didn't open, after anything but blanks, commas and closing braces. That text runs to the next `@type{` or `@type(`, word that begins with `@`, or commented-out first line, and leaves out `%` comments. Braces and quoted values hide a `%` or an `@` in it, as they do after a mistake. But if they hid the entry itself from an earlier one, its text ends at any `@type{` or `@type(`.
+- A stray `}` after an `@string` or a `@preamble` is ignored.
 - An entry in parentheses is broken too if such a `}` comes first and a `)` or a `#` next, as in `@book(k, title = {f(x})})`, since rule 8 needs that.
 - Types and field names are put in lower case. White space in a value is collapsed to single spaces, and trimmed.
 - An entry uses the latest `@string` of that name above it, ignoring case, and is broken if there's none or that one is broken. `jan` to `dec` start out as the months' English names.

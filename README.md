@@ -49,7 +49,7 @@ To read several files, join their texts with a line break between them. A 50 MB 
 - `@book{Serre 1973,` is a broken definition of `Serre`, so a sound `Serre` is then defined twice. Write `@book{Serre1973,`.
 
 ## Limits of splitting names
-The space after a command that prints a letter is part of the word if a small letter follows, as in `S\o rensen`. So `Micha\l van Dam` has no particle. Write `Micha\l{} van Dam`.
+The space after a command that prints a letter is part of the word if a small letter follows, as in `S\o rensen`. So `Micha\l van Dam` has no particle. Write `Micha\l{} van Dam`. The word `and` is never joined like that, so `Pawe\l and` and `Ro\l and, Jan` are reported as broken. Write `Ro{\l}and`.
 
 ## Limits of recapitalizing
 - A title can't always settle whether an A is the article, so neither style lowers a capital A that stands alone. `Type A` keeps its A, and so does `On A Theorem`. A formula's letters don't count, so `A$_n$` and `C$^\ast$` are kept too.
