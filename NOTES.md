@@ -21,6 +21,9 @@ None. SPEC.md is a brief. Where it's silent, the format is BibTeX's.
    - the part that's cut off reads as commas, whole fields, more pieces after a `#`, or a `%` comment, as in a last field `note = {a},}`, `note = {a}, n = 2}` or `url = {a}%20b}`
    - the text after the entry ends, at a commented-out first line or an `@` as described below, before the `}` that would show the mistake.
 9. Typing `%` over the `@` of a line that begins `@type{key,` has the same effect as typing `%` before it.
+10. A match of a name in my list comes out in braces with every letter as I typed it, in every style.
+11. Before the style is applied, the list does nothing to a title but add braces around matches, and never inside a formula, a TeX command or my own braces.
+12. The list never changes which keys get records or reports, or any field but the title. With no list, no braces are added.
 
 ## Other rules
 - A line that begins with `@type{` or `@type(` always begins an entry, even inside a value or an `@comment`.
@@ -49,3 +52,10 @@ None. SPEC.md is a brief. Where it's silent, the format is BibTeX's.
 - A word of a title ends at a space, `~`, a hyphen, a dash or `/`, unless that's in braces or a formula, or is part of a TeX command or the space after its name.
 - Both styles raise the first word of a title and the word after `:`, `?` or `!`, unless it's a Roman numeral. Both leave the initial after a full stop, and a word of one letter (`p-adic`, `K3`, `3D`, `B$_n$`) other than the article, which is a small "a" before any kind of space.
 - Sentence case lowers all else, including unprotected names and acronyms. Title case changes only initials: it lowers short English articles, conjunctions and prepositions unless they come last, leaves particles such as "de", and raises the rest.
+- A listed name's white space is collapsed and trimmed. It's refused if it isn't UTF-8, has no letter, or has a `$`. Each refused name is listed once, with its bytes as given, in the order given, so `42` with a space after it and without are two.
+- A match is a stretch of a title that equals a listed name, case included, once braces and any space after a TeX command's name are left out of both, and a tie `~` is counted as a space. A command's name is the letters after its backslash, so the space in `\& x` counts, and so does the tie in `\ss~x`. `\{`, `\}` and `\~` are compared as the commands that they are.
+- A match holds no part of a formula, and neither begins nor ends inside braces or a TeX command. A command includes the space after its name and a letter after that, as in recapitalizing. A title that's left as written for an unmatched mark has no matches.
+- No letter, digit, group in braces or TeX command may touch a match. A combining accent counts as a letter there, and a backslash with a space after it as a command.
+- Where matches overlap, the one that begins first wins, and then the longest.
+- A match gets one pair of braces, or two if it begins with a backslash, or none if it's already a single group. The style then treats them as if I had typed them, and rules 2 and 6 are about the title that has them.
+- `bibcite` ends a line of its names file at a CR or an LF, skips a line of only white space, and ignores a byte order mark at the file's start.
