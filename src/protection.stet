@@ -291,7 +291,14 @@ fn Nesting.advance(edit self, rest: [Char], follows_backslash: Bool) {
 }
 
 // How far into a TeX command a title has got.
-type Command = outside | backslash | in_name | after_name
+pub type Command = outside | backslash | in_name | after_name
+
+// Returns how far into a command the text is before each character, and at its end.
+pub fn find_commands(text: [Char]) -> List<Command> {
+  var commands: List<Command> = [:outside]
+  for at, c in text { commands.push(commands[at].after(c)) }
+  commands
+}
 
 // A letter after the name may be the command's argument, as in \Bbb R or Erd\H os.
 fn Command.includes(self, c: Char) -> Bool {
