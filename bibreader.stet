@@ -3,6 +3,7 @@
 import ./src/capitals { Style }
 import ./src/catalog { Catalog, folded }
 import ./src/mistakes { Mistake }
+import ./src/name_list { NameList, refused_among }
 import ./src/parser { Definition, parse }
 import ./src/records { Record, Report, is_usable, record_for }
 import ./src/writer
@@ -19,11 +20,15 @@ pub data Extract {
 
   // What couldn't be parsed anywhere in the text, whether or not it was cited.
   mistakes: List<Mistake>,
+
+  // The names that aren't UTF-8, have no letter or have a $, once each and as they were given.
+  refused_names: List<List<u8>>,
 }
 
 // Picks the works that `keys` cite out of a bibliography's text, with their titles in `style`.
 // A key may be any bytes. One that isn't UTF-8 matches no definition, so it's missing.
-export fn extract(text: [u8], keys: [List<u8>], style: Style) -> Extract {
+// Each of `names` is put in braces where a title has it, so that it keeps its case.
+export fn extract(text: [u8], keys: [List<u8>], style: Style, names: [List<u8>] = []) -> Extract {
   spec all = parse(text).definitions
 
   // Each cited key has one record or one report, and never both.
@@ -42,9 +47,9 @@ export fn extract(text: [u8], keys: [List<u8>], style: Style) -> Extract {
     result.records.any(record => folded(record.key) == folded(key)) == is_usable(key, all)
   }
 
-  // A record has just its entry's own and inherited fields, with the title in the style that was
-  // asked for.
-  claim every record in result.records { record.is_true_to(all, style) }
+  // A record has just its entry's own and inherited fields, with the names in its title braced, and
+  // then the style that was asked for.
+  claim every record in result.records { record.is_true_to(all, style, NameList(names)) }
 
   // A report gives the right reason.
   claim every report in result.reports { report.is_true_to(all) }
@@ -62,10 +67,11 @@ export fn extract(text: [u8], keys: [List<u8>], style: Style) -> Extract {
 
   source = parse(text)
   catalog = Catalog(source.definitions)
+  kept = NameList(names)
   var records = List<Record>(), reports = List<Report>(), seen = Set<List<u8>>()
   for at, key in keys {
     invariant every done in keys[..at] { seen.has(folded(done)) }
-    invariant every record in records { record.is_true_to(catalog.all, style) }
+    invariant every record in records { record.is_true_to(catalog.all, style, kept) }
     invariant every report in reports { report.is_true_to(catalog.all) }
     invariant every other: List<u8> {
       records.any(record => folded(record.key) == folded(other))
@@ -80,11 +86,12 @@ export fn extract(text: [u8], keys: [List<u8>], style: Style) -> Extract {
 
     if seen.has(folded(key)) { continue }
     seen.add(folded(key))
-    records.push(record_for(catalog, key, style)) catch reason {
+    records.push(record_for(catalog, key, style, kept)) catch reason {
       reports.push(Report { key, reason })
     }
   }
 
   bibliography = writer.write(source.preambles, records)
-  Extract { records, reports, bibliography, mistakes: source.mistakes }
+  refused_names = refused_among(names)
+  Extract { records, reports, bibliography, mistakes: source.mistakes, refused_names }
 }

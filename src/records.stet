@@ -1,9 +1,11 @@
 // What a citation comes to: a record of the work, or a report of why there's none.
 
+import ./bracing { brace_names }
 import ./capitals { Style, recapitalize }
 import ./catalog { Catalog, Reason, entry_named, folded, named }
 import ./inheritance { ancestors_of, inherit, lineage, value_of }
 import ./mistakes { Fault, Mistake }
+import ./name_list { NameList }
 import ./names { People, is_sound_list }
 import ./parser { Definition, Entry, Fields, are_well_formed }
 import ./title_rules { is_styled }
@@ -16,36 +18,51 @@ pub data Record { key: Text, kind: Text, fields: Fields, authors: People, editor
 pub data Report { key: List<u8>, reason: Reason }
 
 // Whether the key names an entry, and the record is that entry with what it inherits.
-pub spec fn Record.is_true_to(self, all: [Definition], style: Style) -> Bool {
-  entry_named(all, @key) is some(entry) and @completes(entry, all, style)
+pub spec fn Record.is_true_to(self, all: [Definition], style: Style, kept: NameList) -> Bool {
+  entry_named(all, @key) is some(entry) and @completes(entry, all, style, kept)
 }
 
-spec fn Record.completes(self, entry: Entry, all: [Definition], style: Style) -> Bool {
+spec fn Record.completes(
+  self,
+  entry: Entry,
+  all: [Definition],
+  style: Style,
+  kept: NameList,
+) -> Bool {
   @kind == entry.kind
-    and @has_own_fields(entry, style)
+    and @has_own_fields(entry, style, kept)
     and lineage(all, entry) is some(ancestors)
-    and @has_just_fields_of(entry, ancestors, style)
+    and @has_just_fields_of(entry, ancestors, style, kept)
     and @has_people_of_its_fields()
 }
 
-spec fn Record.has_own_fields(self, entry: Entry, style: Style) -> Bool {
+spec fn Record.has_own_fields(self, entry: Entry, style: Style, kept: NameList) -> Bool {
   every name, own in entry.fields {
-    name == "crossref" or (@fields.get(name) is some(value) and stands_for(name, own, value, style))
+    name == "crossref"
+      or (@fields.get(name) is some(value) and stands_for(name, own, value, style, kept))
   }
 }
 
-spec fn Record.has_just_fields_of(self, entry: Entry, ancestors: [Entry], style: Style) -> Bool {
+spec fn Record.has_just_fields_of(
+  self,
+  entry: Entry,
+  ancestors: [Entry],
+  style: Style,
+  kept: NameList,
+) -> Bool {
   every name: Text {
     match value_of(name, entry, ancestors) {
-      some(given) => @fields.get(name) is some(value) and stands_for(name, given, value, style)
+      some(given) =>
+        @fields.get(name) is some(value) and stands_for(name, given, value, style, kept)
       none => not @fields.has(name)
     }
   }
 }
 
-spec fn stands_for(name: Text, given: Text, value: Text, style: Style) -> Bool {
+spec fn stands_for(name: Text, given: Text, value: Text, style: Style, kept: NameList) -> Bool {
   if name != "title" { return value == given }
-  value == recapitalize(given, style) and is_styled(given, value, style)
+  braced = brace_names(given, kept)
+  value == recapitalize(braced, style) and is_styled(braced, value, style)
 }
 
 spec fn Record.has_people_of_its_fields(self) -> Bool {
@@ -77,25 +94,28 @@ spec fn can_complete(entry: Entry, all: [Definition]) -> Bool {
     and is_sound_list(value_of("editor", entry, ancestors) else "")
 }
 
-pub fn record_for(catalog: Catalog, key: [u8], style: Style) -> Record {
+pub fn record_for(catalog: Catalog, key: [u8], style: Style, kept: NameList) -> Record {
   spec definitions = named(catalog.all, folded(key))
 
   claim succeeds == is_usable(key, catalog.all)
-  claim if succeeds { result.key == key and result.is_true_to(catalog.all, style) }
+  claim if succeeds {
+    result.key == key and result.is_true_to(catalog.all, style, kept)
+  }
+
   claim if succeeds and are_well_formed(catalog.all) { result.is_well_formed() }
   claim (fails Reason.missing) == (definitions.size == 0)
   claim (fails Reason.defined_twice(_)) == (definitions.size > 1)
 
   entry = catalog.find(key)
   spelling = key.utf8() else panic("the file's keys are UTF-8, whatever their ASCII case")
-  complete(spelling, entry, catalog, style) catch fault {
+  complete(spelling, entry, catalog, style, kept) catch fault {
     fail Reason.broken(Mistake { line: entry.line, fault })
   }
 }
 
-fn complete(key: Str, entry: Entry, catalog: Catalog, style: Style) -> Record {
+fn complete(key: Str, entry: Entry, catalog: Catalog, style: Style, kept: NameList) -> Record {
   claim if succeeds {
-    result.key == key and result.completes(entry, catalog.all, style)
+    result.key == key and result.completes(entry, catalog.all, style, kept)
   }
 
   claim if succeeds and entry.is_well_formed() and are_well_formed(catalog.all) {
@@ -103,7 +123,10 @@ fn complete(key: Str, entry: Entry, catalog: Catalog, style: Style) -> Record {
   }
 
   var fields = inherit(entry, ancestors_of(entry, catalog))
-  if fields.get("title") is some(title) { fields["title"] = recapitalize(title, style) }
+  if fields.get("title") is some(title) {
+    fields["title"] = recapitalize(brace_names(title, kept), style)
+  }
+
   authors = people_in(fields, "author")
   editors = people_in(fields, "editor")
   Record { key, kind: entry.kind, fields, authors, editors }

@@ -58,6 +58,9 @@ struct Extract {
   std::vector<Report> reports;    // The cited keys that have no record.
   std::string bibliography;       // The records as a file that stands alone.
   std::vector<Mistake> mistakes;  // What couldn't be parsed, whether or not it was cited.
+
+  // The names that aren't UTF-8, have no letter or have a $, once each and as they were given.
+  std::vector<std::string> refused_names;
 };
 
 // The C header's types are hidden, so the code that holds them has to be too.
@@ -126,29 +129,45 @@ inline Extract convert(const bibreader_Extract& raw, Heap& heap) {
     const auto message = heap.run([&] { return bibreader_Fault_message(&mistake.fault); });
     result.mistakes.push_back({mistake.line, convert(message)});
   }
+  for (std::size_t i = 0; i < raw.refused_names.size; ++i) {
+    result.refused_names.push_back(convert(raw.refused_names.data[i]));
+  }
   return result;
+}
+
+// The library only reads these, though the type of a list doesn't say so.
+inline std::vector<bibreader_U8List> borrow(const std::vector<std::string>& strings) {
+  std::vector<bibreader_U8List> lists;
+  for (const std::string& string : strings) {
+    auto* data = reinterpret_cast<std::uint8_t*>(const_cast<char*>(string.data()));
+    lists.push_back({data, string.size(), 0});
+  }
+  return lists;
 }
 
 }  // namespace detail
 
 // Picks the works that `keys` cite out of a bibliography's text. Mistakes in the text are part of
-// the result. A key that isn't UTF-8 is reported as missing. It throws std::bad_alloc if the
-// library needs more than `memory_limit` bytes, where 0 means no limit.
+// the result. A key that isn't UTF-8 is reported as missing. Each of `names`, such as "Riemann" or
+// "de Rham", is put in braces where a title has it, so that it keeps its case. It throws
+// std::bad_alloc if the library needs more than `memory_limit` bytes, where 0 means no limit.
 inline Extract extract(std::string_view text, const std::vector<std::string>& keys, Style style,
-                       std::size_t memory_limit = 0) {
-  // The library only reads the keys, though the type of a list doesn't say so.
-  std::vector<bibreader_U8List> key_lists;
-  for (const std::string& key : keys) {
-    auto* data = reinterpret_cast<std::uint8_t*>(const_cast<char*>(key.data()));
-    key_lists.push_back({data, key.size(), 0});
-  }
+                       const std::vector<std::string>& names, std::size_t memory_limit = 0) {
+  const auto key_lists = detail::borrow(keys), name_lists = detail::borrow(names);
   const bibreader_U8ListSlice cited{key_lists.data(), key_lists.size()};
+  const bibreader_U8ListSlice kept{name_lists.data(), name_lists.size()};
   const bibreader_Bytes bytes{reinterpret_cast<const std::uint8_t*>(text.data()), text.size()};
 
   detail::Heap heap(memory_limit);
-  const bibreader_Extract raw =
-      heap.run([&] { return bibreader_extract(bytes, cited, static_cast<bibreader_Style>(style)); });
+  const bibreader_Extract raw = heap.run(
+      [&] { return bibreader_extract(bytes, cited, static_cast<bibreader_Style>(style), kept); });
   return detail::convert(raw, heap);
+}
+
+// The same, with no names.
+inline Extract extract(std::string_view text, const std::vector<std::string>& keys, Style style,
+                       std::size_t memory_limit = 0) {
+  return extract(text, keys, style, std::vector<std::string>{}, memory_limit);
 }
 
 #pragma GCC visibility pop

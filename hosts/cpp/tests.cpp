@@ -93,6 +93,24 @@ static void any_two_bytes_are_answered_once_and_in_order() {
   }
 }
 
+static void names_are_kept_or_refused() {
+  const char* text = "@misc{k, title = {Walks in New York}}";
+  const auto title = [&](const bib::Extract& result) {
+    return result.records.at(0).fields.at("title");
+  };
+  const bib::Style style = bib::Style::sentence_case;
+
+  const auto result =
+      bib::extract(text, {"k"}, style, {"$L$", " New   York ", "42", "G\366del", "$L$", ""});
+  assert(title(result) == "Walks in {New York}");
+  assert((result.refused_names == std::vector<std::string>{"$L$", "42", "G\366del", ""}));
+
+  // Short lists in braces could be taken for a memory limit, or for one string.
+  assert(title(bib::extract(text, {"k"}, style, {})) == "Walks in new york");
+  assert(title(bib::extract(text, {"k"}, style, {"York"})) == "Walks in new {York}");
+  assert(title(bib::extract(text, {"k"}, style, {"New", "York"})) == "Walks in {New} {York}");
+}
+
 static void empty_input_is_fine() {
   assert(extract({}, {}).bibliography.empty());
   assert(extract({}, {""}).reports.size() == 1);
@@ -103,6 +121,8 @@ static void a_call_that_stops_throws() {
   for (int i = 0; i < 26; ++i) doubling += "@string{s = s # s}";
   assert(throws<std::bad_alloc>(
       [&] { bib::extract(doubling, {}, bib::Style::as_written, 1 << 20); }));
+  assert(throws<std::bad_alloc>(
+      [&] { bib::extract(doubling, {}, bib::Style::as_written, {"Lie"}, 1 << 20); }));
   records_outlive_the_text();
 }
 
@@ -113,6 +133,7 @@ static void threads_may_call_at_once() {
       for (int round = 0; round < 200; ++round) {
         records_outlive_the_text();
         each_reason_arrives();
+        names_are_kept_or_refused();
       }
     });
   }
@@ -126,6 +147,7 @@ int main() {
   each_reason_arrives();
   a_key_that_is_not_utf8_is_missing();
   any_two_bytes_are_answered_once_and_in_order();
+  names_are_kept_or_refused();
   empty_input_is_fine();
   a_call_that_stops_throws();
   threads_may_call_at_once();
