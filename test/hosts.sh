@@ -38,6 +38,30 @@ error: serre73 is broken: line 9: the entry isn't closed
 error: weil49 is missing
 END
 
+walks='@misc{k, title = {Walks in New York}}'
+printf '$L$\r\n New   York \r\n\r\n42\r\nG\366del\r\n$L$\r\n' > dist/names.txt
+echo "$walks" | expect_exit 0 --names dist/names.txt sentence k
+printf '@misc{k,\n  title = {Walks in {New York}},\n}\n' | diff - dist/output.bib
+printf "warning: the name '%s' is refused\n" '$L$' 42 "$(printf 'G\366del')" | diff - dist/errors.txt
+echo "$walks" | expect_exit 1 --names dist/names.txt sentence k nowhere
+
+# This has a byte order mark, a line of white space, a CR alone and no last line end.
+printf '\357\273\277Walks\n \t\nNew\rYork' > dist/names.txt
+echo "$walks" | expect_exit 0 --names dist/names.txt sentence k
+printf '@misc{k,\n  title = {{Walks} in {New} {York}},\n}\n' | diff - dist/output.bib
+diff /dev/null dist/errors.txt
+
+echo "$walks" | expect_exit 0 --names /dev/null sentence k
+printf '@misc{k,\n  title = {Walks in new york},\n}\n' | diff - dist/output.bib
+
+for unreadable in dist/nowhere.txt dist; do
+  echo "$walks" | expect_exit 2 --names "$unreadable" sentence k
+  diff /dev/null dist/output.bib
+  echo "bibcite: can't read $unreadable" | diff - dist/errors.txt
+done
+expect_exit 2 --names < /dev/null
+expect_exit 2 --names dist/names.txt < /dev/null
+
 # Prints a format 200,000 times, with a count for its %d.
 repeat() { awk -v format="$1" 'BEGIN { for (i = 1; i <= 200000; i++) printf format, i }'; }
 
@@ -46,6 +70,12 @@ repeat() { awk -v format="$1" 'BEGIN { for (i = 1; i <= 200000; i++) printf form
   repeat '@inproceedings{%d,\n author = {A. de Bruijn and Noether, E.},\n title = {On $L^2$ and {B}anach Spaces},\n series = ann, crossref = {driebergen}\n}\n'
 } | expect_exit 0 title $(seq 20 20 200000)
 [ "$(grep -c 'booktitle = {Proceedings' dist/output.bib)" = 10000 ]
+
+# This would take minutes if each title were searched for each name.
+repeat 'de Rham%d\n' > dist/names.txt
+repeat '@misc{%d, title = {On de~Rham20 Forms, de Rham0 and de Rham200000}}\n' |
+  expect_exit 0 --names dist/names.txt sentence $(seq 10 10 200000)
+[ "$(grep -c '{On {de~Rham20} forms, de rham0 and {de Rham200000}}' dist/output.bib)" = 20000 ]
 
 # These would take many minutes if each mistake made the reader scan the rest of the file again.
 for mistake in '@misc{%d, title = {{{a\n' '@misc{%d, title = "a ' '@misc(%d, title = "{ '; do
