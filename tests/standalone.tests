@@ -118,3 +118,51 @@ test "every two scraps in those places" {
     }
   }
 }
+
+fn without_braces(title: Str) -> Text { title.replace(`{`, "").replace(`}`, "") }
+
+fn check_listed(typed: Str, names: [List<u8>], style: Style) {
+  text = "@book\{v, title = \{{typed}}, note = \{{typed}}}\n@inbook\{k, crossref = \{v}}"
+  keys: List<List<u8>> = ["v", "k", "x"]
+  plain = extract(text, keys, style)
+  listed = extract(text, keys, style, names)
+  expect listed.reports == plain.reports and listed.mistakes == plain.mistakes
+  expect listed.records.size == plain.records.size
+  for at, record in listed.records {
+    var expected = copy plain.records[at]
+    if record.fields.get("title") is some(title) {
+      if style == :as_written {
+        expect without_braces(title) == without_braces(expected.fields["title"])
+      }
+
+      expected.fields["title"] = title
+    }
+
+    expect record == expected
+  }
+
+  expect extract(listed.bibliography, keys, :as_written).records == listed.records
+  if style == :as_written {
+    expect extract(listed.bibliography, keys, style, names).records == listed.records
+  }
+}
+
+test "a list changes only titles, and a second pass adds no braces" (
+  parts: List<(List<Scrap>, Bool)>,
+  others: List<List<u8>>,
+  style: Style,
+) {
+  names = parts.filter(part => part.1).map(part => text_of(part.0).into_bytes())
+  check_listed(parts.map(part => text_of(part.0)).join(" "), names + others, style)
+}
+
+test "so it is with every two scraps around a name" {
+  for a in scraps {
+    for b in scraps {
+      typed = "{a}Word{b}"
+      for name in ["Word", "{a}Word", "Word{b}", typed] {
+        check_listed(typed, [name.bytes], :as_written)
+      }
+    }
+  }
+}
