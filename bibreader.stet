@@ -3,7 +3,7 @@
 import ./src/capitals { Style }
 import ./src/catalog { Catalog, folded }
 import ./src/mistakes { Mistake }
-import ./src/name_list { NameList, refused_among }
+import ./src/name_list { NameList, is_refused, refused_among }
 import ./src/parser { Definition, parse }
 import ./src/records { Record, Report, is_usable, record_for }
 import ./src/writer
@@ -64,6 +64,13 @@ export fn extract(text: [u8], keys: [List<u8>], style: Style, names: [List<u8>] 
 
   // No key, name or value can end its entry early, or spill into the next one.
   claim every record in result.records { record.is_well_formed() }
+
+  // Just the names that have to be refused are listed, once each.
+  claim every name: List<u8> {
+    result.refused_names.has(name) == (names.has(name) and is_refused(name))
+  }
+
+  claim result.refused_names.all_distinct(name => name)
 
   source = parse(text)
   catalog = Catalog(source.definitions)

@@ -52,7 +52,7 @@ spec fn is_mark(title: [Char], at: Int, mark: [Char]) -> Bool {
     and not is_escaped(title, at)
 }
 
-spec fn is_escaped(title: [Char], at: Int) -> Bool {
+pub spec fn is_escaped(title: [Char], at: Int) -> Bool {
   at > 0 and title.get(at - 1) == '\\' and not is_escaped(title, at - 1)
 }
 
@@ -118,7 +118,7 @@ pub spec fn is_in_command(title: [Char], at: Int) -> Bool {
   follows_name(title, at) and (title[at] == ' ' or unicode.is_letter(title[at]))
 }
 
-spec fn follows_name(title: [Char], at: Int) -> Bool {
+pub spec fn follows_name(title: [Char], at: Int) -> Bool {
   at > 0
     and (is_in_name(title, at - 1) or (title.get(at - 1) == ' ' and follows_name(title, at - 1)))
 }
@@ -293,10 +293,25 @@ fn Nesting.advance(edit self, rest: [Char], follows_backslash: Bool) {
 // How far into a TeX command a title has got.
 pub type Command = outside | backslash | in_name | after_name
 
+pub spec fn Command.describes(self, text: [Char], at: Int) -> Bool {
+  (self == :backslash) == is_escaped(text, at)
+    and (self == :in_name) == is_in_name(text, at - 1)
+    and (self is :in_name | :after_name) == follows_name(text, at)
+}
+
 // Returns how far into a command the text is before each character, and at its end.
 pub fn find_commands(text: [Char]) -> List<Command> {
+  claim result.size == text.size + 1
+  claim every at, command in result { command.describes(text, at) }
+
   var commands: List<Command> = [:outside]
-  for at, c in text { commands.push(commands[at].after(c)) }
+  for at, c in text {
+    invariant commands.size == at + 1
+    invariant every done, command in commands { command.describes(text, done) }
+
+    commands.push(commands[at].after(c))
+  }
+
   commands
 }
 
