@@ -1,58 +1,80 @@
 // Puts braces around the listed names in a title, so that no style changes their case.
 
+part bracing_proofs
+
 import unicode
-import ./name_list { NameList, compared_as, empty_prefix }
+import ./bracing_rules as rules
+import ./name_list { NameList, compared_as, empty_prefix, spelling }
 import ./protection { Command, Protection, find_commands, find_protection }
+import ./well_formed { as_ascii, braces_around_keep_value, is_value, only_ascii_counts }
 
-// A stretch of a title, and how many pairs of braces it gets.
-data Match { start: Size, end: Size, pairs: Size }
-
-pub fn brace_names(title: Str, names: NameList) -> Text {
-  if names.is_empty() { return title }
-  chars = title.char_list()
-  Text.from_chars(add_braces(chars, Title(chars).matches(names)))
+pub spec fn is_braced(before: Str, after: Str, names: NameList) -> Bool {
+  after.char_list() == rules.braced_from(before.char_list(), 0, names)
+    and without_braces(after.char_list()) == without_braces(before.char_list())
+    and (after == before or not names.is_empty())
 }
 
-fn add_braces(title: [Char], matches: [Match]) -> List<Char> {
-  var braced = List<Char>(), done = 0
-  for found in matches {
-    braced.extend(title[done..found.start])
-    braced.grow_by(found.pairs, '{')
-    braced.extend(title[found.start..found.end])
-    braced.grow_by(found.pairs, '}')
-    done = found.end
+spec fn without_braces(title: [Char]) -> [Char] { title.filter(c => c is not '{' | '}') }
+
+pub fn brace_names(title: Str, names: NameList) -> Text {
+  claim is_braced(title, result, names) by { only_adds_braces(title.char_list(), 0, names) }
+
+  claim if is_value(title) { is_value(result) } by {
+    only_ascii_counts(title)
+    only_ascii_counts(result)
+    stays_a_value([], title.char_list(), 0, names)
   }
 
-  braced.extend(title[done..])
-  braced
+  if names.is_empty() { return title }
+  Text.from_chars(Title(title.char_list()).braced(names))
 }
 
 type Title { chars: List<Char>, protection: List<Protection>, commands: List<Command> }
+  claim @protection.size == @chars.size and @commands.size == @chars.size + 1
+  claim every at, found in @protection { found.is_right(@chars, at) }
+  claim every at, command in @commands { command.describes(@chars, at) }
 
 fn Title.new(chars: [Char]) -> Title {
+  claim result.chars == chars
+
   Title { chars, protection: find_protection(chars), commands: find_commands(chars) }
 }
 
-// Where matches overlap, the one that begins first wins, and then the longest.
-fn Title.matches(self, names: NameList) -> List<Match> {
-  var matches = List<Match>(), start = 0
+fn Title.braced(self, names: NameList) -> List<Char> {
+  claim result == rules.braced_from(@chars, 0, names)
+
+  var braced = List<Char>(), start = 0
   while start < @chars.size {
+    invariant 0 <= start <= @chars.size
+    invariant braced + rules.braced_from(@chars, start, names)
+      == rules.braced_from(@chars, 0, names)
+
     if @longest_match(start, names) is some(end) {
-      matches.push(Match { start, end, pairs: @pairs_for(start, end) })
+      braced.append(@in_braces(start, end))
       start = end
     } else {
+      braced.push(@chars[start])
       start += 1
     }
   }
 
-  matches
+  braced
 }
 
 // Returns where the longest match that begins at `start` ends.
 fn Title.longest_match(self, start: Size, names: NameList) -> Size? {
+  require start < @chars.size
+
+  claim result == rules.longest_end(@chars, start, @chars.size, names)
+
   if not (@is_gap(start) and @may_touch(start - 1)) { return none }
   var longest: Size? = none, prefix = empty_prefix
   for at in start..@chars.size {
+    invariant names.prefix_for(spelling(@chars, start, at)) == prefix
+    invariant every done in start..at { not rules.is_formula_part(@chars, done) }
+    invariant longest == rules.longest_end(@chars, start, at, names)
+
+    proof stops_at_dead_end(@chars, start, at, @chars.size, names)
     if @is_formula_part(at) { break }
     if compared_as(@commands[at], @chars[at]) is some(c) {
       prefix = names.extended(prefix, c) else break
@@ -89,9 +111,14 @@ fn Title.is_formula_part(self, at: Size) -> Bool {
   @protection[at] == :formula or @protection.get(at + 1) == :formula
 }
 
-fn Title.pairs_for(self, start: Size, end: Size) -> Size {
+fn Title.in_braces(self, start: Size, end: Size) -> List<Char> {
+  require start < end <= @chars.size
+
+  claim result == rules.in_braces(@chars, start, end)
+
   // BibTeX takes {\v Cech} for one accented letter, and changes its case.
-  if @chars[start] == '\\' { return 2 }
-  is_one_group = @chars[start] == '{' and not @protection[start + 1..end].has(:exposed)
-  if is_one_group { 0 } else { 1 }
+  found = @chars[start..end]
+  if found[0] == '\\' { return ['{', '{'] + found + ['}', '}'] }
+  is_one_group = found[0] == '{' and not @protection[start + 1..end].has(:exposed)
+  if is_one_group { found } else { ['{'] + found + ['}'] }
 }

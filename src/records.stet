@@ -1,6 +1,6 @@
 // What a citation comes to: a record of the work, or a report of why there's none.
 
-import ./bracing { brace_names }
+import ./bracing { brace_names, is_braced }
 import ./capitals { Style, recapitalize }
 import ./catalog { Catalog, Reason, entry_named, folded, named }
 import ./inheritance { ancestors_of, inherit, lineage, value_of }
@@ -62,7 +62,9 @@ spec fn Record.has_just_fields_of(
 spec fn stands_for(name: Text, given: Text, value: Text, style: Style, kept: NameList) -> Bool {
   if name != "title" { return value == given }
   braced = brace_names(given, kept)
-  value == recapitalize(braced, style) and is_styled(braced, value, style)
+  is_braced(given, braced, kept)
+    and value == recapitalize(braced, style)
+    and is_styled(braced, value, style)
 }
 
 spec fn Record.has_people_of_its_fields(self) -> Bool {

@@ -134,3 +134,47 @@ pub proof fn marks_decide(before: Str, after: Str) {
   only_braces_count(after)
   only_braces_count(before)
 }
+
+// The characters as bytes, with a ? for each that isn't ASCII.
+pub spec fn as_ascii(chars: [Char]) -> [u8] {
+  chars.map(c => if Int(c) < 128 { u8(Int(c)) } else { '?' })
+}
+
+pub proof fn only_ascii_counts(text: Str) {
+  claim is_value(text) == is_value(as_ascii(text.char_list()))
+
+  spec ascii = as_ascii(text.char_list())
+  ascii_keeps_marks(text.char_list())
+  decoding_keeps_marks(text)
+  only_marks_count(text)
+  only_marks_count(ascii)
+  prove braces_of(text) == braces_of(ascii)
+  only_braces_count(text)
+  only_braces_count(ascii)
+}
+
+proof fn ascii_keeps_marks(chars: [Char]) {
+  claim marks_of(as_ascii(chars)) == marks_in(chars)
+
+  if chars.size > 0 { ascii_keeps_marks(chars[..chars.size - 1]) }
+}
+
+// Braces may go around any part of a value, even one that isn't balanced itself.
+pub proof fn braces_around_keep_value(head: [u8], middle: [u8], tail: [u8]) {
+  claim if is_value(head + middle + tail) { is_value(head + `{` + middle + "}" + tail) }
+
+  shift_carries_on(head, head + `{`, middle, 1)
+  shift_carries_on(head + middle, head + `{` + middle + "}", tail, 0)
+}
+
+// If `second` leaves more braces open than `first` does, it leaves as many more after any `rest`.
+proof fn shift_carries_on(first: [u8], second: [u8], rest: [u8], more: Int) {
+  require more >= 0
+
+  claim if open_braces(first + rest) is some(count) {
+    open_braces(first) is some(before)
+      and (open_braces(second) != before + more or open_braces(second + rest) == count + more)
+  }
+
+  if rest.size > 0 { shift_carries_on(first, second, rest[..rest.size - 1], more) }
+}
