@@ -21,7 +21,6 @@ pub fn brace_names(title: Str, names: NameList) -> Text {
 
   claim if is_value(title) { is_value(result) } by {
     only_ascii_counts(title)
-    only_ascii_counts(result)
     stays_a_value([], title.char_list(), 0, names)
   }
 
@@ -45,7 +44,7 @@ fn Title.braced(self, names: NameList) -> List<Char> {
 
   var braced = List<Char>(), start = 0
   while start < @chars.size {
-    invariant 0 <= start <= @chars.size
+    // What's written and what the rule gives for the rest make up the rule's whole answer.
     invariant braced + rules.braced_from(@chars, start, names)
       == rules.braced_from(@chars, 0, names)
 

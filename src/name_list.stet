@@ -78,9 +78,7 @@ pub fn NameList.new(given: [List<u8>]) -> NameList {
   claim if given.is_empty() { result.is_empty() }
 
   var list = NameList { longer: Map(), whole_names: Set() }
-  for at, name in given {
-    invariant every spelled: [Char] { list.has(spelled) == is_listed(given[..at], spelled) }
-
+  for name in given {
     if accepted(name) is some(text) { list.add(text.char_list()) }
   }
 

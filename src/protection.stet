@@ -305,13 +305,7 @@ pub fn find_commands(text: [Char]) -> List<Command> {
   claim every at, command in result { command.describes(text, at) }
 
   var commands: List<Command> = [:outside]
-  for at, c in text {
-    invariant commands.size == at + 1
-    invariant every done, command in commands { command.describes(text, done) }
-
-    commands.push(commands[at].after(c))
-  }
-
+  for at, c in text { commands.push(commands[at].after(c)) }
   commands
 }
 

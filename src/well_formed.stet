@@ -150,7 +150,6 @@ pub proof fn only_ascii_counts(text: Str) {
   only_marks_count(ascii)
   prove braces_of(text) == braces_of(ascii)
   only_braces_count(text)
-  only_braces_count(ascii)
 }
 
 proof fn ascii_keeps_marks(chars: [Char]) {
