@@ -1,10 +1,11 @@
 # bibreader
-A library for C++ that picks the works a paper cites out of one big BibTeX file. You pass the file's text, the citation keys and the journal's style. You get:
+A library for C++ that picks the works a paper cites out of one big BibTeX file. You pass the file's text, the citation keys, the journal's style and, if you like, a list of the names to keep in titles. You get:
 
 - **records** of the cited works, with `@string` names expanded, fields inherited through `crossref`, and authors and editors split into names
 - **a bibliography** of just those works that stands alone, with titles as written, in sentence case or in title case
 - **reports** of the cited keys that are missing, broken or defined twice
 - **mistakes** from anywhere in the file, with their lines. Reading goes on at the next entry.
+- **refused names** from the list
 
 It opens no files. [NOTES.md](NOTES.md) has the finer rules.
 
@@ -41,6 +42,31 @@ int main() {
 ```
 To read several files, join their texts with a line break between them. A 50 MB file of 200,000 entries takes up to a second and 360 MB. Each cited work follows its own chain of crossrefs, so citing every link of a chain of 4,000 takes two seconds. Strings that are defined from each other can grow exponentially, so pass `extract` a memory limit for a file that you don't trust.
 
+## Keep the names in titles
+List your names once, and each is put in braces wherever a title has it, before the style is applied. That happens in all three styles, so the journal's BibTeX won't lower them either. No other field is touched.
+```sh
+printf '%s\n' Ricci Hecke PDEs 'de Rham' > dist/names.txt
+echo "@misc{k, title = {Ricci Flow, Hecke's PDEs and de~Rham Forms}}" |
+  dist/bibcite --names dist/names.txt sentence k
+```
+```text
+@misc{k,
+  title = {{Ricci} flow, {Hecke}'s {PDEs} and {de~Rham} forms},
+}
+```
+In C++, pass the list after the style, and before any memory limit:
+```cpp
+const bib::Extract result = bib::extract(text, keys, bib::Style::sentence_case, {"Ricci", "de Rham"});
+```
+A name that isn't UTF-8, has no letter or has a `$` is refused. It's listed in `result.refused_names`, and the others still apply. `bibcite` warns of each, which doesn't change how it exits. Its file has one name on each line, and it exits with 2 if it can't read that. 10,000 names add about 0.2 seconds to 20,000 cited titles.
+
+## Limits of keeping names
+- List each form separately: `PDE` and `PDEs`, `Riemann` and `Riemannian`, `Kähler` and `K\"ahler`. Case counts, but braces, the space after a command's name and a tie for a space don't, so `Erd\H{o}s` also matches `Erd\H os` and `Erd{\H o}s`.
+- The list can't tell a name from an ordinary word, so a listed `Lie` is also kept in "Where the Zeros Lie".
+- A name isn't matched if a TeX command touches it, as in `St.\ Petersburg` with `Petersburg` listed, or `Hecke\slash Maass`. Write `St.~Petersburg`, or brace the name yourself. A command includes the space after its name, so write `Gau\ss{} sums`.
+- A name of several words becomes one word in its braces, along with whatever only punctuation parts from it. So a listed `Painlevé I` gives `{Painlevé I},ii` for `Painlevé I,II` in sentence case. Write a space after the comma.
+- A name in a `\verb` gets braces too. Write `{\verb|Lie|}`.
+
 ## Limits of reading
 - A note between entries that has a `}` which it didn't open, as in `see page 5}`, breaks the entry above it, since it looks like the rest of that entry. Put `%` before the note.
 - A stray `}` goes unnoticed if what it cuts off still reads as part of a sound entry, as in a last field `url = {a}%20b}`, or if it's in an `@string` or a `@preamble`. Rule 8 in [NOTES.md](NOTES.md) has the details.
@@ -69,8 +95,13 @@ Fields:
 - An entry's own field always beats an inherited one. Each field that it lacks has the value of the nearest ancestor that gives one, where a volume's title may serve as a `booktitle`.
 - A record has its entry's type, and all of those fields but `crossref`. It has no others, and only its title is changed.
 
-Titles, whether an entry's own or inherited:
-- A title is recapitalized in the style that was asked for, and as written it's unchanged. Where a letter follows another, title case keeps it. Sentence case lowers it, unless it's protected, or is an I, V or X, which may be part of a numeral.
+The list of names:
+- Just the names that aren't UTF-8, have no letter or have a `$` are listed as refused, once each. All the others apply.
+- Before the style is applied, a title gets braces around just its matches, with the right number of pairs, and nothing else in it changes. No match holds part of a formula, or begins or ends inside braces or a TeX command. [src/bracing_rules.stet](src/bracing_rules.stet) says what a match is and which one wins, without calling the code that finds them. With no list, no braces are added.
+- What's said of keys and fields above holds with any list, so it changes no other field, and not which keys get records.
+
+Titles, whether an entry's own or inherited, once their names are in braces:
+- A title is recapitalized in the style that was asked for, and as written it isn't changed further. Where a letter follows another, title case keeps it. Sentence case lowers it, unless it's protected, or is an I, V or X, which may be part of a numeral.
 - Recapitalizing changes only case. It changes nothing inside braces, `$…$`, `$$…$$`, `\(…\)`, `\[…\]` or `\begin{…}…\end{…}`, no TeX command, and nothing in a title with an unmatched mark. The claims find formulas by counting those marks, as the code does, so that this is how TeX reads them is only tested.
 - It changes no letter of a Roman numeral, and no letter that's the only one in its word apart from any in a formula, other than a small a. [src/title_rules.stet](src/title_rules.stet) says what words and numerals are, without calling the code that finds them.
 
@@ -89,6 +120,8 @@ A check that fails is a panic, which bib.hpp turns into an exception.
 - Parsing, expanding strings, recovering from mistakes, and which mistake and line a report gives. Generated files are compared with a plain model, and a sample of each kind of item is damaged at every byte.
 - That putting `%` before an entry's first line has the same effect as erasing the entry, if the one above it has closed and no stray field or brace follows, and that a `%` over its `@` does too. [NOTES.md](NOTES.md) has the known exceptions.
 - That a stray `}` which cuts an entry short is reported, within the limits above.
+- That a listed name's white space is collapsed, and that refused names come in the order given.
+- That the braces around a match keep its letters in every style. It's proved that they're added, and that a style changes nothing in braces, but no one claim joins the two.
 - That the bibliography reads back as the same records.
 - That works come in the order that they were first cited, with their keys spelled that way.
 - Which part of a name each word goes to, and which initials a style raises or lowers.

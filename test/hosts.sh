@@ -38,6 +38,16 @@ error: serre73 is broken: line 9: the entry isn't closed
 error: weil49 is missing
 END
 
+# So is this.
+printf '%s\n' Ricci Hecke PDEs 'de Rham' > dist/names.txt
+echo "@misc{k, title = {Ricci Flow, Hecke's PDEs and de~Rham Forms}}" |
+  expect_exit 0 --names dist/names.txt sentence k
+diff - dist/output.bib <<'END'
+@misc{k,
+  title = {{Ricci} flow, {Hecke}'s {PDEs} and {de~Rham} forms},
+}
+END
+
 walks='@misc{k, title = {Walks in New York}}'
 printf '$L$\r\n New   York \r\n\r\n42\r\nG\366del\r\n$L$\r\n' > dist/names.txt
 echo "$walks" | expect_exit 0 --names dist/names.txt sentence k

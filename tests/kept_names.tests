@@ -79,3 +79,16 @@ test "refused names are listed once, and the others still apply" {
   expect result.refused_names == ["$L$", "42", latin_1]
   expect extract("", [], :as_written, names).refused_names == result.refused_names
 }
+
+test "the limits are as README.md gives them" {
+  (name, title, expected) = each(
+    ("PDE", "A PDE and PDEs", `A {PDE} and pdes`),
+    ("Lie", "Where the Zeros Lie", `Where the zeros {Lie}`),
+    ("Petersburg", `St.\ Petersburg, St.~Petersburg`, `St.\ Petersburg, st.~{Petersburg}`),
+    (`Gau\ss`, `On Gau\ss sums, Gau\ss{} sums`, `On gau\ss sums, {Gau\ss{}} sums`),
+    ("Painlevé I", "Painlevé I,II, Painlevé I, II", `{Painlevé I},ii, {Painlevé I}, II`),
+    ("Lie", `\verb|Lie| {\verb|Lie|}`, `\verb|{Lie}| {\verb|Lie|}`),
+  )
+
+  expect styled(title, [name]) == expected
+}
