@@ -2,8 +2,6 @@
 
 ## Open questions
 SPEC.md is a brief. Where it's silent, the format is BibTeX's.
-- Should `\ ` count as a TeX command that touches a name? It does, as `\,` does, so a listed `Petersburg` isn't kept in `St.\ Petersburg`. Braces would do no harm there.
-- Should rule 6 also hold of a title as it was before its names were braced? The style is applied as if I had typed the braces, so a listed `Painlevé I` makes all of `Painlevé I,II` one word, which is no numeral, and sentence case gives `{Painlevé I},ii`.
 
 ## Rules that must always hold
 1. Each key that I cite, whatever its bytes, appears exactly once in the output, or else I'm told once that it's missing, broken or defined twice. No other work appears.
