@@ -2,6 +2,8 @@
 
 ## Open questions
 SPEC.md is a brief. Where it's silent, the format is BibTeX's.
+- Should a present key win over another entry's old key? It doesn't: citing it is reported as defined twice, since an older paper would otherwise get the wrong work without a word. So a second copy that I kept under the old key has to go once `ids` lists that key.
+- Should I be told when a paper cites one work by two of its keys? I'm not. Rule 1 gives each key its own record, so the journal's list has the work twice.
 
 ## Rules that must always hold
 1. Each key that I cite, whatever its bytes, appears exactly once in the output, or else I'm told once that it's missing, broken or defined twice. No other work appears.
@@ -24,6 +26,8 @@ SPEC.md is a brief. Where it's silent, the format is BibTeX's.
 10. A match of a name in my list comes out in braces with every letter as I typed it, in every style.
 11. Before the style is applied, the list does nothing to a title but add braces around matches, and never inside a formula, a TeX command or my own braces.
 12. The list never changes which keys get records or reports, or any field but the title. With no list, no braces are added.
+13. A work cited by an old key has the same type, fields, authors and editors as when it's cited by its present key, in every style and with any list of names.
+14. Old keys change no answer for a file that has no `ids` field.
 
 ## Other rules
 - A line that begins with `@type{` or `@type(` always begins an entry, even inside a value or an `@comment`.
@@ -40,6 +44,11 @@ SPEC.md is a brief. Where it's silent, the format is BibTeX's.
 - Keys ignore ASCII case, as in BibTeX. The output spells a key as it was first cited, and lists works in that order. `*` is a key like any other.
 - A cited key that isn't UTF-8 is missing, whatever the file holds. Its report and message have its bytes as they were first cited.
 - A key with several definitions is defined twice, even if they're alike or one is broken.
+- An entry's old keys are the parts between the commas of its own `ids` field, once that's expanded, without the white space around them. An entry that a mistake stops from being read has none. `ids` itself is dropped, and isn't inherited.
+- An old key is skipped, and so is missing, if it couldn't be written as an entry's key, since rule 5 needs that. That's one that is empty, has a space, an `=` or a brace, or begins with `%` or `@type(`.
+- For a cited key, each entry that has it as its present key or as an old one is one definition, however often it lists it. A report of several gives their lines in order. An entry's other keys still work, even if it's the present one that's defined twice.
+- A cited old key of an entry that's broken by its `crossref`, authors or editors is reported as broken, with the same line and cause.
+- A `crossref` sees only present keys, so an old key neither names a parent nor makes one defined twice.
 - Every sound `@preamble` is written out, since any entry may use its macros.
 - An entry inherits every field that it lacks through `crossref`, from the nearest ancestor that has it. An empty field of its own blocks that. `crossref` itself is dropped, and a parent is only written out if it's cited.
 - For `@inbook`, `@incollection`, `@inproceedings` and `@conference`, a parent volume's `title` also serves as `booktitle` if neither has one.
