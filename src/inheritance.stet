@@ -76,9 +76,17 @@ fn parent_key(entry: Entry) -> Text? {
   if key.is_empty() { none } else { key }
 }
 
+// These fields only mean something inside the big file, so no record has them.
+pub fn is_dropped(name: Str) -> Bool {
+  // The claims about fields call this too, so they wouldn't notice a name that was added or lost.
+  claim result == ["crossref", "ids"].has(name)
+
+  name is "crossref" | "ids"
+}
+
 // What a field comes to: the entry's own value, or else that of the nearest ancestor to offer one.
 pub spec fn value_of(name: Text, entry: Entry, ancestors: [Entry]) -> Text? {
-  if name == "crossref" { return none }
+  if is_dropped(name) { return none }
   if entry.fields.get(name) is some(own) { return own }
   nearest = try ancestors.find_where(ancestor => offer_of(name, ancestor, entry) is not none)
   offer_of(name, ancestors[nearest], entry)
@@ -98,14 +106,14 @@ pub fn inherit(entry: Entry, ancestors: [Entry]) -> Fields {
   claim every name: Text { result.get(name) == value_of(name, entry, ancestors) }
 
   // An entry's own field always beats an inherited one.
-  claim every name, value in entry.fields { name == "crossref" or result.get(name) == value }
+  claim every name, value in entry.fields { is_dropped(name) or result.get(name) == value }
 
-  // No ancestor's field is left out, and nothing points to a parent any more.
+  // No ancestor's field is left out, and nothing points to a parent or lists old keys any more.
   claim every ancestor in ancestors {
-    every name, _ in ancestor.fields { name == "crossref" or result.has(name) }
+    every name, _ in ancestor.fields { is_dropped(name) or result.has(name) }
   }
 
-  claim not result.has("crossref")
+  claim not result.has("crossref") and not result.has("ids")
 
   // Nothing is made up.
   claim every name, value in result {
@@ -122,7 +130,7 @@ pub fn inherit(entry: Entry, ancestors: [Entry]) -> Fields {
   var fields = copy entry.fields
   for at, ancestor in ancestors {
     invariant every name: Text {
-      name == "crossref" or fields.get(name) == value_of(name, entry, ancestors[..at])
+      is_dropped(name) or fields.get(name) == value_of(name, entry, ancestors[..at])
     }
 
     fill_gaps(edit fields, ancestor.fields)
@@ -131,7 +139,7 @@ pub fn inherit(entry: Entry, ancestors: [Entry]) -> Fields {
     }
   }
 
-  fields.retain((name, _) => name != "crossref")
+  fields.retain((name, _) => not is_dropped(name))
   fields
 }
 

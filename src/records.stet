@@ -3,7 +3,7 @@
 import ./bracing { brace_names, is_braced }
 import ./capitals { Style, recapitalize }
 import ./catalog { Catalog, Reason, entry_named, folded, named }
-import ./inheritance { ancestors_of, inherit, lineage, value_of }
+import ./inheritance { ancestors_of, inherit, is_dropped, lineage, value_of }
 import ./mistakes { Fault, Mistake }
 import ./name_list { NameList }
 import ./names { People, is_sound_list }
@@ -38,7 +38,7 @@ spec fn Record.completes(
 
 spec fn Record.has_own_fields(self, entry: Entry, style: Style, kept: NameList) -> Bool {
   every name, own in entry.fields {
-    name == "crossref"
+    is_dropped(name)
       or (@fields.get(name) is some(value) and stands_for(name, own, value, style, kept))
   }
 }
