@@ -1,18 +1,27 @@
 // Finds the entry that a key names.
 
 import ./mistakes { Mistake }
+import ./old_keys { old_keys_of }
 import ./parser { Definition, Entry, are_well_formed }
 import ./well_formed { is_label }
 
 // Why a key has no entry. `defined_twice` has the line of each definition.
 pub type Reason = missing | broken(Mistake) | defined_twice(List<Int>)
 
-// `all` is the file's definitions in order, which is what the claims talk about.
+// `all` is the file's definitions in order. The maps give positions in it, by folded key.
 pub type Catalog {
-  by_folded_key: Map<List<u8>, List<Definition>>,
-  pub readonly all: ProofOnly<List<Definition>>,
+  pub readonly all: List<Definition>,
+  by_present_key: Map<List<u8>, List<Size>>,
+  by_old_key: Map<List<u8>, List<Size>>,
 }
-  claim every key: List<u8> { identical(@by_folded_key.get(key) else [], named(@all, key)) }
+  claim every key: List<u8> {
+    points_to(@by_present_key.get(key) else [], @all, named(@all, key))
+  }
+
+spec fn points_to(positions: [Size], all: [Definition], found: [Definition]) -> Bool {
+  positions.size == found.size
+    and every nth, at in positions { at < all.size and identical(all[at], found[nth]) }
+}
 
 // BibTeX ignores the case of a key, and would refuse a file that had both Weil49 and weil49.
 pub fn folded(key: [u8]) -> List<u8> {
@@ -35,16 +44,23 @@ pub spec fn entry_named(all: [Definition], key: [u8]) -> Entry? {
 pub fn Catalog.new(take definitions: List<Definition>) -> Catalog {
   claim identical(result.all, old definitions)
 
-  spec all = definitions
-  var by_folded_key = Map<List<u8>, List<Definition>>()
-  for definition in take definitions {
-    by_folded_key.get_or_insert(folded(definition.key), []).push(definition)
+  var by_present_key = Map<List<u8>, List<Size>>(), by_old_key = Map<List<u8>, List<Size>>()
+  for at, definition in definitions {
+    present = folded(definition.key)
+    if definition.body is :sound(entry) {
+      for key in old_keys_of(entry) {
+        if key != present { by_old_key.get_or_insert(key, []).push(at) }
+      }
+    }
+
+    by_present_key.get_or_insert(present, []).push(at)
   }
 
-  Catalog { by_folded_key, all: proof_only(all) }
+  Catalog { all: definitions, by_present_key, by_old_key }
 }
 
-pub fn Catalog.find(self, key: [u8]) -> Entry {
+// Finds an entry by its present key, as a crossref does.
+pub fn Catalog.find(self, key: [u8]) -> read Entry {
   spec matches = named(@all, folded(key))
 
   claim (fails Reason.missing) == (matches.size == 0)
@@ -53,13 +69,26 @@ pub fn Catalog.find(self, key: [u8]) -> Entry {
   claim if succeeds { identical(entry_named(@all, key), result) }
   claim if succeeds and are_well_formed(@all) { is_label(key) and result.is_well_formed() }
 
-  found = @by_folded_key.get(folded(key)) else fail Reason.missing
-  if found.size > 1 {
-    fail Reason.defined_twice(found.map(definition => definition.line))
+  @only_entry(@by_present_key.get(folded(key)) else [])
+}
+
+// Finds an entry by its present key or an old one. Neither kind wins over the other, since a paper
+// that meant the loser would silently get the wrong work.
+pub fn Catalog.find_cited(self, key: [u8]) -> read Entry {
+  present = @by_present_key.get(folded(key)) else []
+  renamed = @by_old_key.get(folded(key)) else []
+  @only_entry(present + renamed)
+}
+
+fn Catalog.only_entry(self, positions: [Size]) -> read Entry {
+  from self
+
+  if positions.size > 1 {
+    fail Reason.defined_twice(positions.map(at => @all[at].line).sorted())
   }
 
-  only = found.first() else fail Reason.missing
-  match only.body {
+  only = positions.first() else fail Reason.missing
+  match @all[only].body {
     :sound(entry) => entry
     :broken(mistake) => fail Reason.broken(mistake)
   }

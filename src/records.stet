@@ -108,7 +108,7 @@ pub fn record_for(catalog: Catalog, key: [u8], style: Style, kept: NameList) -> 
   claim (fails Reason.missing) == (definitions.size == 0)
   claim (fails Reason.defined_twice(_)) == (definitions.size > 1)
 
-  entry = catalog.find(key)
+  entry = catalog.find_cited(key)
   spelling = key.utf8() else panic("the file's keys are UTF-8, whatever their ASCII case")
   complete(spelling, entry, catalog, style, kept) catch fault {
     fail Reason.broken(Mistake { line: entry.line, fault })
