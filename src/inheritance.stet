@@ -28,7 +28,7 @@ proof fn leaving_out(all: [Definition], key: [u8]) {
   }
 }
 
-pub fn ancestors_of(entry: Entry, catalog: Catalog) -> List<Entry> {
+pub fn ancestors_of(entry: Entry, catalog: Catalog) -> List<read Entry> {
   claim fails == (lineage(catalog.all, entry) is none)
   claim if succeeds { identical(lineage(catalog.all, entry), result) }
   claim if succeeds and are_well_formed(catalog.all) {
@@ -37,7 +37,7 @@ pub fn ancestors_of(entry: Entry, catalog: Catalog) -> List<Entry> {
 
   spec var unvisited: [Definition] = catalog.all
   spec var latest = entry
-  var ancestors = List<Entry>(), visited = Set<List<u8>>(), next = parent_key(entry)
+  var ancestors = List<read Entry>(), visited = Set<List<u8>>(), next = parent_key(entry)
   while next is some(key) {
     invariant next == parent_key(latest)
     invariant every other: List<u8> {
@@ -102,7 +102,7 @@ spec fn offer_of(name: Text, ancestor: Entry, heir: Entry) -> Text? {
   none
 }
 
-pub fn inherit(entry: Entry, ancestors: [Entry]) -> Fields {
+pub fn inherit(entry: Entry, ancestors: [read Entry]) -> Fields {
   claim every name: Text { result.get(name) == value_of(name, entry, ancestors) }
 
   // An entry's own field always beats an inherited one.
@@ -127,11 +127,11 @@ pub fn inherit(entry: Entry, ancestors: [Entry]) -> Fields {
     are_fields(result)
   }
 
-  var fields = copy entry.fields
+  // A long `ids` is never copied, or citing each of its keys would take quadratic time.
+  var fields = Fields()
+  fill_gaps(edit fields, entry.fields)
   for at, ancestor in ancestors {
-    invariant every name: Text {
-      is_dropped(name) or fields.get(name) == value_of(name, entry, ancestors[..at])
-    }
+    invariant every name: Text { fields.get(name) == value_of(name, entry, ancestors[..at]) }
 
     fill_gaps(edit fields, ancestor.fields)
     if is_part_of_book(entry) and not is_part_of_book(ancestor) and not fields.has("booktitle") {
@@ -139,17 +139,17 @@ pub fn inherit(entry: Entry, ancestors: [Entry]) -> Fields {
     }
   }
 
-  fields.retain((name, _) => not is_dropped(name))
   fields
 }
 
 fn fill_gaps(edit fields: Fields, offered: Fields) {
   claim every name: Text {
-    fields.get(name) == ((old fields).get(name) else offered.get(name))
+    fields.get(name)
+      == ((old fields).get(name) else if is_dropped(name) { none } else { offered.get(name) })
   }
 
   for name, value in offered {
-    if not fields.has(name) { fields[name] = value }
+    if not is_dropped(name) and not fields.has(name) { fields[name] = value }
   }
 }
 

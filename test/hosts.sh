@@ -87,6 +87,15 @@ repeat '@misc{%d, title = {On de~Rham20 Forms, de Rham0 and de Rham200000}}\n' |
   expect_exit 0 --names dist/names.txt sentence $(seq 10 10 200000)
 [ "$(grep -c '{On {de~Rham20} forms, de rham0 and {de Rham200000}}' dist/output.bib)" = 20000 ]
 
+# This would take over a minute if a long list of old keys were copied for each work.
+{
+  printf '@book{v, year = 1, ids = {'
+  repeat '%d, another:old:key:of:the:same:volume, '
+  echo '}}'
+  repeat '@misc{part%d, crossref = {v}}\n'
+} | expect_exit 0 title $(seq 5 5 200000) $(seq -f 'part%.0f' 10 10 200000)
+[ "$(grep -c 'year = {1}' dist/output.bib)" = 60000 ]
+
 # These would take many minutes if each mistake made the reader scan the rest of the file again.
 for mistake in '@misc{%d, title = {{{a\n' '@misc{%d, title = "a ' '@misc(%d, title = "{ '; do
   { repeat "$mistake"; printf '\n@misc{last}'; } | expect_exit 0 title last
