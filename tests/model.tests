@@ -5,6 +5,7 @@ import /bibreader { extract }
 
 // With so few of each, items often refer to each other.
 type Label = a | b | c | d | e
+type AnyKey = a | b | c | d | e | p | q | r  // No work has the last three as its present key.
 type FieldName = year | note | title | booktitle
 
 table Kind      | is_part: Bool {
@@ -23,20 +24,30 @@ type Slip = open_braces | open_quote | no_comma | extra_brace | no_end
 data Work { kind: Kind, key: Label, fields: Map<FieldName, Value>, parent: Label? }
 
 // The second work of `above_commented_out` has a % before its first line.
-type Item = work(Work) | above_commented_out(Work, Work) | botched(Label, Slip) | string(Label)
+type Item =
+  | work(Work)
+  | renamed(Work, List<AnyKey>)
+  | above_commented_out(Work, Work)
+  | botched(Label, Slip)
+  | string(Label)
 
 fn Item.source(self) -> Text {
   match self {
     :string(text) => "@string\{s = \"{text}\"}"
     :above_commented_out(kept, dropped) => "{kept.source()}\n%{dropped.source()}"
-    :botched(key, slip) => "@misc\{{key}, {botched_ending(slip)}"
+    :botched(key, slip) => "@misc\{{key}, ids = \{a, p}, {botched_ending(slip)}"
     :work(work) => work.source()
+    :renamed(work, old_keys) => work.source(old_keys)
   }
 }
 
-fn Work.source(self) -> Text {
+fn Work.source(self, old_keys: [AnyKey] = []) -> Text {
   var fields = @fields.map((name, value) => "{name} = {value.source()}")
   if @parent is some(parent) { fields.push("crossref = \"{parent}\"") }
+  if not old_keys.is_empty() {
+    fields.push("ids = \{{old_keys.map(key => key.name.upper_ascii()).join(" ,\n")}}")
+  }
+
   "@{@kind}\{{@key},\n{fields.join(",\n")}}"
 }
 
@@ -58,15 +69,23 @@ table botched_ending(slip: Slip) -> Str {
 
 data Expanded { kind: Kind, fields: Map<Text, Text>, parent: Label? }
 
+// A citation may give an old key, but a crossref may not.
+type Referrer = citation | crossref
+
 // Returns none for each definition that's broken.
-fn definitions_of(key: Label, items: [Item]) -> List<Expanded?> {
+fn definitions_of(key: Str, referrer: Referrer, items: [Item]) -> List<Expanded?> {
   var found = List<Expanded?>(), string: Label? = none
   for item in items {
     match item {
       :string(text) => string = text
-      :botched(other, _) if other == key => found.push(none)
-      :work(work) | :above_commented_out(work, _) if work.key == key =>
+      :botched(other, _) if other.name == key => found.push(none)
+      :work(work) | :above_commented_out(work, _) | :renamed(work, _) if work.key.name == key =>
         found.push(expand(work, string))
+      :renamed(work, old_keys)
+        if referrer == :citation and old_keys.any(was => was.name == key) => if expand(work, string)
+            is some(sound) {
+              found.push(sound)
+            }
       else => {}
     }
   }
@@ -89,12 +108,15 @@ fn expand(work: Work, string: Label?) -> Expanded? {
 }
 
 // The work and its ancestors, nearest first.
-fn family_of(key: Label, items: [Item], steps_left: Int) -> List<Expanded>? {
+fn family_of(key: Str, referrer: Referrer, items: [Item], steps_left: Int) -> List<Expanded>? {
   if steps_left <= 0 { return none }
-  definitions = definitions_of(key, items)
+  definitions = definitions_of(key, referrer, items)
   [some(own)] = definitions else return none
   var family: List<Expanded> = [own]
-  if own.parent is some(parent) { family.append(try family_of(parent, items, steps_left - 1)) }
+  if own.parent is some(parent) {
+    family.append(try family_of(parent.name, :crossref, items, steps_left - 1))
+  }
+
   family
 }
 
@@ -112,13 +134,13 @@ fn fields_of(family: [Expanded]) -> Map<Text, Text> {
   fields
 }
 
-fn compare(items: [Item], cited: [Label]) {
+fn compare(items: [Item], cited: [AnyKey]) {
   var records = List<(Text, Text, Map<Text, Text>)>(), reports = List<Text>()
   for key in Set.of(cited) {
-    if family_of(key, items, Label.all.size) is some(family) {
+    if family_of(key.name, :citation, items, Label.all.size) is some(family) {
       records.push((family[0].kind.name, key.name, fields_of(family)))
     } else {
-      count = definitions_of(key, items).size
+      count = definitions_of(key.name, :citation, items).size
       reports.push("{key} is {["missing", "broken", "defined twice"][min(count, 2)]}")
     }
   }
@@ -131,7 +153,7 @@ fn compare(items: [Item], cited: [Label]) {
     == records.map(((kind, key, _)) => "@{kind}\{{key},").join("")
 }
 
-test "any bibliography agrees with the model" (items: List<Item>, cited: List<Label>) {
+test "any bibliography agrees with the model" (items: List<Item>, cited: List<AnyKey>) {
   compare(items, cited)
 }
 
@@ -142,12 +164,22 @@ test "a chain of parents agrees with the model" (works: [Work; 5]) {
     items.push(:work(Work { ..works[at], key, parent: Label.all.get(at + 1) }))
   }
 
-  compare(items, Label.all)
+  compare(items, AnyKey.all)
+}
+
+// Nor do they often have a usable work with an old key that's its alone.
+test "renamed works agree with the model" (works: [(Work, AnyKey, AnyKey); 3]) {
+  var items: List<Item> = [:string(:a)]
+  for at, (work, first, second) in works {
+    items.push(:renamed(Work { ..work, key: Label.all[at] }, [first, second]))
+  }
+
+  compare(items, AnyKey.all)
 }
 
 test "the kind of line end makes no difference, even to a line's number" (items: List<Item>) {
   text = items.map(item => item.source()).join("\n")
-  keys = Label.all.map(key => copy key.name.bytes)
+  keys = AnyKey.all.map(key => copy key.name.bytes)
   for line_end in ["\r\n", "\r"] {
     expect extract(text.replace("\n", line_end), keys, :as_written)
       == extract(text, keys, :as_written)

@@ -103,6 +103,35 @@ fn files_with(typed: Str) -> List<Text> {
   ]
 }
 
+fn check_old_keys_read_back(ids: Str) {
+  text = "@misc\{k, ids = \{{ids}}, year = 1}"
+  keys = ids.split(',').map(part => copy part.trim().bytes) + ["k"]
+  first = extract(text, keys, :as_written)
+  second = extract(first.bibliography, keys, :as_written)
+  expect second.records == first.records
+  expect second.bibliography == first.bibliography
+  expect second.mistakes == []
+}
+
+test "scraps or any text as old keys" (typed: List<Scrap>, other: Text) {
+  check_old_keys_read_back(text_of(typed))
+  check_old_keys_read_back(other)
+}
+
+test "every three scraps as an old key, which works just if it would as a present key" {
+  for a in scraps {
+    for b in scraps {
+      for c in scraps {
+        check_old_keys_read_back(a + b + c)
+        key = (a + b + c).trim().bytes.list()
+        as_present = extract(concat([`@misc{`, key, `, year = 1}`]), [key], :as_written)
+        as_old = extract(concat([`@misc{k, ids = {`, key, `}, year = 1}`]), [key], :as_written)
+        expect as_old.records == as_present.records
+      }
+    }
+  }
+}
+
 test "scraps in a key, a kind, a name, a preamble or a string" (typed: List<Scrap>, style: Style) {
   for text in files_with(text_of(typed)) { check_reads_back(text, style) }
 }
