@@ -1,7 +1,7 @@
 // Finds the entry that a key names.
 
 import ./mistakes { Mistake }
-import ./old_keys { old_keys_of }
+import ./old_keys { has_old_key, old_keys_of }
 import ./parser { Definition, Entry, are_well_formed }
 import ./well_formed { is_label }
 
@@ -16,6 +16,9 @@ pub type Catalog {
 }
   claim every key: List<u8> {
     points_to(@by_present_key.get(key) else [], @all, named(@all, key))
+  }
+  claim every key: List<u8> {
+    points_to(@by_old_key.get(key) else [], @all, once_named(@all, key))
   }
 
 spec fn points_to(positions: [Size], all: [Definition], found: [Definition]) -> Bool {
@@ -35,11 +38,30 @@ pub spec fn named(all: [Definition], folded_key: [u8]) -> [Definition] {
   all.filter(found => folded(found.key) == folded_key)
 }
 
-// A key only names an entry if it has just one definition, and that one is sound.
 pub spec fn entry_named(all: [Definition], key: [u8]) -> Entry? {
-  found = named(all, folded(key))
+  sole_entry(named(all, folded(key)))
+}
+
+// A key only names an entry if it has just one definition, and that one is sound.
+spec fn sole_entry(found: [Definition]) -> Entry? {
   if found.size == 1 and found[0].body is :sound(entry) { entry } else { none }
 }
+
+// The definitions that have the key as an old one, and not as their present one too.
+pub spec fn once_named(all: [Definition], folded_key: [u8]) -> [Definition] {
+  all.filter(found => {
+    folded(found.key) != folded_key
+      and found.body is :sound(entry)
+      and has_old_key(entry, folded_key)
+  })
+}
+
+// The definitions that a paper may mean by the key.
+pub spec fn meant_by(all: [Definition], key: [u8]) -> [Definition] {
+  named(all, folded(key)) + once_named(all, folded(key))
+}
+
+pub spec fn entry_cited(all: [Definition], key: [u8]) -> Entry? { sole_entry(meant_by(all, key)) }
 
 pub fn Catalog.new(take definitions: List<Definition>) -> Catalog {
   claim identical(result.all, old definitions)
@@ -75,6 +97,14 @@ pub fn Catalog.find(self, key: [u8]) -> read Entry {
 // Finds an entry by its present key or an old one. Neither kind wins over the other, since a paper
 // that meant the loser would silently get the wrong work.
 pub fn Catalog.find_cited(self, key: [u8]) -> read Entry {
+  spec matches = meant_by(@all, key)
+
+  claim (fails Reason.missing) == (matches.size == 0)
+  claim (fails Reason.defined_twice(_)) == (matches.size > 1)
+  claim (fails Reason.broken(_)) == (matches.size == 1 and matches[0].body is :broken(_))
+  claim if succeeds { identical(entry_cited(@all, key), result) }
+  claim if succeeds and are_well_formed(@all) { is_label(key) and result.is_well_formed() }
+
   present = @by_present_key.get(folded(key)) else []
   renamed = @by_old_key.get(folded(key)) else []
   @only_entry(present + renamed)

@@ -2,7 +2,7 @@
 
 import ./bracing { brace_names, is_braced }
 import ./capitals { Style, recapitalize }
-import ./catalog { Catalog, Reason, entry_named, folded, named }
+import ./catalog { Catalog, Reason, entry_cited, meant_by }
 import ./inheritance { ancestors_of, inherit, is_dropped, lineage, value_of }
 import ./mistakes { Fault, Mistake }
 import ./name_list { NameList }
@@ -19,7 +19,7 @@ pub data Report { key: List<u8>, reason: Reason }
 
 // Whether the key names an entry, and the record is that entry with what it inherits.
 pub spec fn Record.is_true_to(self, all: [Definition], style: Style, kept: NameList) -> Bool {
-  entry_named(all, @key) is some(entry) and @completes(entry, all, style, kept)
+  entry_cited(all, @key) is some(entry) and @completes(entry, all, style, kept)
 }
 
 spec fn Record.completes(
@@ -77,7 +77,7 @@ pub spec fn Record.is_well_formed(self) -> Bool {
 }
 
 pub spec fn Report.is_true_to(self, all: [Definition]) -> Bool {
-  definitions = named(all, folded(@key))
+  definitions = meant_by(all, @key)
   match @reason {
     :missing => definitions.size == 0
     :broken(_) => definitions.size == 1 and not is_usable(@key, all)
@@ -87,7 +87,7 @@ pub spec fn Report.is_true_to(self, all: [Definition]) -> Bool {
 
 // Whether the key names an entry that nothing is wrong with.
 pub spec fn is_usable(key: [u8], all: [Definition]) -> Bool {
-  entry_named(all, key) is some(entry) and can_complete(entry, all)
+  entry_cited(all, key) is some(entry) and can_complete(entry, all)
 }
 
 spec fn can_complete(entry: Entry, all: [Definition]) -> Bool {
@@ -97,7 +97,7 @@ spec fn can_complete(entry: Entry, all: [Definition]) -> Bool {
 }
 
 pub fn record_for(catalog: Catalog, key: [u8], style: Style, kept: NameList) -> Record {
-  spec definitions = named(catalog.all, folded(key))
+  spec definitions = meant_by(catalog.all, key)
 
   claim succeeds == is_usable(key, catalog.all)
   claim if succeeds {
