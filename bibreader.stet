@@ -5,7 +5,7 @@ import ./src/catalog { Catalog, folded }
 import ./src/mistakes { Mistake }
 import ./src/name_list { NameList, is_refused, refused_among }
 import ./src/parser { Definition, parse }
-import ./src/records { Record, Report, is_usable, record_for }
+import ./src/records { Record, Report, agree_on_works, is_usable, record_for, true_records_agree }
 import ./src/writer
 
 pub data Extract {
@@ -101,4 +101,27 @@ export fn extract(text: [u8], keys: [List<u8>], style: Style, names: [List<u8>] 
   bibliography = writer.write(source.preambles, records)
   refused_names = refused_among(names)
   Extract { records, reports, bibliography, mistakes: source.mistakes, refused_names }
+}
+
+// A work is the same whichever of its keys it's cited by, and whatever else each paper cites.
+pub proof fn any_key_gives_the_same_work(
+  text: [u8],
+  older: [List<u8>],
+  newer: [List<u8>],
+  style: Style,
+  names: [List<u8>],
+) {
+  claim if extract(text, older, style, names) returns first
+      and extract(text, newer, style, names) returns second
+      and parse(text) returns source
+      and NameList(names) returns _ {
+    agree_on_works(first.records, second.records, source.definitions)
+  }
+
+  if extract(text, older, style, names) returns first
+      and extract(text, newer, style, names) returns second
+      and parse(text) returns source
+      and NameList(names) returns kept {
+    true_records_agree(first.records, second.records, source.definitions, style, kept)
+  }
 }

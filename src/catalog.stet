@@ -58,10 +58,33 @@ pub spec fn once_named(all: [Definition], folded_key: [u8]) -> [Definition] {
 
 // The definitions that a paper may mean by the key.
 pub spec fn meant_by(all: [Definition], key: [u8]) -> [Definition] {
+  // In a file with no `ids`, only present keys count.
+  claim if all.all(found => not (found.body is :sound(entry) and entry.fields.has("ids"))) {
+    identical(result, named(all, folded(key)))
+  }
+
   named(all, folded(key)) + once_named(all, folded(key))
 }
 
 pub spec fn entry_cited(all: [Definition], key: [u8]) -> Entry? { sole_entry(meant_by(all, key)) }
+
+// Whether some entry has the one as an old key and the other as its present key.
+pub spec fn is_old_key_of(all: [Definition], old_key: [u8], present_key: [u8]) -> Bool {
+  any found in all {
+    folded(found.key) == folded(present_key)
+      and found.body is :sound(entry)
+      and has_old_key(entry, folded(old_key))
+  }
+}
+
+pub proof fn old_key_gives_same_entry(all: [Definition], old_key: [u8], present_key: [u8]) {
+  require is_old_key_of(all, old_key, present_key)
+
+  claim if entry_cited(all, old_key) is some(entry)
+      and entry_cited(all, present_key) is some(other) {
+    identical(entry, other)
+  }
+}
 
 pub fn Catalog.new(take definitions: List<Definition>) -> Catalog {
   claim identical(result.all, old definitions)

@@ -1,8 +1,10 @@
 // What a citation comes to: a record of the work, or a report of why there's none.
 
+part records_proofs
+
 import ./bracing { brace_names, is_braced }
 import ./capitals { Style, recapitalize }
-import ./catalog { Catalog, Reason, entry_cited, meant_by }
+import ./catalog { Catalog, Reason, entry_cited, is_old_key_of, meant_by, old_key_gives_same_entry }
 import ./inheritance { ancestors_of, inherit, is_dropped, lineage, value_of }
 import ./mistakes { Fault, Mistake }
 import ./name_list { NameList }
@@ -70,6 +72,22 @@ spec fn stands_for(name: Text, given: Text, value: Text, style: Style, kept: Nam
 spec fn Record.has_people_of_its_fields(self) -> Bool {
   names.split(@fields.get("author") else "") == @authors
     and names.split(@fields.get("editor") else "") == @editors
+}
+
+// Whether each record of an old key in the one list matches that of its present key in the other.
+pub spec fn agree_on_works(older: [Record], newer: [Record], all: [Definition]) -> Bool {
+  every by_old in older {
+    every by_present in newer {
+      if is_old_key_of(all, by_old.key, by_present.key) { by_old.is_same_work(by_present) }
+    }
+  }
+}
+
+spec fn Record.is_same_work(self, other: Record) -> Bool {
+  @kind == other.kind
+    and @fields == other.fields
+    and @authors == other.authors
+    and @editors == other.editors
 }
 
 pub spec fn Record.is_well_formed(self) -> Bool {
