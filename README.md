@@ -42,6 +42,18 @@ int main() {
 ```
 To read several files, join their texts with a line break between them. A 50 MB file of 200,000 entries takes up to a second and 360 MB. Each cited work follows its own chain of crossrefs, so citing every link of a chain of 4,000 takes two seconds. Strings that are defined from each other can grow exponentially, so pass `extract` a memory limit for a file that you don't trust.
 
+## Cite a work by its old key
+When you rename a key, list the old ones in the entry's `ids` field, with commas between them. A paper may cite any of them, and gets the work under the key that it cited. `ids` itself is left out, and isn't inherited.
+```sh
+echo '@book{serre73, ids = {Serre:Arith, MR0344216}, title = {A Course in Arithmetic}}' |
+  dist/bibcite sentence MR0344216
+```
+```text
+@book{MR0344216,
+  title = {A course in arithmetic},
+}
+```
+
 ## Keep the names in titles
 List your names once, and each is put in braces wherever a title has it, before the style is applied. That happens in all three styles, so the journal's BibTeX won't lower them either. No other field is touched.
 ```sh
@@ -59,6 +71,13 @@ In C++, pass the list after the style, and before any memory limit:
 const bib::Extract result = bib::extract(text, keys, bib::Style::sentence_case, {"Ricci", "de Rham"});
 ```
 A name that isn't UTF-8, has no letter or has a `$` is refused. It's listed in `result.refused_names`, and the others still apply. `bibcite` warns of each, which doesn't change how it exits. Its file has one name on each line, and it exits with 2 if it can't read that. 10,000 names add about 0.2 seconds to 20,000 cited titles.
+
+## Limits of old keys
+- A `crossref` has to give its parent's present key.
+- A cited key that two entries have is defined twice, whether it's their present key or an old one. So delete any second copy that you kept under the old key.
+- A paper that cites one work by two of its keys gets it twice, once under each.
+- An entry that a mistake stops from being read has no old keys, so they're reported as missing.
+- So is an old key that couldn't be written as an entry's key: one that has a space, an `=` or a brace, or begins with `%` or `@type(`.
 
 ## Limits of keeping names
 - List each form separately: `PDE` and `PDEs`, `Riemann` and `Riemannian`, `Kähler` and `K\"ahler`. Case counts, but braces, the space after a command's name and a tie for a space don't, so `Erd\H{o}s` also matches `Erd\H os` and `Erd{\H o}s`.
@@ -88,12 +107,14 @@ These hold whenever the library's `extract` returns. They start from the entries
 
 Keys:
 - Each cited key, whatever its bytes, has exactly one record or one report, ignoring ASCII case, and no other key has either.
+- A cited key's definitions are the entries that have it as their present key, or that are sound and list it in their own `ids`, within the limits above. Each entry counts once. In a file with no `ids`, and in any `crossref`, only present keys count. The claims use the parser's own test for `@type(`, which is only tested.
 - A key with no definition is reported as missing, and one with several as defined twice.
 - A key with one definition gets a record, unless the parser found a mistake in it, its crossrefs go in a circle or reach a key that's missing, defined twice or has such a mistake, or one of its authors or editors has no surname or more than two commas. Only then is it reported as broken.
 
 Fields:
 - An entry's own field always beats an inherited one. Each field that it lacks has the value of the nearest ancestor that gives one, where a volume's title may serve as a `booktitle`.
-- A record has its entry's type, and all of those fields but `crossref`. It has no others, and only its title is changed.
+- A record has its entry's type, and all of those fields but `crossref` and `ids`. It has no others, and only its title is changed.
+- If an entry's old key and its present key both get records, those have the same type, fields, authors and editors, given the same style and list of names.
 
 The list of names:
 - Just the names that aren't UTF-8, have no letter or have a `$` are listed as refused, once each. All the others apply.
@@ -122,7 +143,7 @@ A check that fails is a panic, which bib.hpp turns into an exception.
 - That a stray `}` which cuts an entry short is reported, within the limits above.
 - That a listed name's white space is collapsed, and that refused names come in the order given.
 - That the braces around a match keep its letters in every style. It's proved that they're added, and that a style changes nothing in braces, but no one claim joins the two.
-- That the bibliography reads back as the same records.
+- That the bibliography reads back as the same records, under old keys too.
 - That works come in the order that they were first cited, with their keys spelled that way.
 - Which part of a name each word goes to, and which initials a style raises or lowers.
 - The C++ interface and caller, and that no input makes the library panic or hang.

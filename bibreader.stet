@@ -26,6 +26,7 @@ pub data Extract {
 }
 
 // Picks the works that `keys` cite out of a bibliography's text, with their titles in `style`.
+// A work may be cited by its present key, or by an old one that its `ids` field lists.
 // A key may be any bytes. One that isn't UTF-8 matches no definition, so it's missing.
 // Each of `names` is put in braces where a title has it, so that it keeps its case.
 export fn extract(text: [u8], keys: [List<u8>], style: Style, names: [List<u8>] = []) -> Extract {

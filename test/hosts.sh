@@ -39,6 +39,12 @@ error: weil49 is missing
 END
 
 # So is this.
+echo '@book{serre73, ids = {Serre:Arith, MR0344216}, title = {A Course in Arithmetic}}' |
+  expect_exit 0 sentence MR0344216
+printf '@book{MR0344216,\n  title = {A course in arithmetic},\n}\n' | diff - dist/output.bib
+diff /dev/null dist/errors.txt
+
+# And this.
 printf '%s\n' Ricci Hecke PDEs 'de Rham' > dist/names.txt
 echo "@misc{k, title = {Ricci Flow, Hecke's PDEs and de~Rham Forms}}" |
   expect_exit 0 --names dist/names.txt sentence k

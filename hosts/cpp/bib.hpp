@@ -148,9 +148,10 @@ inline std::vector<bibreader_U8List> borrow(const std::vector<std::string>& stri
 }  // namespace detail
 
 // Picks the works that `keys` cite out of a bibliography's text. Mistakes in the text are part of
-// the result. A key that isn't UTF-8 is reported as missing. Each of `names`, such as "Riemann" or
-// "de Rham", is put in braces where a title has it, so that it keeps its case. It throws
-// std::bad_alloc if the library needs more than `memory_limit` bytes, where 0 means no limit.
+// the result. A key may be an old one that its entry lists in `ids`. A key that isn't UTF-8 is
+// reported as missing. Each of `names`, such as "Riemann" or "de Rham", is put in braces where a
+// title has it, so that it keeps its case. It throws std::bad_alloc if the library needs more than
+// `memory_limit` bytes, where 0 means no limit.
 inline Extract extract(std::string_view text, const std::vector<std::string>& keys, Style style,
                        const std::vector<std::string>& names, std::size_t memory_limit = 0) {
   const auto key_lists = detail::borrow(keys), name_lists = detail::borrow(names);
