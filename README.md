@@ -40,7 +40,7 @@ int main() {
   std::cout << result.bibliography;
 }
 ```
-To read several files, join their texts with a line break between them. A 50 MB file of 200,000 entries takes up to a second and 360 MB. Each cited work follows its own chain of crossrefs, so citing every link of a chain of 4,000 takes two seconds. Strings that are defined from each other can grow exponentially, so pass `extract` a memory limit for a file that you don't trust.
+To read several files, join their texts with a line break between them. A 50 MB file of 200,000 entries takes about a second and up to 360 MB, even with two old keys in each. Each cited work follows its own chain of crossrefs, so citing every link of a chain of 4,000 takes two seconds. Strings that are defined from each other can grow exponentially, so pass `extract` a memory limit for a file that you don't trust.
 
 ## Cite a work by its old key
 When you rename a key, list the old ones in the entry's `ids` field, with commas between them. A paper may cite any of them, and gets the work under the key that it cited. `ids` itself is left out, and isn't inherited.
