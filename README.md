@@ -107,24 +107,28 @@ These hold whenever the library's `extract` returns. They start from the entries
 
 Keys:
 - Each cited key, whatever its bytes, has exactly one record or one report, ignoring ASCII case, and no other key has either.
-- A cited key's definitions are the entries that have it as their present key, or that are sound and list it in their own `ids`, within the limits above. Each entry counts once. In a file with no `ids`, and in any `crossref`, only present keys count. The claims use the parser's own test for `@type(`, which is only tested.
+- A cited key's definitions are the entries that have it as their present key, or that are sound and list it in their own `ids`, within the [limits of old keys](#limits-of-old-keys). Each entry counts once. In a file with no `ids`, and in any `crossref`, only present keys count. Spotting an old key that begins with `@type(` is only tested.
 - A key with no definition is reported as missing, and one with several as defined twice.
-- A key with one definition gets a record, unless the parser found a mistake in it, its crossrefs go in a circle or reach a key that's missing, defined twice or has such a mistake, or one of its authors or editors has no surname or more than two commas. Only then is it reported as broken.
+- A key with one definition gets a record, except in these cases, where it's reported as broken:
+  - The parser found a mistake in its entry.
+  - Its crossrefs go in a circle, or reach a key that's missing, defined twice or has such a mistake.
+  - One of its authors or editors has no surname, or more than two commas.
 
 Fields:
 - An entry's own field always beats an inherited one. Each field that it lacks has the value of the nearest ancestor that gives one, where a volume's title may serve as a `booktitle`.
-- A record has its entry's type, and all of those fields but `crossref` and `ids`. It has no others, and only its title is changed.
+- A record has its entry's type, and all of those fields but `crossref` and `ids`. It has no others, and only its title is changed. That covers the text of `author` and `editor`, but splitting them into people is only tested.
 - If an entry's old key and its present key both get records, those have the same type, fields, authors and editors, given the same style and list of names.
 
 The list of names:
-- Just the names that aren't UTF-8, have no letter or have a `$` are listed as refused, once each. All the others apply.
-- Before the style is applied, a title gets braces around just its matches, with the right number of pairs, and nothing else in it changes. No match holds part of a formula, or begins or ends inside braces or a TeX command. [src/bracing_rules.stet](src/bracing_rules.stet) says what a match is and which one wins, without calling the code that finds them. With no list, no braces are added.
-- What's said of keys and fields above holds with any list, so it changes no other field, and not which keys get records.
+- Just the names that aren't UTF-8, have no letter or have a `$` are listed as refused, once each. All the others apply, once their white space is collapsed. That this step changes nothing else in a name is only tested.
+- Before the style is applied, a title gets braces around just its matches, with the right number of pairs, and nothing else in it changes. No match holds part of a formula, or begins or ends inside braces or a TeX command. [src/bracing_rules.stet](src/bracing_rules.stet) says what a match is and which one wins. With no list, no braces are added.
+- The list changes no field but the title, and doesn't change which keys get records.
 
 Titles, whether an entry's own or inherited, once their names are in braces:
-- A title is recapitalized in the style that was asked for, and as written it isn't changed further. Where a letter follows another, title case keeps it. Sentence case lowers it, unless it's protected, or is an I, V or X, which may be part of a numeral.
-- Recapitalizing changes only case. It changes nothing inside braces, `$…$`, `$$…$$`, `\(…\)`, `\[…\]` or `\begin{…}…\end{…}`, no TeX command, and nothing in a title with an unmatched mark. The claims find formulas by counting those marks, as the code does, so that this is how TeX reads them is only tested.
-- It changes no letter of a Roman numeral, and no letter that's the only one in its word apart from any in a formula, other than a small a. [src/title_rules.stet](src/title_rules.stet) says what words and numerals are, without calling the code that finds them.
+- The style `as-written` changes nothing more. The other two change only case.
+- Title case keeps every letter that directly follows another. Sentence case lowers each of those, unless a rule below protects it. Which initials are raised or lowered is only tested, and so is lowering an I, V or X in an ordinary word.
+- No style changes a TeX command, anything inside braces, or a formula in `$…$`, `$$…$$`, `\(…\)`, `\[…\]` or `\begin{…}…\end{…}`. If one of those marks is unmatched, the whole title is kept. Formulas are found by counting the marks, and that TeX reads them the same way is only tested.
+- No style changes a word that's a Roman numeral, or that has just one letter outside its formulas, other than a small a. That's proved where the word stands between plain spaces, no-break ones (U+00A0), `~`, `-`, `–`, `—`, `/` or the ends of the title. **It fails beside other spaces and hyphens**, so `K‐theory` with Unicode's hyphen U+2010 is lowered (bug 1 in [REVIEWS.md](REVIEWS.md)). The letters of a command's name count as part of the word, so `{\textquotedblleft}K-theory` is lowered too. [src/title_rules.stet](src/title_rules.stet) has the exact rule.
 
 The bibliography:
 - It's the preambles and then the records, in a fixed layout, and nothing else.
@@ -138,14 +142,15 @@ A check that fails is a panic, which bib.hpp turns into an exception.
 - Indexes and sums.
 
 ## What's only tested
+Besides the gaps named above:
 - Parsing, expanding strings, recovering from mistakes, and which mistake and line a report gives. Generated files are compared with a plain model, and a sample of each kind of item is damaged at every byte.
 - That putting `%` before an entry's first line has the same effect as erasing the entry, if the one above it has closed and no stray field or brace follows, and that a `%` over its `@` does too. [NOTES.md](NOTES.md) has the known exceptions.
 - That a stray `}` which cuts an entry short is reported, within the limits above.
-- That a listed name's white space is collapsed, and that refused names come in the order given.
+- That refused names come in the order given.
 - That the braces around a match keep its letters in every style. It's proved that they're added, and that a style changes nothing in braces, but no one claim joins the two.
 - That the bibliography reads back as the same records, under old keys too.
 - That works come in the order that they were first cited, with their keys spelled that way.
-- Which part of a name each word goes to, and which initials a style raises or lowers.
+- That a record lists every author and editor, in order, and which part of a name each word goes to.
 - The C++ interface and caller, and that no input makes the library panic or hang.
 
 The tests follow BibTeX's rules, but don't run BibTeX itself.
