@@ -67,3 +67,59 @@ Reported, but a sound entry is lost:
 - A note `see page 5}`, or an entry disabled as `%book(k,`, breaks the entry above. `@book{c 1,` makes a sound `c` defined twice.
 - A line of a value that begins like an entry, such as a diagram's `@VV{f}V` in an abstract, breaks its entry.
 - The old keys of an entry with a mistake, and one after a `% comment` inside `ids`, are called missing.
+
+## 2027-01-08, at 4f7e1c3
+The code is the same as above, so I looked where that review didn't: joined files, `@string` and `@preamble` mistakes, names as publishers export them, and the C++ interface. There was again no TeX or BibTeX.
+- About 220 titles, author lists and small files, and 4,000 files built from a known answer, with varied brackets, comments, notes and line ends. All 4,000 gave that answer.
+- 25,000 memory limits on one call, which each gave the whole answer or `std::bad_alloc`. Also 200,000 calls in a row, 3,000 threads in turn with 64 KB stacks, a call before `main` and one after `fork`, a shared library, and empty and NUL arguments. Memory didn't grow, and a caller built with sanitizers reported nothing.
+- 28 large files of odd shapes, such as 100,000 strings, fields, authors, commented-out entries or definitions of one key. Each took under half a second.
+
+### Bugs
+**4. When files are joined, a byte order mark hides the first line of the later one.** README.md says to join several files with a line break between them, and some Windows editors begin each file with that mark, which they don't show. It's `\357\273\277` below. A file that begins with it reads properly by itself, and each case comes out right without it.
+
+If the earlier file is cut short in a value, the later one's first item is lost:
+```sh
+printf '@string{j = "Old"}\n@book{a, title = {Cut sho\n\357\273\277@string{j = "New"}\n@book{b, journal = j}\n' |
+  dist/bibcite sentence b
+```
+`b` should have the journal `New`. It got `Old`, with exit code 0 and only a warning about `a`. If the later file begins with an entry instead, that entry is reported as missing. SPEC.md has reading go on at the next entry, and rule 4 in NOTES.md says that a mistake costs only its own. Its exception is for an entry that begins in mid-line, and this one begins its file.
+
+If the later file's first entry is commented out, the earlier one's last entry is lost, though neither file has a mistake:
+```sh
+printf '@book{a,\n  year = 1,\n}\n\n\357\273\277%%@book{old,\n  year = 2,\n}\n' | dist/bibcite sentence a
+```
+`a` should get its record, since that's how README.md says to disable an entry, and rule 7 says that it doesn't break the one above. It got `a is broken: line 3: the entry is closed before its last field`.
+
+**5. A given name becomes a particle if it begins with a capital that's written as a command, other than the eleven in NOTES.md.** `{\Dbar}` is how MathSciNet writes Đ, and `\IJ` is LaTeX's own. There's no warning. Only the records are wrong, and not the bibliography.
+
+| `author` | Right | Got |
+|-|-|-|
+| `{\Dbar}uro Kurepa` | given name `{\Dbar}uro` | no given name, particle `{\Dbar}uro` |
+| `{\Dbar}inh The Luc` | given name `{\Dbar}inh The`, surname `Luc` | no given name, particle `{\Dbar}inh`, surname `The Luc` |
+| `{\IJ}sbrand Smit` | given name `{\IJ}sbrand` | no given name, particle `{\IJ}sbrand` |
+
+These words begin with a capital, and `Đuro Kurepa` and `{\DJ}inh The Luc` are split properly. NOTES.md says that the format is BibTeX's, where a word that opens with such a group takes its case from the group alone, and so isn't a particle here.
+
+### For the owner to decide
+I saw each of these too, and they aren't in the list above.
+
+Wrong or incomplete output, with exit code 0:
+- A `@preamble` with a mistake is left out with only a warning, though a cited title uses its macro. So the journal gets a file that doesn't stand alone.
+- After `@string{j = "Old"}`, a damaged redefinition such as `@strnig{j = "New"}` or `@string{i = "I", j = "New"}` gives a warning, and the entries below get `Old`. With a no-break space after the `j`, there's no warning either.
+- biblatex's `xdata = {p}` is written out as it is, without `p` or its fields.
+- A chapter inherits its volume's `doi` and `pages` if it has none. A volume's empty `booktitle = {}` keeps its title from serving as one.
+- A note `Talks @ ICM (Kyoto)` is a sound entry with the key `Kyoto` and no fields. It makes a real `kyoto` defined twice.
+
+Names:
+- A no-break space (U+00A0) ends a word in a title, but not in a name. With one before `Serre`, all of `J.-P. Serre` is the surname. With one before `and`, two authors become one.
+- `I. M. Gel\cprime fand` gets the surname `fand`, and `Ol\cprime ga A. Ladyzhenskaya` the particle `ga`. MathSciNet writes a soft sign like that.
+- `John Smith, Jr.` gets the given name `Jr.`, and `A. Smith et al.` the surname `al.`
+
+Capitals:
+- Sentence case lowers a symbol that has a command or a raised letter beside it, as in `c\textsuperscript{*}-algebras`, `k\nobreakdash-theory` and `lᵖ`, though it keeps `L²`. It also turns `O(n)` into `o(n)`, and title case turns `k[x]` into `K[x]`.
+- HTML and MathML aren't protected, so `On <i>K</i>-Theory` gets a small k in sentence case, and an `<I>` in title case.
+- Title case gives `Https://Example.org/Foo` for a bare address. Sentence case gives `\char"ab` for `\char"AB`, and ends a Greek word with σ where it needs ς.
+- A listed `de Rham` isn't matched if the title has a no-break space there, so sentence case gives `de rham`.
+
+Time:
+- The memory limit that README.md advises for an untrusted file doesn't bound the time. A 260 KB file that doubles a string up to 16 MB, and then has `@string{b=a}` 20,000 times, took 25 s within a limit of 100 MB.
