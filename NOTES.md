@@ -1,9 +1,7 @@
 # Notes
 
 ## Open questions
-SPEC.md is a brief. Where it's silent, the format is BibTeX's.
-- Should a present key win over another entry's old key? It doesn't: citing it is reported as defined twice, since an older paper would otherwise get the wrong work without a word. So a second copy that I kept under the old key has to go once `ids` lists that key.
-- Should I be told when a paper cites one work by two of its keys? I'm not. Rule 1 gives each key its own record, so the journal's list has the work twice.
+There are none. SPEC.md is a brief. Where it's silent, the format is BibTeX's.
 
 ## Rules that must always hold
 1. Each key that I cite, whatever its bytes, appears exactly once in the output, or else I'm told once that it's missing, broken or defined twice. No other work appears.

@@ -75,7 +75,7 @@ A name that isn't UTF-8, has no letter or has a `$` is refused. It's listed in `
 ## Limits of old keys
 - A `crossref` has to give its parent's present key.
 - A cited key that two entries have is defined twice, whether it's their present key or an old one. So delete any second copy that you kept under the old key.
-- A paper that cites one work by two of its keys gets it twice, once under each.
+- A paper that cites one work by two of its keys gets it twice, once under each, with no warning. So cite each work by one key.
 - An entry that a mistake stops from being read has no old keys, so they're reported as missing.
 - So is an old key that couldn't be written as an entry's key: one that has a space, an `=` or a brace, or begins with `%` or `@type(`.
 
@@ -92,15 +92,19 @@ A name that isn't UTF-8, has no letter or has a `$` is refused. It's listed in `
 - To disable an entry, make its first line `%@book{k,` or `%book{k,`. `%old: @book{k,`, `%book {k,` and `%book(k,` are plain comments, so the fields beneath them break the entry above. Write `%@book{k, old`.
 - After a broken or commented-out entry, an `@type{` in mid-line may still begin an entry, even one that was meant as part of a value. Write `{@}book{kept}` in a value, and begin each real entry on a new line.
 - `@book{Serre 1973,` is a broken definition of `Serre`, so a sound `Serre` is then defined twice. Write `@book{Serre1973,`.
+- An entry or `@string` that begins a line inside `@comment{…}` is live, so an old journal name there replaces the one above. Put `%` before its first line.
+- A `@preamble` with a mistake is left out, so the journal's file may lack a macro. It's listed in the mistakes but not in the reports, so `bibcite` only warns of it. Mend it before you send the file.
 
 ## Limits of splitting names
-The space after a command that prints a letter is part of the word if a small letter follows, as in `S\o rensen`. So `Micha\l van Dam` has no particle. Write `Micha\l{} van Dam`. The word `and` is never joined like that, so `Pawe\l and` and `Ro\l and, Jan` are reported as broken. Write `Ro{\l}and`.
+- The space after a command that prints a letter is part of the word if a small letter follows, as in `S\o rensen`. So `Micha\l van Dam` has no particle. Write `Micha\l{} van Dam`. The word `and` is never joined like that, so `Pawe\l and` and `Ro\l and, Jan` are reported as broken. Write `Ro{\l}and`.
+- A given name that begins with a capital written as a command is taken for a particle, as `{\Dbar}uro` is, unless that's one of the commands in [NOTES.md](NOTES.md), such as `\DJ` and `\O`. Only the records are affected. Write `{{\Dbar}uro}` or `Đuro`.
 
 ## Limits of recapitalizing
 - A title can't always settle whether an A is the article, so neither style lowers a capital A that stands alone. `Type A` keeps its A, and so does `On A Theorem`. A formula's letters don't count, so `A$_n$` and `C$^\ast$` are kept too.
 - A Roman numeral is a word whose letters, apart from any in a formula, are all among the capitals I, V and X, or all among the small i, v and x. Both styles leave one as written, wherever it stands, as with `XIV`, `ii` and `III$_\lambda$`. `MIX`, `XL` and `Xi` are ordinary words, so write `{XL}` to keep that numeral.
 - A word ends only at a space, `~`, a hyphen, a dash or `/`, and not at other punctuation, a TeX command or the space after one. So sentence case gives `\S Iv`, `iii\dots`, `type a's` and `J.p. Serre`. Write `\S {IV}`, `{III}\dots`, `type {A}'s` and `J.~P. Serre`.
 - `\verb` and signs such as `Ⅳ` aren't protected, and a `$` in a `\verb` counts as a formula's. Write `{\verb|AB|}` and `{Ⅳ}`.
+- Title case takes an ending after a hyphen for a word, so it gives `$n$-Th`. Write `$n$-{th}` or `$n$th`.
 
 ## What's proved
 These hold whenever the library's `extract` returns. They start from the entries and preambles that the parser found, and end at the records, the reports and the bibliography's text. **That the parser finds the right entries, and calls the right ones sound, is only tested.**
