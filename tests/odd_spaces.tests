@@ -2,6 +2,7 @@
 
 import /bibreader { extract }
 import /src/names { Name }
+import ./characters { odd_spaces }
 
 test "a pasted chapter keeps its own fields, and gets the latest string" {
   text = [
@@ -24,4 +25,96 @@ test "a pasted chapter keeps its own fields, and gets the latest string" {
 test "a title that's indented with no-break spaces beats its volume's" {
   text = `@book{v, title = {Volume}} @misc{c, crossref = {v},` + "\n\u{a0}\u{a0}title = \{Chapter}}"
   expect extract(text, ["c"], :sentence_case).records[0].fields["title"] == "Chapter"
+}
+
+// Each _ is a space that's outside the values, or in `ids`. Each * is a key.
+const sound_items: List<Text> = [
+  `@_book_{_*_,_title_=_{A b}_,_,_note_=_"c d"_#_j_#_1_}_`,
+  `@book_(_*_,_year_=_1_,_)`,
+  "@misc\{*,_%_a_note\n__crossref_=_\{v},\n__ids_=_\{_old*_,__,_a_b,_@book_(}\n_}",
+  `@_string_{_j_=_"New *"_}`,
+  `@preamble_{_"a b"_#_j_}`,
+  "@comment_\{_@book\{v}\n_@_book_\{*}_}",
+  "_%_%_@_book_\{_*_,_title_=_\"a\n@b\"_,\n_note_=_%\n_\"see @book\{v}\"_}",
+  "_%_book\{_*_,\n_year_=_1_}",
+  `a_note_@book{*}`,
+  `an_open_{_brace`,
+]
+
+const broken_items: List<Text> = [
+  `@book{*_1973,_year_=_1}`,
+  `@book{*,_book_title_=_1}`,
+  `@book{_year_=_1}`,
+  `@book_*_,_year_=_1}`,
+  `@book{*,_year_=_1,_`,
+  `@book{*}_}_year_=_j_,`,
+  `@book{*}_,_year_=`,
+  `@book{*,_note_=_1}_b_}`,
+  `@book{*}_a_@emmy_}`,
+  `@book(*,_year_=_1)_}_)`,
+]
+
+const items = sound_items + broken_items
+
+type Item = Int where 0 <= it < items.size
+type SoundItem = Int where 0 <= it < sound_items.size
+type OddSpace = Int where 0 <= it < odd_spaces.size
+
+// These are used in turn, and none is a plain space.
+type Spaces = List<OddSpace?> where it.size > 0
+
+fn check_spacing(lines: [Text], spaces: Spaces) {
+  var layout = `@string{j = "Old"} @book{v, title = {Volume}}`, keys: List<List<u8>> = ["v"]
+  for key, line in lines {
+    layout.add("\n_" + line.replace("*", "{key}"))
+    keys += ["{key}".bytes, "old{key}".bytes]
+  }
+
+  keys += odd_spaces.map(space => "a{space}b".into_bytes())
+  var pasted = ""
+  for at, part in layout.split('_').list() {
+    if at > 0 {
+      pasted.add(spaces[at % spaces.size].map(odd => odd_spaces[odd]) else " ")
+    }
+
+    pasted.add(part)
+  }
+
+  expect extract(pasted, keys, :as_written) == extract(layout.replace("_", " "), keys, :as_written)
+}
+
+test "odd spaces for plain ones change no answer" (drawn: List<Item>, spaces: Spaces) {
+  check_spacing(drawn.map(item => items[item]), spaces)
+}
+
+test "so it is with each odd space, in every two items" {
+  space = each(0..odd_spaces.size)
+  for first in items {
+    for second in items { check_spacing([first, second], [space]) }
+  }
+}
+
+test "and after a value that's cut short" (drawn: List<SoundItem>, spaces: Spaces) {
+  for cut in [`@book{*,_title_=_{Cut sho`, `@book{*,_title_=_"Cut sho`] {
+    check_spacing(["{cut}"] + drawn.map(item => sound_items[item]), spaces)
+  }
+}
+
+test "a value keeps its odd spaces" {
+  space = each(odd_spaces)
+  value = "{space}a{space}{space}b {space}"
+  text = "@string\{s = \"{value}\"} @preamble\{s} @misc\{k, note = s, author = \{{value}}}"
+  result = extract(text, ["k"], :as_written)
+  expect result.records[0].fields.values() == [value, value]
+  expect result.bibliography.starts_with("@preamble\{\{{value}}}")
+  expect extract(result.bibliography, ["k"], :as_written) == result
+}
+
+test "no other character beyond ASCII ends a key" {
+  for code in 0x80..0x3100 {
+    c = Char.of(u32(code)) else panic("the surrogates come later")
+    key = "a{c}b"
+    expect extract("@misc\{{key}}", [key.bytes], :as_written).records.is_empty()
+      == odd_spaces.has("{c}")
+  }
 }
