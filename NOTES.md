@@ -26,6 +26,7 @@ There are none. SPEC.md is a brief. Where it's silent, the format is BibTeX's.
 12. The list never changes which keys get records or reports, or any field but the title. With no list, no braces are added.
 13. A work cited by an old key has the same type, fields, authors and editors as when it's cited by its present key, in every style and with any list of names.
 14. Old keys change no answer for a file that has no `ids` field.
+15. Putting an odd space for a plain one outside the values of a sound file changes no record or report. An odd space is U+00A0, U+1680, U+2000 to U+200A, U+202F, U+205F or U+3000.
 
 ## Other rules
 - A line that begins with `@type{` or `@type(` always begins an entry, even inside a value or an `@comment`.
@@ -37,6 +38,7 @@ There are none. SPEC.md is a brief. Where it's silent, the format is BibTeX's.
 - An entry is also broken, on the line where it closed, if the text after it has a `}` that it didn't open, after anything but blanks, commas and closing braces. That text runs to the next `@type{` or `@type(`, word that begins with `@`, or commented-out first line, and leaves out `%` comments. Braces and quoted values hide a `%` or an `@` in it, as they do after a mistake. But if they hid the entry itself from an earlier one, its text ends at any `@type{` or `@type(`.
 - A stray `}` after an `@string` or a `@preamble` is ignored.
 - An entry in parentheses is broken too if such a `}` comes first and a `)` or a `#` next, as in `@book(k, title = {f(x})})`, since rule 8 needs that.
+- Outside a value, and in `ids` once that's expanded, an odd space counts as a plain one. Other values keep theirs, so one doesn't part the words of a person's name.
 - Types and field names are put in lower case. White space in a value is collapsed to single spaces, and trimmed.
 - An entry uses the latest `@string` of that name above it, ignoring case, and is broken if there's none or that one is broken. `jan` to `dec` start out as the months' English names.
 - Keys ignore ASCII case, as in BibTeX. The output spells a key as it was first cited, and lists works in that order. `*` is a key like any other.

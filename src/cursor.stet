@@ -1,8 +1,9 @@
 // A position in a bibliography's bytes, with its line number.
 
 import ./mistakes { Fault, Mistake }
+import ./spaces { Delimiters }
 
-pub const blanks = ascii_set(" \t\r\n\u{c}")
+pub const blanks = Delimiters(ascii_set(" \t\r\n\u{c}"))
 pub const line_ends = ascii_set("\r\n")
 
 pub data Cursor { rest: [u8], line: Int }
@@ -34,7 +35,7 @@ pub fn Cursor.skip_blanks(edit self) {
   while @is_at('%') { @skip_line() }
 }
 
-pub fn Cursor.skip_white_space(edit self) { @advance(@rest.skip(0, blanks)) }
+pub fn Cursor.skip_white_space(edit self) { @advance(blanks.skip(@rest)) }
 
 pub fn Cursor.skip_to_line_end(edit self) { @advance(@rest.find_in(line_ends) else @rest.size) }
 
@@ -55,6 +56,6 @@ pub fn Cursor.read_text(edit self, size: Int) -> Text {
   bytes.utf8() else fail @mistake(:not_utf8)
 }
 
-pub fn Cursor.read_until(edit self, ends: AsciiSet) -> Text {
-  @read_text(@rest.find_in(ends) else @rest.size)
+pub fn Cursor.read_until(edit self, ends: Delimiters) -> Text {
+  @read_text(ends.find(@rest) else @rest.size)
 }

@@ -1,4 +1,5 @@
-// Reads the keys that an entry had before it was renamed, from its `ids` field.
+// Reads the keys that an entry had before it was renamed, from its `ids` field. The parser has made
+// that field's odd spaces plain.
 
 import ./parser { Entry }
 import ./sections { braced_key_ends, starts_with_header }
@@ -45,6 +46,6 @@ fn can_be_written(key: [u8]) -> Bool {
 
   key.first() is some(initial)
     and initial != '%'
-    and key.find_in(braced_key_ends) is none
+    and key.find_in(braced_key_ends.ascii) is none
     and not starts_with_header(key)
 }

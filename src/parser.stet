@@ -6,6 +6,7 @@ import ./sections {
   braced_key_ends, find_header, find_later_line, kind_letters, next_section,
   starts_with_commented_header, starts_with_header,
 }
+import ./spaces { Delimiters, with_plain_spaces }
 import ./values {
   Strings, are_balanced, collapse_spaces, name_ends, read_name, read_value, skip_past,
 }
@@ -51,8 +52,7 @@ pub spec fn Entry.is_well_formed(self) -> Bool { is_entry_kind(@kind) and are_fi
 data Header { line: Int, kind: Text, closer: u8? }
 
 const openers = ascii_set("\{(")
-const parenthesized_key_ends = ascii_set(" \t\r\n\u{c},=\{})")
-const free_word_ends = ascii_set(" \t\r\n\u{c}%")
+const parenthesized_key_ends = Delimiters(ascii_set(" \t\r\n\u{c},=\{})"))
 
 pub fn parse(text: [u8]) -> Source {
   claim result.is_well_formed()
@@ -94,7 +94,7 @@ fn skip_free_word(edit cursor: Cursor, is_dropped: Bool) {
   loop {
     skip_piece(edit cursor, is_dropped)
     byte = cursor.rest.first() else return
-    if free_word_ends.has(byte) or starts_with_header(cursor.rest) { return }
+    if byte == '%' or blanks.skip(cursor.rest) > 0 or starts_with_header(cursor.rest) { return }
   }
 }
 
@@ -123,7 +123,7 @@ fn skip_header_and_key(edit cursor: Cursor) {
 
   var ahead = cursor
   skip_gap(edit ahead)
-  key_size = ahead.rest.find_in(braced_key_ends) else return
+  key_size = braced_key_ends.find(ahead.rest) else return
   ahead.advance(key_size)
   skip_gap(edit ahead)
   if ahead.accept(',') { cursor = ahead }
@@ -286,7 +286,7 @@ fn skip_to_stray_brace(edit ahead: Cursor, closer: u8) -> Bool {
   size = ahead.rest.size
   var has_text = false, has_brace = false
   loop {
-    gap = ahead.rest[..ahead.rest.skip(0, blanks)]
+    gap = ahead.rest[..blanks.skip(ahead.rest)]
     begins_word = not gap.is_empty() or ahead.rest.size == size
     begins_line = gap.find_in(line_ends) is not none
     ahead.advance(gap.size)
@@ -318,8 +318,8 @@ fn starts_with_field(bytes: [u8], closer: u8, strings: Strings) -> Bool {
 
   gap = bytes[..bytes.size - ahead.rest.size]
   if find_later_line(gap, starts_with_commented_header) is not none { return false }
-  name_size = ahead.rest.find_in(name_ends) else return false
-  ahead.advance(ahead.rest.skip(name_size, blanks))
+  name_size = name_ends.find(ahead.rest) else return false
+  ahead.advance(blanks.skip(ahead.rest, name_size))
   if name_size == 0 or not ahead.accept('=') { return false }
   has_comma or starts_with_value(ahead, closer, strings)
 }
@@ -347,7 +347,8 @@ fn read_field(edit cursor: Cursor, edit fields: Fields, strings: Strings) {
   line = cursor.line
   name = read_name(edit cursor)
   read_equals(edit cursor, name)
-  value = collapse_spaces(read_value(edit cursor, strings))
+  typed = read_value(edit cursor, strings)
+  value = collapse_spaces(if name == "ids" { with_plain_spaces(typed) } else { typed })
 
   // To keep either of two values would be a guess.
   if fields.get(name) is some(earlier) and earlier != value {

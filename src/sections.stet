@@ -3,17 +3,18 @@
 // of them is still read in one pass.
 
 import ./cursor { Cursor, blanks, line_ends }
+import ./spaces { Delimiters }
 
 pub const kind_letters = ascii_set_where(c => c is 'a'..='z' | 'A'..='Z' | '0'..='9' | '_' | '-')
-pub const braced_key_ends = ascii_set(" \t\r\n\u{c},=\{}")
-const spaces = ascii_set(" \t\u{c}")
-const comment_marks = ascii_set("% \t\u{c}")
+pub const braced_key_ends = Delimiters(ascii_set(" \t\r\n\u{c},=\{}"))
+const line_blanks = Delimiters(ascii_set(" \t\u{c}"))
+const comment_marks = Delimiters(ascii_set("% \t\u{c}"))
 
 pub fn starts_with_header(bytes: [u8]) -> Bool {
   if not bytes.starts_with("@") { return false }
-  kind_start = bytes.skip(1, blanks)
+  kind_start = blanks.skip(bytes, 1)
   kind_end = bytes.skip(kind_start, kind_letters)
-  kind_end > kind_start and bytes.get(bytes.skip(kind_end, blanks)) is some('{' | '(')
+  kind_end > kind_start and bytes.get(blanks.skip(bytes, kind_end)) is some('{' | '(')
 }
 
 pub fn find_header(bytes: [u8]) -> Size? {
@@ -26,7 +27,7 @@ pub fn find_header(bytes: [u8]) -> Size? {
 
 pub fn starts_with_commented_header(bytes: [u8]) -> Bool {
   if not bytes.starts_with("%") { return false }
-  text = bytes[bytes.skip(0, comment_marks)..]
+  text = bytes[comment_marks.skip(bytes)..]
   starts_with_header(text) or starts_with_kind_and_key(text)
 }
 
@@ -34,9 +35,9 @@ pub fn starts_with_commented_header(bytes: [u8]) -> Bool {
 fn starts_with_kind_and_key(bytes: [u8]) -> Bool {
   kind_end = bytes.skip(0, kind_letters)
   if kind_end == 0 or bytes.get(kind_end) != '{' { return false }
-  rest = bytes[bytes.skip(kind_end + 1, spaces)..]
-  key_end = rest.find_in(braced_key_ends) else return false
-  key_end > 0 and rest[0] != '%' and rest.get(rest.skip(key_end, spaces)) == ','
+  rest = bytes[line_blanks.skip(bytes, kind_end + 1)..]
+  key_end = braced_key_ends.find(rest) else return false
+  key_end > 0 and rest[0] != '%' and rest.get(line_blanks.skip(rest, key_end)) == ','
 }
 
 // Returns a cursor over the next section, and moves `file` past it.
@@ -51,7 +52,7 @@ pub fn next_section(edit file: Cursor) -> Cursor {
 pub fn find_later_line(bytes: [u8], is_wanted: fn([u8]) -> Bool) -> Size? {
   var at = 0
   while bytes[at..].find_in(line_ends) is some(line_size) {
-    at = bytes.skip(at + line_size + 1, blanks)
+    at = blanks.skip(bytes, at + line_size + 1)
     if is_wanted(bytes[at..]) { return at }
   }
 

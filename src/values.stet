@@ -1,6 +1,7 @@
 // Reads the names and values of fields, and expands named strings.
 
 import ./cursor { Cursor }
+import ./spaces { Delimiters }
 import ./well_formed {
   braces_of, has_no_delimiter, is_balanced, is_one_line, no_braces_are_balanced, only_braces_count,
   open_braces, open_braces_add_up, words_keep_braces,
@@ -13,7 +14,7 @@ pub spec fn are_balanced(strings: Strings) -> Bool {
   every _, text in strings { is_balanced(text) }
 }
 
-pub const name_ends = ascii_set(" \t\r\n\u{c}\"#%(),=@\{}")
+pub const name_ends = Delimiters(ascii_set(" \t\r\n\u{c}\"#%(),=@\{}"))
 
 const months: List<Text> = [
   "January", "February", "March", "April", "May", "June", "July", "August", "September", "October",

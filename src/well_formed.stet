@@ -121,7 +121,7 @@ proof fn only_marks_count(bytes: [u8]) {
 pub proof fn marks_decide(before: Str, after: Str) {
   require keeps_marks(before.char_list(), after.char_list())
 
-  claim is_value(before) == is_value(after)
+  claim is_value(before) == is_value(after) and is_balanced(before) == is_balanced(after)
 
   same_marks(before.char_list(), after.char_list())
   decoding_keeps_marks(before)

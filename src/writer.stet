@@ -3,7 +3,6 @@
 
 part writer_proofs
 
-import ./cursor { blanks }
 import ./records { Record }
 import ./well_formed { is_label, is_one_line, is_value }
 
@@ -24,6 +23,8 @@ pub spec fn preamble_line(text: [u8]) -> [u8] { `@preamble{{`.bytes + text + "}}
 pub spec fn first_line(record: Record) -> [u8] { "@".bytes + record.kind + `{` + record.key + "," }
 
 spec fn field_line(name: [u8], value: [u8]) -> [u8] { "  ".bytes + name + ` = {` + value + "}," }
+
+const blanks = ascii_set(" \t\r\n\u{c}")
 
 // The lines that begin with an @, after any indentation.
 pub spec fn opening_lines(text: [u8]) -> [[u8]] {
