@@ -10,7 +10,7 @@ There are none. SPEC.md is a brief. Where it's silent, the format is BibTeX's.
 4. A mistake costs me only the entry that it's in, and those that depend on that one. Reading goes on at the next entry. The exceptions are:
    - A field or a stray `}` between entries breaks the entry above, as described below. So it may be broken if the next one's first line is lost, or becomes a plain comment such as `%book(k,`.
    - A damaged key still counts as a definition, so `@book{Serre 1973,` makes a sound `Serre` defined twice.
-   - A lost or stray quote, brace or `%`, or a lost `=`, `#` or `@`, can hide where a value begins or ends. An `@book{kept}` inside the value may then define `kept` again, and a later entry that begins in mid-line may be missed.
+   - A lost or stray quote, brace or `%`, or a lost `=`, `#` or `@`, can hide where a value begins or ends. An `@book{kept}` inside the value may then define `kept` again, and a later entry that begins in mid-line, or has an odd space before its `{`, may be missed.
 5. The file that I send to the journal stands alone. It needs no abbreviation or parent from my big file, and reading it gives the same records.
 6. Recapitalizing never lowers a word of one letter, and never changes a Roman numeral, as README.md defines it.
 7. Putting `%` before an entry's first line never breaks the sound entry above it, unless that one inherits from an entry on that line, or:
@@ -29,7 +29,7 @@ There are none. SPEC.md is a brief. Where it's silent, the format is BibTeX's.
 15. Putting an odd space for a plain one outside the values of a sound file changes no record or report. An odd space is U+00A0, U+1680, U+2000 to U+200A, U+202F, U+205F or U+3000.
 
 ## Other rules
-- A line that begins with `@type{` or `@type(` always begins an entry, even inside a value or an `@comment`.
+- A line that begins with `@type{` or `@type(` always begins an entry, even inside a value or an `@comment`. But if there's an odd space in or before that, it doesn't cut a value that closes, with a comma, `#`, `}` or `)` next, unless an earlier value was left open and no plainly spaced `@type{` line has come since.
 - After a mistake, reading also goes on at an `@type{` in the middle of a line, unless it's inside braces, a value in quotes after an `=` or a `#`, or a value that was left open. An entry that's hidden like that is missing.
 - Outside a value, `%` comments out the rest of its line. Other text between entries is ignored, but a word that begins with `@` is a mistake.
 - A commented-out first line begins with any run of `%` signs and blanks that has a `%`, and then `@type{`, `@type(` or `type{key,`. In that last form the `{` directly follows the type, blanks may surround the key, and all of it is on the one line. Between entries, the fields beneath one are ignored, with no mistake, and an `@` in their values begins nothing unless it begins a line as `@type{` or `@type(`. A value that begins on the line is followed to its end, even through other comments. Inside an entry that's still open, the line is a plain comment.

@@ -3,7 +3,7 @@
 import ./cursor { Cursor, blanks, line_ends }
 import ./mistakes { Fault, Mistake }
 import ./sections {
-  braced_key_ends, find_header, find_later_line, kind_letters, next_section,
+  braced_key_ends, find_header, find_later_line, kind_letters, openers, section_ends,
   starts_with_commented_header, starts_with_header,
 }
 import ./spaces { Delimiters, with_plain_spaces }
@@ -51,14 +51,18 @@ pub spec fn Entry.is_well_formed(self) -> Bool { is_entry_kind(@kind) and are_fi
 // `closer` is none if the type or the opening brace is missing.
 data Header { line: Int, kind: Text, closer: u8? }
 
-const openers = ascii_set("\{(")
 const parenthesized_key_ends = Delimiters(ascii_set(" \t\r\n\u{c},=\{})"))
 
 pub fn parse(text: [u8]) -> Source {
   claim result.is_well_formed()
 
   var source = Source {}, file = Cursor { rest: text, line: 1 }
-  while not file.rest.is_empty() { source.read_section(next_section(edit file)) }
+  for end in section_ends(text) {
+    section = text[text.size - file.rest.size..end]
+    source.read_section(Cursor { rest: section, line: file.line })
+    file.advance(section.size)
+  }
+
   source
 }
 

@@ -4,8 +4,10 @@
 
 import ./cursor { Cursor, blanks, line_ends }
 import ./spaces { Delimiters }
+import ./values { skip_past }
 
 pub const kind_letters = ascii_set_where(c => c is 'a'..='z' | 'A'..='Z' | '0'..='9' | '_' | '-')
+pub const openers = ascii_set("\{(")
 pub const braced_key_ends = Delimiters(ascii_set(" \t\r\n\u{c},=\{}"))
 const line_blanks = Delimiters(ascii_set(" \t\u{c}"))
 const comment_marks = Delimiters(ascii_set("% \t\u{c}"))
@@ -40,12 +42,53 @@ fn starts_with_kind_and_key(bytes: [u8]) -> Bool {
   key_end > 0 and rest[0] != '%' and rest.get(line_blanks.skip(rest, key_end)) == ','
 }
 
-// Returns a cursor over the next section, and moves `file` past it.
-pub fn next_section(edit file: Cursor) -> Cursor {
-  size = find_later_line(file.rest, starts_with_header) else file.rest.size
-  section = Cursor { rest: file.rest[..size], line: file.line }
-  file.advance(size)
-  section
+// Returns where each section ends. A value keeps its odd spaces, so a header that has one in it or
+// before it doesn't cut a value that closes before the next plain header.
+pub fn section_ends(text: [u8]) -> List<Size> {
+  var ends = List<Size>(), odd_headers = List<Size>(), at = 0
+  while at < text.size {
+    at += find_later_line(text[at..], starts_with_header) else (text.size - at)
+    if at < text.size and is_oddly_spaced(text, at) {
+      odd_headers.push(at)
+      continue
+    }
+
+    var ahead = Cursor { rest: text[(ends.last() else 0)..at], line: 1 }
+    for header in odd_headers {
+      if not passes_in_value(edit ahead, at - header) { ends.push(header) }
+    }
+
+    odd_headers.clear()
+    ends.push(at)
+  }
+
+  ends
+}
+
+fn is_oddly_spaced(text: [u8], header: Size) -> Bool {
+  start = text[..header].find_last_where(byte => line_ends.has(byte)) else 0
+  size = text[header..].find_in(openers) else panic("a header has an opening brace")
+  not text[start..header + size].is_ascii()
+}
+
+// Moves at least as far as the place where `left` bytes are left, and returns whether that's inside
+// a value that ends as one in an entry would.
+fn passes_in_value(edit ahead: Cursor, left: Size) -> Bool {
+  while ahead.rest.size > left {
+    if ahead.accept('=') or ahead.accept('#') {
+      ahead.skip_blanks()
+      closer: u8 = if ahead.accept('{') { '}' } else if ahead.accept('"') { '"' } else { continue }
+      if skip_past(edit ahead, closer) { ahead.skip_blanks() } else { ahead.rest = [] }
+    } else if starts_with_commented_header(ahead.rest) {
+      ahead.advance(comment_marks.skip(ahead.rest))
+    } else if ahead.is_at('%') {
+      ahead.skip_to_line_end()
+    } else {
+      ahead.advance(1)
+    }
+  }
+
+  ahead.rest.size < left and ahead.rest.first() is some(',' | '#' | '}' | ')')
 }
 
 // Finds a line, other than the first, that begins in the wanted way after its indentation.

@@ -122,3 +122,8 @@ for dropped in '%%@misc{%d,\n title = "a @b"}\n' '%%@misc{%d, title = {{{a\n' '%
   { echo '@misc{first}'; repeat "$dropped"; echo '@misc{last}'; } | expect_exit 0 title first last
   diff /dev/null dist/errors.txt
 done
+
+# So would these, if each line that's indented with a no-break space did.
+for pasted in '\302\240@misc{%d, title = {a}}\n' '\302\240@misc{%d, title = {{{a\n'; do
+  { repeat "$pasted"; printf '\302\240@misc{last}'; } | expect_exit 0 title last
+done

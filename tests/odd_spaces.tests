@@ -110,6 +110,26 @@ test "a value keeps its odd spaces" {
   expect extract(result.bibliography, ["k"], :as_written) == result
 }
 
+test "so one doesn't make a line of a value begin an entry" {
+  space = each(odd_spaces)
+  for line in ["{space}@book\{a}", " {space} @book(a)", "@{space}book\{a}", "@book{space}\{a}"] {
+    for value in ["\{see\n{line}}", "\"see\n{line}\"", "\{} # % \{\n\{see\n{line}} % }\n"] {
+      entry = "@misc\{k, note = {value}, % a = \"\n abstract = {value}}\n"
+      text = "@book\{a}\n{space}{entry}%{entry}@comment\{\n{space}@book\{b}}"
+      result = extract(text, ["k", "a", "b"], :as_written)
+      expect result.reports == [] and result.mistakes == []
+      note = "see {line.trim()}"
+      expect result.records[0].fields.values() == [note, note]
+    }
+  }
+}
+
+test "a later mistake doesn't close a value that's cut short, and hide the entries between" {
+  cut = each(`@book{*,_title_=_{Cut sho`, `@book{*,_title_=_"Cut sho`)
+  later = each(`@book{*,_note_=_{a}},_year_=_1}`, `@book(*,_note_=_"a")`, `a_5"_disk`)
+  check_spacing([cut, `@book{*}`, later], [0])
+}
+
 test "no other character beyond ASCII ends a key" {
   for code in 0x80..0x3100 {
     c = Char.of(u32(code)) else panic("the surrogates come later")
