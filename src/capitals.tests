@@ -45,6 +45,26 @@ test "the article is raised before a no-break space or one of TeX's" {
   expect recapitalize("a\u{a0}note: a\\ survey", :sentence_case) == "A\u{a0}note: A\\ survey"
 }
 
+test "Unicode's hyphens and thin spaces end a word" {
+  (title, in_sentence, in_title) = each(
+    ("Algebraic K\u{2010}theory", "Algebraic K\u{2010}theory", "Algebraic K\u{2010}Theory"),
+    (
+      "On p\u{2010}adic L\u{2011}Functions",
+      "On p\u{2010}adic L\u{2011}functions",
+      "On p\u{2010}Adic L\u{2011}Functions",
+    ),
+    (
+      "Type\u{2009}II\u{2212}Factors",
+      "Type\u{2009}II\u{2212}factors",
+      "Type\u{2009}II\u{2212}Factors",
+    ),
+    ("Part\u{2009}II", "Part\u{2009}II", "Part\u{2009}II"),
+  )
+
+  expect recapitalize(title, :sentence_case) == in_sentence
+  expect recapitalize(title, :title_case) == in_title
+}
+
 test "a word of one letter is kept when a formula is attached to it" {
   expect recapitalize(`On C$^\ast$-Algebras of Type B$_n$`, :sentence_case)
     == `On C$^\ast$-algebras of type B$_n$`
