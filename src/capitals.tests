@@ -1,3 +1,5 @@
+import /tests/characters { hyphens, odd_spaces }
+
 test "sentence case" {
   (title, expected) = each(
     ("", ""),
@@ -170,7 +172,7 @@ test "no two stray marks expose what's wrapped between them" (wrapper: Wrapper, 
   }
 }
 
-const word_breaks: List<Text> = [" ", "~", "\u{a0}", "-", "–", "—", "/"]
+const word_breaks: List<Text> = odd_spaces + hyphens + [" ", "~", "/"]
 const punctuation: List<(Text, Text)> = [("", ""), ("(", ")"), ("", ","), ("", "."), ("", ":")]
 
 const neighbors: List<Text> = [
@@ -223,7 +225,7 @@ test "a formula's letters don't add to a word of one letter" (setting: Setting, 
 }
 
 test "a small a at an opening is raised just when a space follows it" (setting: Setting) {
-  spaces: List<Text> = [" ", "~", "\u{a0}", `\ `]
+  spaces: List<Text> = odd_spaces + [" ", "~", `\ `]
   head = setting.before.map(((other, gap)) => neighbors[other] + word_breaks[gap]).join("")
   for opening in ["", "{head}: ", "{head}? ", "{head}! "] {
     for gap in word_breaks + spaces {

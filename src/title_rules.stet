@@ -110,7 +110,13 @@ spec fn is_text_letter(title: [Char], at: Int) -> Bool {
 // Each end of the title is one too.
 pub spec fn is_word_break(title: [Char], at: Int) -> Bool {
   if at < 0 or at >= title.size { return true }
-  title[at] is ' ' | '~' | '\u{a0}' | '-' | '–' | '—' | '/' and is_exposed(title, at)
+  (is_space(title[at]) or is_hyphen(title[at]) or title[at] == '/') and is_exposed(title, at)
 }
+
+spec fn is_space(c: Char) -> Bool {
+  c is ' ' | '~' or Int(c) is 0xa0 | 0x1680 | 0x2000..=0x200a | 0x202f | 0x205f | 0x3000
+}
+
+spec fn is_hyphen(c: Char) -> Bool { c == '-' or Int(c) is 0x2010..=0x2015 | 0x2212 }
 
 pub spec fn is_word_char(c: Char) -> Bool { unicode.is_letter(c) or unicode.is_digit(c) }
