@@ -58,7 +58,7 @@ There are none. SPEC.md is a brief. Where it's silent, the format is BibTeX's.
 - A `\cite` inside an entry doesn't bring that work in.
 - Only `title` is recapitalized, and not `booktitle`.
 - Recapitalizing also spares TeX commands, and a letter that may be a command's argument, as in `\Bbb R`. It spares `{\"O}`, which BibTeX would change. A title with an unmatched `$` or other formula mark is left as written. That includes a closing mark before its opening one, and a `$` or `$$` with no partner in its outermost braces.
-- A word of a title ends at a space, `~`, a hyphen, a dash or `/`, unless that's in braces or a formula, or is part of a TeX command or the space after its name.
+- A word of a title ends at a plain or odd space, `~`, `-`, U+2010 to U+2015, U+2212 or `/`, unless that's in braces or a formula, or is part of a TeX command or the space after its name.
 - Both styles raise the first word of a title and the word after `:`, `?` or `!`, unless it's a Roman numeral. Both leave the initial after a full stop, and a word of one letter (`p-adic`, `K3`, `3D`, `B$_n$`) other than the article, which is a small "a" before any kind of space.
 - Sentence case lowers all else, including unprotected names and acronyms. Title case changes only initials: it lowers short English articles, conjunctions and prepositions unless they come last, leaves particles such as "de", and raises the rest.
 - A listed name's white space is collapsed and trimmed. It's refused if it isn't UTF-8, has no letter, or has a `$`. Each refused name is listed once, with its bytes as given, in the order given, so `42` with a space after it and without are two.

@@ -132,7 +132,7 @@ Titles, whether an entry's own or inherited, once their names are in braces:
 - The style `as-written` changes nothing more. The other two change only case.
 - Title case keeps every letter that directly follows another. Sentence case lowers each of those, unless a rule below protects it. Which initials are raised or lowered is only tested, and so is lowering an I, V or X in an ordinary word.
 - No style changes a TeX command, anything inside braces, or a formula in `$…$`, `$$…$$`, `\(…\)`, `\[…\]` or `\begin{…}…\end{…}`. If one of those marks is unmatched, the whole title is kept. Formulas are found by counting the marks, and that TeX reads them the same way is only tested.
-- No style changes a word that's a Roman numeral, or that has just one letter outside its formulas, other than a small a. That's proved where the word stands between plain spaces, no-break ones (U+00A0), `~`, `-`, `–`, `—`, `/` or the ends of the title. **It fails beside other spaces and hyphens**, so `K‐theory` with Unicode's hyphen U+2010 is lowered (bug 1 in [REVIEWS.md](REVIEWS.md)). The letters of a command's name count as part of the word, so `{\textquotedblleft}K-theory` is lowered too. [src/title_rules.stet](src/title_rules.stet) has the exact rule.
+- No style changes a word that's a Roman numeral, or that has just one letter outside its formulas, other than a small a. That's proved where the word stands between plain or odd spaces, `~`, `-`, Unicode's hyphens and dashes (U+2010 to U+2015 and U+2212), `/` or the ends of the title. The letters of a command's name count as part of the word, so `{\textquotedblleft}K-theory` is lowered too. [src/title_rules.stet](src/title_rules.stet) has the exact rule.
 
 The bibliography:
 - It's the preambles and then the records, in a fixed layout, and nothing else.

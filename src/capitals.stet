@@ -5,6 +5,7 @@ part capitals_proofs
 
 import unicode
 import ./protection { Protection, find_protection, formula_goes_past_letter }
+import ./spaces { is_odd_space }
 import ./title_rules {
   has_one_letter, is_fixed_letter, is_inner_letter, is_styled, is_symbol_or_numeral, is_word_break,
   is_word_char,
@@ -81,7 +82,8 @@ fn words_of(title: [Char], protection: [Protection]) -> List<Word> {
       place = :middle
     } else if protection[at] == :exposed {
       match c {
-        ' ' | '~' | '\u{a0}' | '-' | '–' | '—' | '/' => is_in_word = false
+        '-' | '\u{2010}'..='\u{2015}' | '\u{2212}' | '/' => is_in_word = false
+        _ if is_space(c) => is_in_word = false
         ':' | '?' | '!' => place = :opening
         '.' => place = :after_full_stop
         else => {}
@@ -91,6 +93,8 @@ fn words_of(title: [Char], protection: [Protection]) -> List<Word> {
 
   words
 }
+
+fn is_space(c: Char) -> Bool { c is ' ' | '~' or is_odd_space(c) }
 
 fn propose_changes(title: [Char], protection: [Protection], style: Style) -> List<Change> {
   require protection.size == title.size
@@ -178,8 +182,11 @@ fn is_symbol(title: [Char], protection: [Protection], word: Word) -> Bool {
 }
 
 fn is_article(title: [Char], word: Word) -> Bool {
-  word.end == word.start + 1
-    and title[word.start..] is ['a', ' ' | '~' | '\u{a0}', ..] | ['a', '\\', ' ', ..]
+  word.end == word.start + 1 and match title[word.start..] {
+    ['a', '\\', ' ', ..] => true
+    ['a', next, ..] => is_space(next)
+    else => false
+  }
 }
 
 // L, C, D and M aren't counted, since with them ordinary words such as "mix" would be numerals.

@@ -19,5 +19,13 @@ pub const odd_spaces: List<Text> = [
   "\u{3000}",
 ]
 
-pub const hyphens: List<Text> =
-  ["-", "\u{2010}", "\u{2011}", "\u{2012}", "\u{2013}", "\u{2014}", "\u{2015}", "\u{2212}"]
+pub const hyphens: List<Text> = [
+  "-",
+  "\u{2010}",
+  "\u{2011}",
+  "\u{2012}",
+  "\u{2013}",
+  "\u{2014}",
+  "\u{2015}",
+  "\u{2212}",
+]
