@@ -67,6 +67,12 @@ echo "$walks" | expect_exit 0 --names dist/names.txt sentence k
 printf '@misc{k,\n  title = {{Walks} in {New} {York}},\n}\n' | diff - dist/output.bib
 diff /dev/null dist/errors.txt
 
+# Joining files of names can leave such marks at the start of any line.
+printf 'Walks\n\357\273\277\357\273\277New\r\357\273\277York\n\357\273\277' > dist/names.txt
+echo "$walks" | expect_exit 0 --names dist/names.txt sentence k
+printf '@misc{k,\n  title = {{Walks} in {New} {York}},\n}\n' | diff - dist/output.bib
+diff /dev/null dist/errors.txt
+
 echo "$walks" | expect_exit 0 --names /dev/null sentence k
 printf '@misc{k,\n  title = {Walks in new york},\n}\n' | diff - dist/output.bib
 
