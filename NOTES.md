@@ -27,6 +27,7 @@ There are none. SPEC.md is a brief. Where it's silent, the format is BibTeX's.
 13. A work cited by an old key has the same type, fields, authors and editors as when it's cited by its present key, in every style and with any list of names.
 14. Old keys change no answer for a file that has no `ids` field.
 15. Putting an odd space for a plain one outside the values of a sound file changes no record or report. An odd space is U+00A0, U+1680, U+2000 to U+200A, U+202F, U+205F or U+3000.
+16. Putting a byte order mark at the start of any line of any file changes no record or report.
 
 ## Other rules
 - A line that begins with `@type{` or `@type(` always begins an entry, even inside a value or an `@comment`. But if there's an odd space in or before that, it doesn't cut a value that closes, with a comma, `#`, `}` or `)` next, unless an earlier value was left open and no plainly spaced `@type{` line has come since.
@@ -39,6 +40,7 @@ There are none. SPEC.md is a brief. Where it's silent, the format is BibTeX's.
 - A stray `}` after an `@string` or a `@preamble` is ignored.
 - An entry in parentheses is broken too if such a `}` comes first and a `)` or a `#` next, as in `@book(k, title = {f(x})})`, since rule 8 needs that.
 - Outside a value, and in `ids` once that's expanded, an odd space counts as a plain one. Other values keep theirs, so one doesn't part the words of a person's name.
+- A byte order mark that begins a line is ignored, even in a value, and so is a run of them. Anywhere else, as after indentation, one is text.
 - Types and field names are put in lower case. White space in a value is collapsed to single spaces, and trimmed.
 - An entry uses the latest `@string` of that name above it, ignoring case, and is broken if there's none or that one is broken. `jan` to `dec` start out as the months' English names.
 - Keys ignore ASCII case, as in BibTeX. The output spells a key as it was first cited, and lists works in that order. `*` is a key like any other.
@@ -67,4 +69,4 @@ There are none. SPEC.md is a brief. Where it's silent, the format is BibTeX's.
 - No letter, digit, group in braces or TeX command may touch a match. A combining accent counts as a letter there, and a backslash with a space after it as a command.
 - Where matches overlap, the one that begins first wins, and then the longest.
 - A match gets one pair of braces, or two if it begins with a backslash, or none if it's already a single group. The style then treats them as if I had typed them, and rules 2 and 6 are about the title that has them.
-- `bibcite` ends a line of its names file at a CR or an LF, skips a line of only white space, and ignores a byte order mark at the file's start.
+- `bibcite` ends a line of its names file at a CR or an LF, skips a line of only white space, and ignores a byte order mark at the start of any line.

@@ -1,5 +1,6 @@
 // Reads the entries of a bibliography, and goes on at the next one after a mistake.
 
+import ./byte_order_marks { byte_order_mark, without_leading_marks }
 import ./cursor { Cursor, blanks, line_ends }
 import ./mistakes { Fault, Mistake }
 import ./sections {
@@ -54,6 +55,14 @@ data Header { line: Int, kind: Text, closer: u8? }
 const parenthesized_key_ends = Delimiters(ascii_set(" \t\r\n\u{c},=\{})"))
 
 pub fn parse(text: [u8]) -> Source {
+  claim result.is_well_formed()
+
+  // Most files have none, and needn't be copied.
+  if not text.contains(byte_order_mark) { return read_sections(text) }
+  read_sections(without_leading_marks(text))
+}
+
+fn read_sections(text: [u8]) -> Source {
   claim result.is_well_formed()
 
   var source = Source {}, file = Cursor { rest: text, line: 1 }

@@ -31,13 +31,12 @@ static std::vector<std::string> read_names(const std::string& path) {
   const std::unique_ptr<std::FILE, int (*)(std::FILE*)> file(std::fopen(path.c_str(), "rb"),
                                                              std::fclose);
   if (!file) throw std::runtime_error("can't read " + path);
-  std::string text = read_all(file.get(), path);
-
-  // Some editors begin a file with a byte order mark, and the first name would then never match.
-  if (text.compare(0, 3, "\xef\xbb\xbf") == 0) text.erase(0, 3);
+  const std::string text = read_all(file.get(), path);
 
   std::vector<std::string> names;
   for (std::size_t start = 0; start < text.size();) {
+    // Joined files may each begin with a byte order mark, and the name after one would never match.
+    while (text.compare(start, 3, "\xef\xbb\xbf") == 0) start += 3;
     const std::size_t end = std::min(text.find_first_of("\r\n", start), text.size());
     const std::string line = text.substr(start, end - start);
     if (line.find_first_not_of(" \t\f") != std::string::npos) names.push_back(line);
