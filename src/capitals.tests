@@ -67,6 +67,30 @@ test "Unicode's hyphens and thin spaces end a word" {
   expect recapitalize(title, :title_case) == in_title
 }
 
+test "a group that prints no letter doesn't take a word's capital" {
+  (title, in_sentence) = each(
+    (
+      `{\textquotedblleft}Quantum{\textquotedblright} Groups`,
+      `{\textquotedblleft}Quantum{\textquotedblright} groups`,
+    ),
+    (
+      `On {\textquotedblleft}K-Theory{\textquotedblright}`,
+      `On {\textquotedblleft}K-theory{\textquotedblright}`,
+    ),
+    (`{\noopsort{a}}The Theory`, `{\noopsort{a}}The theory`),
+    (`{\O}rsted Groups`, `{\O}rsted groups`),
+  )
+
+  expect recapitalize(title, :sentence_case) == in_sentence
+  expect recapitalize(title, :title_case) == title
+}
+
+test "the word after a colon is raised through such a group" {
+  title = `Erratum: {\textquoteleft}on Knots{\textquoteright}`
+  expect recapitalize(title, :sentence_case) == `Erratum: {\textquoteleft}On knots{\textquoteright}`
+  expect recapitalize(title, :title_case) == `Erratum: {\textquoteleft}On Knots{\textquoteright}`
+}
+
 test "a word of one letter is kept when a formula is attached to it" {
   expect recapitalize(`On C$^\ast$-Algebras of Type B$_n$`, :sentence_case)
     == `On C$^\ast$-algebras of type B$_n$`
