@@ -29,6 +29,11 @@ test "no letter, digit, group or command may touch a match" {
   expect braced(title, ["Lie"]) == title
 }
 
+test "nor may a group that prints no letter" {
+  group = each(`{\textquoteleft}`, `{\noopsort{a}}`)
+  for title in ["{group}Lie", "Lie{group}"] { expect braced(title, ["Lie"]) == title }
+}
+
 test "a match has no part of a formula, and isn't inside braces or a command" {
   title = each(
     `$a Lie b$`,

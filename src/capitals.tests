@@ -300,6 +300,79 @@ test "any other letter stops a word being a numeral, even in braces" {
   expect recapitalize("On {word}", :sentence_case) == "On {expected}"
 }
 
+const letterless_groups: List<Text> = [
+  `{\textquotedblleft}`,
+  `{\textquote}`,
+  `{\textquoteRight }`,
+  `{\noopsort{}}`,
+  `{\noopsort {1973b}}`,
+  `{\noopsort{A: {É}. \{$x$\}}}`,
+  `{\noopsort{{\textquoteleft}a}}`,
+]
+
+// Each * is the place of a group.
+const scraps: List<Text> = [
+  "*",
+  `{*}`,
+  `{*K}`,
+  `$*$`,
+  `\\`,
+  " ",
+  "-",
+  ": ",
+  ". ",
+  "a",
+  "K",
+  "II",
+  "Of",
+  "word",
+]
+
+type LetterlessGroup = Int where 0 <= it < letterless_groups.size
+type Scrap = Int where 0 <= it < scraps.size
+
+fn check_as_apostrophe(title: Str, group: Str) {
+  for style in [Style.sentence_case, Style.title_case] {
+    expect recapitalize(title.replace("*", group), style)
+      == recapitalize(title.replace("*", "'"), style).replace("'", group)
+  }
+}
+
+test "a letterless group acts as an apostrophe" (typed: List<Scrap>, group: LetterlessGroup) {
+  check_as_apostrophe(typed.map(scrap => scraps[scrap]).join(""), letterless_groups[group])
+}
+
+test "so it is between every two scraps, at a title's start, middle and end" {
+  group = each(letterless_groups)
+  for before in scraps {
+    for after in scraps {
+      for setting in ["_ Knots", "On _ Knots", "On _"] {
+        check_as_apostrophe(setting.replace("_", "{before}*{after}"), group)
+      }
+    }
+  }
+}
+
+test "any other command or group still begins the word" {
+  markup = each(
+    `{\textquot}`,
+    `{\TextQuote}`,
+    `{\textquote{A}}`,
+    `{\textquoteleft A}`,
+    `{\textquoteleft\textquoteleft}`,
+    `{A\textquoteleft}`,
+    `\textquoteleft{}`,
+    `\{\textquoteleft\}`,
+    `{\noopsort}`,
+    `{\noopsort a}`,
+    `{\noopsorts{a}}`,
+    `{\noopsort{a}B}`,
+    `{\noopsort{a}{B}}`,
+  )
+
+  expect recapitalize("{markup}Word", :sentence_case) == "{markup}word"
+}
+
 // What each style makes of a word in the middle of a title.
 table Sample      | source: Str | in_sentence: Str | in_title: Str | raised: Str {
   small           | "knots"     | "knots"          | "Knots"       | "Knots"

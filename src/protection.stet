@@ -94,6 +94,22 @@ spec fn group_start(title: [Char], at: Int) -> Int {
   if at <= 0 or depth(title, at, ['{'], ['}']) <= 0 { at } else { group_start(title, at - 1) }
 }
 
+pub spec fn opens_group(title: [Char], at: Int) -> Bool { is_mark(title, at, ['{']) }
+
+// Where the innermost group that a character is in is closed, or else the title's end.
+pub spec fn group_end(title: [Char], at: Int) -> Int {
+  end_of_level(title, at, depth(title, at, ['{'], ['}']))
+}
+
+spec fn end_of_level(title: [Char], at: Int, level: Int) -> Int {
+  decreases max(title.size - at, 0)
+
+  claim min(at, title.size) <= result <= title.size
+
+  if at >= title.size { return title.size }
+  if depth(title, at + 1, ['{'], ['}']) < level { at } else { end_of_level(title, at + 1, level) }
+}
+
 spec fn is_top_level(title: [Char], at: Int) -> Bool {
   require 0 <= at <= title.size
 

@@ -3,7 +3,9 @@
 
 import unicode
 import ./capitals { Style }
-import ./protection { is_exposed, is_formula_text, is_in_braces, is_in_command, is_in_formula }
+import ./protection {
+  group_end, is_exposed, is_formula_text, is_in_braces, is_in_command, is_in_formula, opens_group,
+}
 
 pub spec fn is_styled(before: Str, after: Str, style: Style) -> Bool {
   keeps_protected(before.char_list(), after.char_list())
@@ -68,13 +70,13 @@ spec fn keeps_symbols_and_numerals(before: [Char], after: [Char]) -> Bool {
 pub spec fn is_fixed_letter(title: [Char], at: Int) -> Bool {
   require 0 <= at < title.size
 
-  unicode.is_letter(title[at]) and any end in at + 1..=title.size {
+  is_printed_letter(title, at) and any end in at + 1..=title.size {
     any start in 0..=at { is_symbol_or_numeral(title, start, end) }
   }
 }
 
 // Whether what stands between two word breaks is a Roman numeral, or has just one letter outside
-// its formulas. A small "a" is left out, since it may be raised.
+// its formulas and letterless groups. A small "a" is left out, since it may be raised.
 pub spec fn is_symbol_or_numeral(title: [Char], start: Int, end: Int) -> Bool {
   require 0 <= start <= end <= title.size
 
@@ -104,7 +106,42 @@ pub spec fn has_one_letter(title: [Char], start: Int, end: Int) -> Bool {
 spec fn is_text_letter(title: [Char], at: Int) -> Bool {
   require 0 <= at < title.size
 
-  unicode.is_letter(title[at]) and not is_formula_text(title, at)
+  is_printed_letter(title, at) and not is_formula_text(title, at)
+}
+
+spec fn is_printed_letter(title: [Char], at: Int) -> Bool {
+  require 0 <= at < title.size
+
+  unicode.is_letter(title[at]) and not is_in_letterless_group(title, at)
+}
+
+pub spec fn is_in_letterless_group(title: [Char], at: Int) -> Bool {
+  any open in 0..at {
+    opens_letterless_group(title, open) and at < group_end(title, open + 1)
+  }
+}
+
+pub spec fn opens_letterless_group(title: [Char], open: Int) -> Bool {
+  opens_group(title, open) and (is_only_quote(title, open + 1) or is_only_sort_key(title, open + 1))
+}
+
+spec fn is_only_quote(title: [Char], start: Int) -> Bool {
+  require 0 <= start <= title.size
+
+  end = group_end(title, start)
+  title[start..] is ['\\', 't', 'e', 'x', 't', 'q', 'u', 'o', 't', 'e', ..]
+    and every at in start + 1..end {
+      title[at] is 'a'..='z' | 'A'..='Z' or (title[at] == ' ' and at == end - 1)
+    }
+}
+
+spec fn is_only_sort_key(title: [Char], start: Int) -> Bool {
+  require 0 <= start <= title.size
+
+  argument = if title.get(start + 9) == ' ' { start + 10 } else { start + 9 }
+  title[start..] is ['\\', 'n', 'o', 'o', 'p', 's', 'o', 'r', 't', ..]
+    and title.get(argument) == '{'
+    and group_end(title, argument + 1) + 1 == group_end(title, start)
 }
 
 // Each end of the title is one too.
