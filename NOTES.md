@@ -12,7 +12,7 @@ There are none. SPEC.md is a brief. Where it's silent, the format is BibTeX's.
    - A damaged key still counts as a definition, so `@book{Serre 1973,` makes a sound `Serre` defined twice.
    - A lost or stray quote, brace or `%`, or a lost `=`, `#` or `@`, can hide where a value begins or ends. An `@book{kept}` inside the value may then define `kept` again, and a later entry that begins in mid-line, or has an odd space before its `{`, may be missed.
 5. The file that I send to the journal stands alone. It needs no abbreviation or parent from my big file, and reading it gives the same records.
-6. Recapitalizing never lowers a word of one letter, and never changes a Roman numeral, as README.md defines it.
+6. Recapitalizing never lowers a word of one letter, and never changes a Roman numeral, as README.md defines it, whichever space, hyphen or letterless group stands beside it.
 7. Putting `%` before an entry's first line never breaks the sound entry above it, unless that one inherits from an entry on that line, or:
    - The line doesn't begin with `@type{` or `@type(`, so that it becomes a plain comment, as `%old: @book{k,` does.
    - A note between the two leaves a brace, a quoted value or a field unfinished, and so runs on past the line.
@@ -61,6 +61,7 @@ There are none. SPEC.md is a brief. Where it's silent, the format is BibTeX's.
 - Only `title` is recapitalized, and not `booktitle`.
 - Recapitalizing also spares TeX commands, and a letter that may be a command's argument, as in `\Bbb R`. It spares `{\"O}`, which BibTeX would change. A title with an unmatched `$` or other formula mark is left as written. That includes a closing mark before its opening one, and a `$` or `$$` with no partner in its outermost braces.
 - A word of a title ends at a plain or odd space, `~`, `-`, U+2010 to U+2015, U+2212 or `/`, unless that's in braces or a formula, or is part of a TeX command or the space after its name.
+- A letterless group holds only a command whose name begins `textquote`, or only `\noopsort` and its argument in braces. A space may follow the command's name, and the group may be inside others. The rest of the title gets the case that it would with a `'` in its place, but an unmatched formula mark in it still leaves the whole title as written.
 - Both styles raise the first word of a title and the word after `:`, `?` or `!`, unless it's a Roman numeral. Both leave the initial after a full stop, and a word of one letter (`p-adic`, `K3`, `3D`, `B$_n$`) other than the article, which is a small "a" before any kind of space.
 - Sentence case lowers all else, including unprotected names and acronyms. Title case changes only initials: it lowers short English articles, conjunctions and prepositions unless they come last, leaves particles such as "de", and raises the rest.
 - A listed name's white space is collapsed and trimmed. It's refused if it isn't UTF-8, has no letter, or has a `$`. Each refused name is listed once, with its bytes as given, in the order given, so `42` with a space after it and without are two.

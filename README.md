@@ -103,6 +103,7 @@ A name that isn't UTF-8, has no letter or has a `$` is refused. It's listed in `
 - A title can't always settle whether an A is the article, so neither style lowers a capital A that stands alone. `Type A` keeps its A, and so does `On A Theorem`. A formula's letters don't count, so `A$_n$` and `C$^\ast$` are kept too.
 - A Roman numeral is a word whose letters, apart from any in a formula, are all among the capitals I, V and X, or all among the small i, v and x. Both styles leave one as written, wherever it stands, as with `XIV`, `ii` and `III$_\lambda$`. `MIX`, `XL` and `Xi` are ordinary words, so write `{XL}` to keep that numeral.
 - A word ends only at a space, `~`, a hyphen, a dash or `/`, and not at other punctuation, a TeX command or the space after one. So sentence case gives `\S Iv`, `iii\dots`, `type a's` and `J.p. Serre`. Write `\S {IV}`, `{III}\dots`, `type {A}'s` and `J.~P. Serre`.
+- Only two kinds of group are known to be letterless, and count as a `'` would: one that holds just a command whose name begins `textquote`, and `{\noopsort{…}}`. The name of any other command counts as the start of its word, so at a title's start sentence case gives `{\guillemotleft}quantum`, and `\textquoteleft{}quantum` too. Write `{\guillemotleft}{Q}uantum`.
 - `\verb` and signs such as `Ⅳ` aren't protected, and a `$` in a `\verb` counts as a formula's. Write `{\verb|AB|}` and `{Ⅳ}`.
 - Title case takes an ending after a hyphen for a word, so it gives `$n$-Th`. Write `$n$-{th}` or `$n$th`.
 
@@ -132,7 +133,7 @@ Titles, whether an entry's own or inherited, once their names are in braces:
 - The style `as-written` changes nothing more. The other two change only case.
 - Title case keeps every letter that directly follows another. Sentence case lowers each of those, unless a rule below protects it. Which initials are raised or lowered is only tested, and so is lowering an I, V or X in an ordinary word.
 - No style changes a TeX command, anything inside braces, or a formula in `$…$`, `$$…$$`, `\(…\)`, `\[…\]` or `\begin{…}…\end{…}`. If one of those marks is unmatched, the whole title is kept. Formulas are found by counting the marks, and that TeX reads them the same way is only tested.
-- No style changes a word that's a Roman numeral, or that has just one letter outside its formulas, other than a small a. That's proved where the word stands between plain or odd spaces, `~`, `-`, Unicode's hyphens and dashes (U+2010 to U+2015 and U+2212), `/` or the ends of the title. The letters of a command's name count as part of the word, so `{\textquotedblleft}K-theory` is lowered too. [src/title_rules.stet](src/title_rules.stet) has the exact rule.
+- No style changes a word that's a Roman numeral, or that has just one letter outside its formulas, other than a small a. That's proved where the word stands between plain or odd spaces, `~`, `-`, Unicode's hyphens and dashes (U+2010 to U+2015 and U+2212), `/` or the ends of the title. Nothing in a [letterless group](#limits-of-recapitalizing) counts as a letter of the word, but the name of any other command does. [src/title_rules.stet](src/title_rules.stet) has the exact rule.
 
 The bibliography:
 - It's the preambles and then the records, in a fixed layout, and nothing else.

@@ -4,11 +4,14 @@
 part capitals_proofs
 
 import unicode
-import ./protection { Protection, find_protection, formula_goes_past_letter }
+import ./letterless { find_letterless }
+import ./protection {
+  Protection, find_protection, formula_goes_past_letter, group_is_protected, is_exposed,
+}
 import ./spaces { is_odd_space }
 import ./title_rules {
-  has_one_letter, is_fixed_letter, is_inner_letter, is_styled, is_symbol_or_numeral, is_word_break,
-  is_word_char,
+  has_one_letter, is_fixed_letter, is_in_letterless_group, is_inner_letter, is_letterless_around,
+  is_styled, is_symbol_or_numeral, is_word_break, is_word_char,
 }
 import ./well_formed { marks_decide, is_value }
 
@@ -24,11 +27,24 @@ pub fn recapitalize(title: Str, style: Style) -> Text {
 
   if style == :as_written { return title }
   chars = title.char_list()
-  protection = find_protection(chars)
+  protection = protection_of(chars)
+  proof letterless_groups_stand_apart(chars)
   changes = propose_changes(chars, protection, style)
   Text.from_chars(List.filled_by(chars.size, at => {
     if protection[at] == :exposed { changes[at].apply(chars[at]) } else { chars[at] }
   }))
+}
+
+fn protection_of(title: [Char]) -> List<Protection> {
+  claim describes(result, title)
+
+  proof letterless_groups_stand_apart(title)
+  var protection = find_protection(title)
+  for at, is_letterless in find_letterless(title) {
+    if is_letterless { protection[at] = :letterless }
+  }
+
+  protection
 }
 
 fn Change.apply(self, c: Char) -> Char {
@@ -65,9 +81,10 @@ fn words_of(title: [Char], protection: [Protection]) -> List<Word> {
     every earlier in result[..later] { earlier.end <= word.start }
   }
 
+  proof letterless_groups_stand_apart(title)
   var words = List<Word>(), place = Place.opening, is_in_word = false
   for at, c in title {
-    invariant if at > 0 and is_word_char(title[at - 1]) { is_in_word }
+    invariant if at > 0 and is_word_char(title, at - 1) { is_in_word }
     invariant every word in words { not is_inner_letter(title, word.start) }
     invariant covers(words, title, at)
     invariant every word in words { is_unbroken(title, word.start, word.end) }
@@ -75,6 +92,9 @@ fn words_of(title: [Char], protection: [Protection]) -> List<Word> {
       words.size > 0 and is_unbroken(title, words[words.size - 1].start, at)
     }
 
+    prove is_word_break(title, at) == (protection[at] == :exposed and ends_word(c))
+    prove if ends_word(c) { not unicode.is_letter(c) and not unicode.is_digit(c) }
+    if protection[at] == :letterless { continue }
     if unicode.is_letter(c) or unicode.is_digit(c) {
       if not is_in_word { words.push(Word { start: at, end: at, place }) }
       words[words.size - 1].end = at + 1
@@ -82,16 +102,18 @@ fn words_of(title: [Char], protection: [Protection]) -> List<Word> {
       place = :middle
     } else if protection[at] == :exposed {
       match c {
-        '-' | '\u{2010}'..='\u{2015}' | '\u{2212}' | '/' => is_in_word = false
-        _ if is_space(c) => is_in_word = false
         ':' | '?' | '!' => place = :opening
         '.' => place = :after_full_stop
-        else => {}
+        else => if ends_word(c) { is_in_word = false }
       }
     }
   }
 
   words
+}
+
+fn ends_word(c: Char) -> Bool {
+  is_space(c) or c is '-' | '\u{2010}'..='\u{2015}' | '\u{2212}' | '/'
 }
 
 fn is_space(c: Char) -> Bool { c is ' ' | '~' or is_odd_space(c) }
@@ -112,8 +134,11 @@ fn propose_changes(title: [Char], protection: [Protection], style: Style) -> Lis
     }
   }
 
+  proof letterless_groups_stand_apart(title)
   prove every at in 1..title.size {
-    if is_inner_letter(title, at) and protection[at - 1] == :formula { protection[at] == :formula }
+    if is_inner_letter(title, at) and is_spelling(title, protection, at) {
+      is_spelling(title, protection, at - 1)
+    }
   } by {
     formula_goes_past_letter(title, at - 1)
   }
@@ -203,5 +228,5 @@ fn is_spelled_with(title: [Char], protection: [Protection], word: Word, letters:
 
 // The letters of a formula, as in III$_\lambda$ or B$_n$, are no part of a word's spelling.
 fn is_spelling(title: [Char], protection: [Protection], at: Int) -> Bool {
-  unicode.is_letter(title[at]) and protection[at] != :formula
+  unicode.is_letter(title[at]) and protection[at] is not :formula | :letterless
 }

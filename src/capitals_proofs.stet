@@ -3,7 +3,37 @@
 part of capitals
 
 spec fn describes(protection: [Protection], title: [Char]) -> Bool {
-  protection.size == title.size and every at, found in protection { found.is_right(title, at) }
+  protection.size == title.size and every at, found in protection {
+    if is_in_letterless_group(title, at) {
+      found == :letterless and not is_exposed(title, at)
+    } else {
+      found.is_right(title, at)
+    }
+  }
+}
+
+// Nothing in one is exposed, and none begins or ends between two letters.
+proof fn letterless_groups_stand_apart(title: [Char]) {
+  claim every at in 0..title.size {
+    if is_in_letterless_group(title, at) { not is_exposed(title, at) }
+  }
+
+  claim every at in 1..title.size {
+    if is_inner_letter(title, at) {
+      is_in_letterless_group(title, at) == is_in_letterless_group(title, at - 1)
+    }
+  }
+
+  prove every at in 0..title.size {
+    every open in 0..at {
+      if is_letterless_around(title, open, at) {
+        not is_exposed(title, at)
+          and (is_letterless_around(title, open, at + 1) or not is_inner_letter(title, at + 1))
+      }
+    }
+  } by {
+    group_is_protected(title, open, at)
+  }
 }
 
 // Whether each letter and digit before `end` is in a word.
@@ -11,7 +41,7 @@ spec fn covers(words: [Word], title: [Char], end: Int) -> Bool {
   require 0 <= end <= title.size
 
   every at in 0..end {
-    if is_word_char(title[at]) { words.any(word => word.start <= at < word.end) }
+    if is_word_char(title, at) { words.any(word => word.start <= at < word.end) }
   }
 }
 
@@ -47,5 +77,7 @@ spec fn Change.suits(self, title: [Char], protection: [Protection], at: Int, sty
 
   if not is_inner_letter(title, at) { return true }
   if style != :sentence_case { return self == :keep }
-  self == :lower or protection[at] == :formula or title[at] is 'I' | 'V' | 'X' | 'i' | 'v' | 'x'
+  self == :lower
+    or protection[at] is :formula | :letterless
+    or title[at] is 'I' | 'V' | 'X' | 'i' | 'v' | 'x'
 }

@@ -145,6 +145,53 @@ spec fn is_in_name(title: [Char], at: Int) -> Bool {
     and (is_escaped(title, at) or is_in_name(title, at - 1))
 }
 
+proof fn inner_level_ends_first(title: [Char], at: Int, level: Int) {
+  require 0 <= at <= title.size
+  decreases title.size - at
+
+  claim if depth(title, at, ['{'], ['}']) > level {
+    end_of_level(title, at, level)
+      == end_of_level(title, end_of_level(title, at, level + 1) + 1, level)
+  }
+
+  if at < title.size { inner_level_ends_first(title, at + 1, level) }
+}
+
+pub proof fn group_is_protected(title: [Char], open: Int, at: Int) {
+  require 0 <= open < at < title.size
+
+  claim if opens_group(title, open) and at < group_end(title, open + 1) {
+    not is_exposed(title, at) and title[group_end(title, open + 1)..] is [] | ['}', ..]
+  }
+
+  level_lasts(title, open + 1, at, depth(title, open + 1, ['{'], ['}']))
+  stray_stays(title, open, title.size)
+}
+
+proof fn level_lasts(title: [Char], start: Int, at: Int, level: Int) {
+  require 0 <= start <= title.size, depth(title, start, ['{'], ['}']) >= level
+  decreases title.size - start
+
+  claim if start <= at < end_of_level(title, start, level) {
+    depth(title, at, ['{'], ['}']) >= level
+  }
+
+  claim title[end_of_level(title, start, level)..] is [] | ['}', ..]
+
+  if start < title.size and depth(title, start + 1, ['{'], ['}']) >= level {
+    level_lasts(title, start + 1, at, level)
+  }
+}
+
+proof fn stray_stays(title: [Char], at: Int, end: Int) {
+  require 0 <= at <= end
+  decreases end
+
+  claim if depth(title, at, ['{'], ['}']) < 0 { has_stray_mark(title, end) }
+
+  if end > at { stray_stays(title, at, end - 1) }
+}
+
 // No formula ends in a letter.
 pub proof fn formula_goes_past_letter(title: [Char], at: Int) {
   require 0 <= at < title.size, unicode.is_letter(title[at]), is_formula_text(title, at)
@@ -177,13 +224,16 @@ spec fn name_meets_brace(title: [Char], at: Int) -> Bool {
     or title[at..] is ['e', 'n', 'd', ' ', '{', ..] | ['n', 'd', ' ', '{', ..] | ['d', ' ', '{', ..]
 }
 
-// `markup` is a TeX command or a group in braces, outside any formula.
-pub type Protection = exposed | formula | markup
+// `markup` is a TeX command or a group in braces, outside any formula. Recapitalizing then marks
+// what's inside a group that prints no letter as `letterless`.
+pub type Protection = exposed | formula | markup | letterless
 
 pub spec fn Protection.is_right(self, title: [Char], at: Int) -> Bool {
   require 0 <= at < title.size
 
-  (self == :exposed) == is_exposed(title, at) and (self == :formula) == is_formula_text(title, at)
+  (self == :exposed) == is_exposed(title, at)
+    and (self == :formula) == is_formula_text(title, at)
+    and self != :letterless
 }
 
 // Returns what protects each character.
@@ -244,6 +294,33 @@ pub fn find_protection(title: [Char]) -> List<Protection> {
   // With a mark unmatched, as in "$5 for $X$", there's no telling which part is the formula.
   if has_stray or nesting != Nesting {} { return List.filled(title.size, Protection.formula) }
   protection
+}
+
+pub spec fn are_group_ends(ends: [Size], title: [Char]) -> Bool {
+  ends.size == title.size + 1 and every at, end in ends { end == group_end(title, at) }
+}
+
+// It goes backward, so that a deep nest of groups is still read just once.
+pub fn find_group_ends(title: [Char], commands: [Command]) -> List<Size> {
+  proved require commands.size == title.size + 1
+  proved require every at, command in commands { command.describes(title, at) }
+
+  claim are_group_ends(result, title)
+
+  var ends: List<Size> = List.filled(title.size + 1, title.size)
+  for at, c in reverse title {
+    invariant ends.size == title.size + 1
+    invariant every done in at..=title.size { ends[done] == group_end(title, done) }
+
+    proof inner_level_ends_first(title, at + 1, depth(title, at, ['{'], ['}']))
+    ends[at] = match c {
+      '{' if commands[at] != :backslash => ends[min(ends[at + 1] + 1, title.size)]
+      '}' if commands[at] != :backslash => at
+      else => ends[at + 1]
+    }
+  }
+
+  ends
 }
 
 // What's open at one point in a title.

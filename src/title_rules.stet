@@ -116,16 +116,19 @@ spec fn is_printed_letter(title: [Char], at: Int) -> Bool {
 }
 
 pub spec fn is_in_letterless_group(title: [Char], at: Int) -> Bool {
-  any open in 0..at {
-    opens_letterless_group(title, open) and at < group_end(title, open + 1)
-  }
+  opaque
+
+  any open in 0..at { is_letterless_around(title, open, at) }
 }
 
-pub spec fn opens_letterless_group(title: [Char], open: Int) -> Bool {
-  opens_group(title, open) and (is_only_quote(title, open + 1) or is_only_sort_key(title, open + 1))
+// Whether a letterless group opens at `open`, and closes after `at`.
+pub spec fn is_letterless_around(title: [Char], open: Int, at: Int) -> Bool {
+  opens_group(title, open)
+    and (is_only_quote(title, open + 1) or is_only_sort_key(title, open + 1))
+    and at < group_end(title, open + 1)
 }
 
-spec fn is_only_quote(title: [Char], start: Int) -> Bool {
+pub spec fn is_only_quote(title: [Char], start: Int) -> Bool {
   require 0 <= start <= title.size
 
   end = group_end(title, start)
@@ -135,7 +138,7 @@ spec fn is_only_quote(title: [Char], start: Int) -> Bool {
     }
 }
 
-spec fn is_only_sort_key(title: [Char], start: Int) -> Bool {
+pub spec fn is_only_sort_key(title: [Char], start: Int) -> Bool {
   require 0 <= start <= title.size
 
   argument = if title.get(start + 9) == ' ' { start + 10 } else { start + 9 }
@@ -146,6 +149,8 @@ spec fn is_only_sort_key(title: [Char], start: Int) -> Bool {
 
 // Each end of the title is one too.
 pub spec fn is_word_break(title: [Char], at: Int) -> Bool {
+  opaque
+
   if at < 0 or at >= title.size { return true }
   (is_space(title[at]) or is_hyphen(title[at]) or title[at] == '/') and is_exposed(title, at)
 }
@@ -156,4 +161,9 @@ spec fn is_space(c: Char) -> Bool {
 
 spec fn is_hyphen(c: Char) -> Bool { c == '-' or Int(c) is 0x2010..=0x2015 | 0x2212 }
 
-pub spec fn is_word_char(c: Char) -> Bool { unicode.is_letter(c) or unicode.is_digit(c) }
+pub spec fn is_word_char(title: [Char], at: Int) -> Bool {
+  require 0 <= at < title.size
+
+  (unicode.is_letter(title[at]) or unicode.is_digit(title[at]))
+    and not is_in_letterless_group(title, at)
+}

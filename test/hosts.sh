@@ -133,3 +133,7 @@ done
 for pasted in '\302\240@misc{%d, title = {a}}\n' '\302\240@misc{%d, title = {{{a\n'; do
   { repeat "$pasted"; printf '\302\240@misc{last}'; } | expect_exit 0 title last
 done
+
+# So would this, if each group of a title were searched for its end.
+{ printf '@misc{k, title = {'; repeat '{\\noopsort{'; repeat '}%d}'; echo '}}'; } |
+  expect_exit 0 sentence k
