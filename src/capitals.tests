@@ -91,6 +91,19 @@ test "the word after a colon is raised through such a group" {
   expect recapitalize(title, :title_case) == `Erratum: {\textquoteleft}On Knots{\textquoteright}`
 }
 
+test "a space after an accent sign doesn't end a word" {
+  (title, style, expected) = each(
+    (`The Schr\" odinger equation`, Style.title_case, `The Schr\" odinger Equation`),
+    (`On R\' enyi Entropy`, Style.title_case, `On R\' enyi Entropy`),
+    (`On R\' enyi Entropy`, Style.sentence_case, `On r\' enyi entropy`),
+    (`Rings \& modules`, Style.title_case, `Rings \& Modules`),
+    (`Rings\\' modules`, Style.title_case, `Rings\\' Modules`),
+    ("Rings\\'\u{a0}modules", Style.title_case, "Rings\\'\u{a0}Modules"),
+  )
+
+  expect recapitalize(title, style) == expected
+}
+
 test "a word of one letter is kept when a formula is attached to it" {
   expect recapitalize(`On C$^\ast$-Algebras of Type B$_n$`, :sentence_case)
     == `On C$^\ast$-algebras of type B$_n$`
