@@ -3,7 +3,7 @@
 part name_list_proofs
 
 import unicode
-import ./protection { Command, find_commands, follows_name, is_escaped }
+import ./protection { Command, find_commands, follows_accent_sign, follows_name, is_escaped }
 import ./values { collapse_spaces }
 
 pub spec fn is_refused(name: [u8]) -> Bool {
@@ -35,7 +35,8 @@ pub spec fn spelling(text: [Char], start: Int, end: Int) -> [Char] {
   before = spelling(text, start, end - 1)
   c = text.get(end - 1) else return before
   if is_escaped(text, end - 1) { return before + [c] }
-  if c is '{' | '}' or (c == ' ' and follows_name(text, end - 1)) { return before }
+  follows_command = follows_name(text, end - 1) or follows_accent_sign(text, end - 1)
+  if c is '{' | '}' or (c == ' ' and follows_command) { return before }
   before + [if c == '~' { ' ' } else { c }]
 }
 

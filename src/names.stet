@@ -79,13 +79,18 @@ spec fn is_spaced_accent(list: [u8], at: Int) -> Bool {
     and list[at + 2] == ' '
 }
 
-// As in S\o rensen.
+// As in S\o rensen and Poincar\' e.
 spec fn is_space_in_word(list: [u8], at: Int) -> Bool {
   require 0 <= at < list.size
 
+  if is_and_at(list, at + 1) { return false }
+  if is_accent_sign_at(list, at - 1) { return not is_word_end(list, at + 1) }
   (is_letter_command_at(list, at - 2, at) or is_letter_command_at(list, at - 3, at))
     and list.get(at + 1) is some('a'..='z')
-    and not is_and_at(list, at + 1)
+}
+
+spec fn is_accent_sign_at(list: [u8], at: Int) -> Bool {
+  list.get(at) is some(sign) and accent_signs.has(sign) and backslashes_before(list, at) % 2 == 1
 }
 
 spec fn is_letter_command_at(list: [u8], start: Int, end: Int) -> Bool {
@@ -104,11 +109,15 @@ spec fn backslashes_before(list: [u8], at: Int) -> Int {
 spec fn is_and_at(list: [u8], at: Int) -> Bool {
   list.slice(at, at + 3) is some(word)
     and word.equals_no_case_ascii("and")
-    and match list.get(at + 3) {
-      none | some(' ' | '~' | ',') => true
-      some('\\') => list.get(at + 4) is some(' ' | ',')
-      else => false
-    }
+    and is_word_end(list, at + 3)
+}
+
+spec fn is_word_end(list: [u8], at: Int) -> Bool {
+  match list.get(at) {
+    none | some(' ' | '~' | ',') => true
+    some('\\') => list.get(at + 1) is some(' ' | ',')
+    else => false
+  }
 }
 
 pub fn split(list: Str) -> People? {

@@ -126,12 +126,18 @@ spec fn formula_opener(title: [Char], at: Int) -> Int? {
   if is_in_group or is_escaped(title, at) or follows_name(title, at) { opener } else { none }
 }
 
-// A command includes the spaces after its name, and one letter after those.
+// A command includes the spaces after its name, and one letter after those. An accent sign includes
+// the space after it.
 pub spec fn is_in_command(title: [Char], at: Int) -> Bool {
   require 0 <= at < title.size
 
   if is_escaped(title, at) { return title[at] != ' ' }
+  if follows_accent_sign(title, at) { return title[at] == ' ' }
   follows_name(title, at) and (title[at] == ' ' or unicode.is_letter(title[at]))
+}
+
+pub spec fn follows_accent_sign(title: [Char], at: Int) -> Bool {
+  is_escaped(title, at - 1) and title.get(at - 1) is some('\'' | '`' | '^' | '"' | '~' | '=' | '.')
 }
 
 pub spec fn follows_name(title: [Char], at: Int) -> Bool {

@@ -19,6 +19,7 @@ table Token     | source: Str | compared: Str | may_touch: Bool | has_formula: B
   braced_accent | `\H{O}`     | `\HO`         | false           | false
   accent_group  | `{\H O}`    | `\HO`         | false           | false
   tilde_accent  | `\~a`       | `\~a`         | false           | false
+  spaced_tilde  | `\~ a`      | `\~a`         | false           | false
   thin_space    | `\,`        | `\,`          | false           | false
   dollars       | `$a$`       | `$a$`         | true            | true
   parentheses   | `\(-a-\)`   | `\(-a-\)`     | true            | true
