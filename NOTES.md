@@ -57,15 +57,16 @@ There are none. SPEC.md is a brief. Where it's silent, the format is BibTeX's.
 - An entry is broken if an ancestor is missing, broken or defined twice, or if its crossrefs go in a circle.
 - `author` and `editor` are split for the records, and written out as they were. An entry is broken if one of those names, its own or inherited, has no surname or more than two commas. Commas at the end of a name don't count. A parent's bad name doesn't break an entry that has its own field.
 - In a name, the space after `\aa`, `\ae`, `\dh`, `\dj`, `\i`, `\j`, `\l`, `\o`, `\oe`, `\ss` or `\th`, or one of those all in capitals, doesn't end a word if a small letter from a to z comes next, unless that begins the word `and`. The name's parts keep that space.
+- The accent signs are `\'`, `` \` ``, `\^`, `\"`, `\~`, `\=` and `\.`. A plain space after one makes no difference to a title's case, to whether a listed name matches, or to how a person's name is split, except that the word `and` after it still separates people. The output keeps the space, and so does a name's part unless its word ends there.
 - A `\cite` inside an entry doesn't bring that work in.
 - Only `title` is recapitalized, and not `booktitle`.
 - Recapitalizing also spares TeX commands, and a letter that may be a command's argument, as in `\Bbb R`. It spares `{\"O}`, which BibTeX would change. A title with an unmatched `$` or other formula mark is left as written. That includes a closing mark before its opening one, and a `$` or `$$` with no partner in its outermost braces.
-- A word of a title ends at a plain or odd space, `~`, `-`, U+2010 to U+2015, U+2212 or `/`, unless that's in braces or a formula, or is part of a TeX command or the space after its name.
+- A word of a title ends at a plain or odd space, `~`, `-`, U+2010 to U+2015, U+2212 or `/`, unless that's in braces or a formula, or is part of a TeX command or the space after its name or accent sign.
 - A letterless group holds only a command whose name begins `textquote`, or only `\noopsort` and its argument in braces. A space may follow the command's name, and the group may be inside others. The rest of the title gets the case that it would with a `'` in its place, but an unmatched formula mark in it still leaves the whole title as written.
 - Both styles raise the first word of a title and the word after `:`, `?` or `!`, unless it's a Roman numeral. Both leave the initial after a full stop, and a word of one letter (`p-adic`, `K3`, `3D`, `B$_n$`) other than the article, which is a small "a" before any kind of space.
 - Sentence case lowers all else, including unprotected names and acronyms. Title case changes only initials: it lowers short English articles, conjunctions and prepositions unless they come last, leaves particles such as "de", and raises the rest.
 - A listed name's white space is collapsed and trimmed. It's refused if it isn't UTF-8, has no letter, or has a `$`. Each refused name is listed once, with its bytes as given, in the order given, so `42` with a space after it and without are two.
-- A match is a stretch of a title that equals a listed name, case included, once braces and any space after a TeX command's name are left out of both, and a tie `~` is counted as a space. A command's name is the letters after its backslash, so the space in `\& x` counts, and so does the tie in `\ss~x`. `\{`, `\}` and `\~` are compared as the commands that they are.
+- A match is a stretch of a title that equals a listed name, case included, once braces and any space after a TeX command's name or an accent sign are left out of both, and a tie `~` is counted as a space. A command's name is the letters after its backslash, so the space in `\& x` counts, and so does the tie in `\ss~x`. `\{`, `\}` and `\~` are compared as the commands that they are.
 - A match holds no part of a formula, and neither begins nor ends inside braces or a TeX command. A command includes the space after its name and a letter after that, as in recapitalizing. A title that's left as written for an unmatched mark has no matches.
 - No letter, digit, group in braces or TeX command may touch a match. A combining accent counts as a letter there, and a backslash with a space after it as a command.
 - Where matches overlap, the one that begins first wins, and then the longest.

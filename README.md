@@ -97,6 +97,7 @@ A name that isn't UTF-8, has no letter or has a `$` is refused. It's listed in `
 
 ## Limits of splitting names
 - The space after a command that prints a letter is part of the word if a small letter follows, as in `S\o rensen`. So `Micha\l van Dam` has no particle. Write `Micha\l{} van Dam`. The word `and` is never joined like that, so `Pawe\l and` and `Ro\l and, Jan` are reported as broken. Write `Ro{\l}and`.
+- So is the space after an accent sign, as in `Poincar\' e`, whatever letter follows. There too `and` stays a word, so write `Durr\'and` for `Durr\' and`.
 - A given name that begins with a capital written as a command is taken for a particle, as `{\Dbar}uro` is, unless that's one of the commands in [NOTES.md](NOTES.md), such as `\DJ` and `\O`. Only the records are affected. Write `{{\Dbar}uro}` or `Đuro`.
 
 ## Limits of recapitalizing

@@ -53,6 +53,7 @@ spec fn is_spelled(name: [Char], spelled: [Char]) -> Bool {
 pub table compared_as(command: Command, c: Char) -> Char? {
   :backslash              | _          => c
   :in_name or :after_name | ' '        => none
+  :after_accent_sign      | ' '        => none
   _                       | '{' or '}' => none
   _                       | '~'        => ' '
   _                       | _          => c

@@ -195,33 +195,39 @@ fn next_unit(bytes: [u8]) -> (Size, Bool) {
   }
 }
 
-// In S\o rensen the space only ends the command's name. TeX would drop the one in Micha\l Kowalski
-// too, but there it's meant.
+// TeX drops the space in S\o rensen and Poincar\' e. It would drop the one in Micha\l Kowalski too,
+// but there it's meant.
 fn continues_word(list: [u8], at: Int) -> Bool {
   require 0 <= at < list.size
 
   claim result == (list[at] == ' ' and is_space_in_word(list, at))
 
-  list[at..] is [' ', 'a'..='z', ..]
-    and ends_with_letter_command(list[..at])
-    and not starts_with_and(list[at + 1..])
+  if list[at] != ' ' { return false }
+  name = short_command_ending(list[..at]) else return false
+  rest = list[at + 1..]
+  if starts_with_and(rest) { return false }
+  if name is [sign] and accent_signs.has(sign) { return not starts_with_word_end(rest) }
+  prints_letter(name) and rest is ['a'..='z', ..]
 }
 
-fn ends_with_letter_command(bytes: [u8]) -> Bool {
+// Returns the name of the command that the bytes end with, if that has one or two characters.
+fn short_command_ending(bytes: [u8]) -> [u8]? {
   name_start = match bytes {
     [.., '\\', _] => bytes.size - 1
     [.., '\\', _, _] => bytes.size - 2
-    else => return false
+    else => return none
   }
 
   // In \\l the command is \\.
   backslashes = name_start - 1 - (bytes[..name_start].find_last_where(byte => byte != '\\') else -1)
-  backslashes % 2 == 1 and prints_letter(bytes[name_start..])
+  if backslashes % 2 == 1 { bytes[name_start..] } else { none }
 }
 
 fn starts_with_and(bytes: [u8]) -> Bool {
-  bytes.first_items(3).equals_no_case_ascii("and") and (bytes.size == 3 or next_unit(bytes[3..]).1)
+  bytes.first_items(3).equals_no_case_ascii("and") and starts_with_word_end(bytes[3..])
 }
+
+fn starts_with_word_end(bytes: [u8]) -> Bool { bytes.is_empty() or next_unit(bytes).1 }
 
 fn parse_name(tokens: [Str]) -> Name? {
   claim (result is not none) == is_sound_name(tokens)
@@ -261,7 +267,10 @@ fn is_lower_case(word: Str) -> Bool {
     if c == '\\' {
       is_sign = rest.get(0) is some(byte) and accent_signs.has(byte)
       command = rest[..if is_sign { 1 } else { rest.skip(0, command_letters) }]
-      if not prints_letter(command.lower_ascii()) { rest = rest[command.size..].trim_prefix(`{`) }
+      if prints_letter(command.lower_ascii()) { continue }
+      rest = rest[command.size..]
+      if is_sign { rest = rest.trim_prefix(" ") }
+      rest = rest.trim_prefix(`{`)
     }
   }
 

@@ -261,9 +261,7 @@ pub fn find_protection(title: [Char]) -> List<Protection> {
     }
 
     invariant has_stray == has_stray_mark(title, at)
-    invariant (command == :backslash) == is_escaped(title, at)
-    invariant (command == :in_name) == is_in_name(title, at - 1)
-    invariant (command is :in_name | :after_name) == follows_name(title, at)
+    invariant command.describes(title, at)
     invariant braces_around_formula
       == depth(title, formula_opener(title, at - 1) else at - 1, ['{'], ['}'])
     invariant every done, found in protection {
@@ -277,7 +275,8 @@ pub fn find_protection(title: [Char]) -> List<Protection> {
 
     // A formula goes on to the end of its last command or group, so that it includes the whole of
     // \end{math}, and the Y in $\text{if $Y$}$.
-    is_unfinished = command != :outside or nesting.tex_braces > braces_around_formula
+    is_unfinished =
+      command is not :outside | :after_accent_sign or nesting.tex_braces > braces_around_formula
     if nesting.has_open_formula() or (is_unfinished and protection.last() == :formula) {
       protection.push(:formula)
     } else {
@@ -390,12 +389,13 @@ fn Nesting.advance(edit self, rest: [Char], follows_backslash: Bool) {
 }
 
 // How far into a TeX command a title has got.
-pub type Command = outside | backslash | in_name | after_name
+pub type Command = outside | backslash | in_name | after_name | after_accent_sign
 
 pub spec fn Command.describes(self, text: [Char], at: Int) -> Bool {
   (self == :backslash) == is_escaped(text, at)
     and (self == :in_name) == is_in_name(text, at - 1)
     and (self is :in_name | :after_name) == follows_name(text, at)
+    and (self == :after_accent_sign) == follows_accent_sign(text, at)
 }
 
 // Returns how far into a command the text is before each character, and at its end.
@@ -414,12 +414,14 @@ fn Command.includes(self, c: Char) -> Bool {
     :outside => false
     :backslash => c != ' '
     :in_name | :after_name => c == ' ' or unicode.is_letter(c)
+    :after_accent_sign => c == ' '
   }
 }
 
 fn Command.after(self, c: Char) -> Command {
   match (self, c) {
     (:backslash | :in_name, 'a'..='z' | 'A'..='Z') => :in_name
+    (:backslash, '\'' | '`' | '^' | '"' | '~' | '=' | '.') => :after_accent_sign
     (:backslash, _) => :outside
     (_, '\\') => :backslash
     (:in_name | :after_name, ' ') => :after_name
