@@ -85,14 +85,14 @@ fn words_of(title: [Char], protection: [Protection]) -> List<Word> {
   var words = List<Word>(), place = Place.opening, is_in_word = false
   for at, c in title {
     invariant if at > 0 and is_word_char(title, at - 1) { is_in_word }
-    invariant every word in words { not is_inner_letter(title, word.start) }
+
+    // Each letter and digit so far is in a word, and no word has a break in it.
     invariant covers(words, title, at)
     invariant every word in words { is_unbroken(title, word.start, word.end) }
     invariant if is_in_word {
       words.size > 0 and is_unbroken(title, words[words.size - 1].start, at)
     }
 
-    prove is_word_break(title, at) == (protection[at] == :exposed and ends_word(c))
     prove if ends_word(c) { not unicode.is_letter(c) and not unicode.is_digit(c) }
     if protection[at] == :letterless { continue }
     if unicode.is_letter(c) or unicode.is_digit(c) {

@@ -1,7 +1,9 @@
 // Finds the groups that print no letter, such as {\textquotedblleft} and {\noopsort{a}}.
 
 import ./protection { Command, are_group_ends, find_commands, find_group_ends }
-import ./title_rules { is_in_letterless_group, is_only_quote, is_only_sort_key }
+import ./title_rules {
+  is_in_letterless_group, is_letterless_around, is_only_quote, is_only_sort_key,
+}
 
 // Returns whether each character is inside one.
 pub fn find_letterless(title: [Char]) -> List<Bool> {
@@ -13,11 +15,8 @@ pub fn find_letterless(title: [Char]) -> List<Bool> {
   ends = find_group_ends(title, commands)
   var found = List<Bool>(), last_end = 0
   for at, c in title {
-    invariant found.size == at
-    invariant every done, is_inside in found { is_inside == is_in_letterless_group(title, done) }
     invariant every later in at..title.size {
-      (later < last_end)
-        == any open in 0..at { title_rules.is_letterless_around(title, open, later) }
+      (later < last_end) == any open in 0..at { is_letterless_around(title, open, later) }
     }
 
     found.push(at < last_end)

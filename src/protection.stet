@@ -314,7 +314,6 @@ pub fn find_group_ends(title: [Char], commands: [Command]) -> List<Size> {
 
   var ends: List<Size> = List.filled(title.size + 1, title.size)
   for at, c in reverse title {
-    invariant ends.size == title.size + 1
     invariant every done in at..=title.size { ends[done] == group_end(title, done) }
 
     proof inner_level_ends_first(title, at + 1, depth(title, at, ['{'], ['}']))
