@@ -40,7 +40,9 @@ int main() {
   std::cout << result.bibliography;
 }
 ```
-To read several files, join their texts with a line break between them. A 50 MB file of 200,000 entries takes about a second and up to 360 MB, even with two old keys in each. Each cited work follows its own chain of crossrefs, so citing every link of a chain of 4,000 takes two seconds. Strings that are defined from each other can grow exponentially, so pass `extract` a memory limit for a file that you don't trust.
+To read several files, join their texts with a line break between them. A byte order mark that begins a line is ignored. Outside a value, and in `ids`, an *odd space* (U+00A0, U+1680, U+2000 to U+200A, U+202F, U+205F or U+3000) counts as a plain one.
+
+A 50 MB file of 200,000 entries takes about a second and up to 360 MB, even with two old keys in each. Each cited work follows its own chain of crossrefs, so citing every link of a chain of 4,000 takes two seconds. Strings that are defined from each other can grow exponentially, so pass `extract` a memory limit for a file that you don't trust.
 
 ## Cite a work by its old key
 When you rename a key, list the old ones in the entry's `ids` field, with commas between them. A paper may cite any of them, and gets the work under the key that it cited. `ids` itself is left out, and isn't inherited.
@@ -80,7 +82,7 @@ A name that isn't UTF-8, has no letter or has a `$` is refused. It's listed in `
 - So is an old key that couldn't be written as an entry's key: one that has a space, an `=` or a brace, or begins with `%` or `@type(`.
 
 ## Limits of keeping names
-- List each form separately: `PDE` and `PDEs`, `Riemann` and `Riemannian`, `Kähler` and `K\"ahler`. Case counts, but braces, the space after a command's name and a tie for a space don't, so `Erd\H{o}s` also matches `Erd\H os` and `Erd{\H o}s`.
+- List each form separately: `PDE` and `PDEs`, `Riemann` and `Riemannian`, `Kähler` and `K\"ahler`. Case counts, but braces, the space after a command's name or an accent sign, and a tie for a space don't, so `Erd\H{o}s` also matches `Erd\H os` and `Erd{\H o}s`.
 - The list can't tell a name from an ordinary word, so a listed `Lie` is also kept in "Where the Zeros Lie".
 - A name isn't matched if a TeX command touches it, as in `St.\ Petersburg` with `Petersburg` listed, or `Hecke\slash Maass`. Write `St.~Petersburg`, or brace the name yourself. A command includes the space after its name, so write `Gau\ss{} sums`.
 - A name of several words becomes one word in its braces, along with whatever only punctuation parts from it. So a listed `Painlevé I` gives `{Painlevé I},ii` for `Painlevé I,II` in sentence case. Write a space after the comma.
@@ -92,6 +94,7 @@ A name that isn't UTF-8, has no letter or has a `$` is refused. It's listed in `
 - To disable an entry, make its first line `%@book{k,` or `%book{k,`. `%old: @book{k,`, `%book {k,` and `%book(k,` are plain comments, so the fields beneath them break the entry above. Write `%@book{k, old`.
 - After a broken or commented-out entry, an `@type{` in mid-line may still begin an entry, even one that was meant as part of a value. Write `{@}book{kept}` in a value, and begin each real entry on a new line.
 - `@book{Serre 1973,` is a broken definition of `Serre`, so a sound `Serre` is then defined twice. Write `@book{Serre1973,`.
+- Every value but `ids` keeps its odd spaces. So one doesn't part the words of an author's name or match a listed name's plain space, and it's part of the key in a `crossref`. Type a plain space there.
 - An entry or `@string` that begins a line inside `@comment{…}` is live, so an old journal name there replaces the one above. Put `%` before its first line.
 - A `@preamble` with a mistake is left out, so the journal's file may lack a macro. It's listed in the mistakes but not in the reports, so `bibcite` only warns of it. Mend it before you send the file.
 
@@ -103,7 +106,7 @@ A name that isn't UTF-8, has no letter or has a `$` is refused. It's listed in `
 ## Limits of recapitalizing
 - A title can't always settle whether an A is the article, so neither style lowers a capital A that stands alone. `Type A` keeps its A, and so does `On A Theorem`. A formula's letters don't count, so `A$_n$` and `C$^\ast$` are kept too.
 - A Roman numeral is a word whose letters, apart from any in a formula, are all among the capitals I, V and X, or all among the small i, v and x. Both styles leave one as written, wherever it stands, as with `XIV`, `ii` and `III$_\lambda$`. `MIX`, `XL` and `Xi` are ordinary words, so write `{XL}` to keep that numeral.
-- A word ends only at a space, `~`, a hyphen, a dash or `/`, and not at other punctuation, a TeX command or the space after one. So sentence case gives `\S Iv`, `iii\dots`, `type a's` and `J.p. Serre`. Write `\S {IV}`, `{III}\dots`, `type {A}'s` and `J.~P. Serre`.
+- A word ends only at a plain or odd space, `~`, a hyphen, a dash or `/`, and not at other punctuation, a TeX command or the space after one. So sentence case gives `\S Iv`, `iii\dots`, `type a's` and `J.p. Serre`. Write `\S {IV}`, `{III}\dots`, `type {A}'s` and `J.~P. Serre`.
 - Only two kinds of group are known to be letterless, and count as a `'` would: one that holds just a command whose name begins `textquote`, and `{\noopsort{…}}`. The name of any other command counts as the start of its word, so at a title's start sentence case gives `{\guillemotleft}quantum`, and `\textquoteleft{}quantum` too. Write `{\guillemotleft}{Q}uantum`.
 - `\verb` and signs such as `Ⅳ` aren't protected, and a `$` in a `\verb` counts as a formula's. Write `{\verb|AB|}` and `{Ⅳ}`.
 - Title case takes an ending after a hyphen for a word, so it gives `$n$-Th`. Write `$n$-{th}` or `$n$th`.
@@ -152,6 +155,9 @@ Besides the gaps named above:
 - Parsing, expanding strings, recovering from mistakes, and which mistake and line a report gives. Generated files are compared with a plain model, and a sample of each kind of item is damaged at every byte.
 - That putting `%` before an entry's first line has the same effect as erasing the entry, if the one above it has closed and no stray field or brace follows, and that a `%` over its `@` does too. [NOTES.md](NOTES.md) has the known exceptions.
 - That a stray `}` which cuts an entry short is reported, within the limits above.
+- That odd spaces outside a value or in `ids`, and byte order marks that begin lines, change no answer.
+- That a letterless group gives the rest of a title the case that a `'` would, beyond keeping symbols and numerals.
+- That a title or a name comes out the same with and without a space after an accent sign. The proved rules count that space as part of its command, but no claim compares the two.
 - That refused names come in the order given.
 - That the braces around a match keep its letters in every style. It's proved that they're added, and that a style changes nothing in braces, but no one claim joins the two.
 - That the bibliography reads back as the same records, under old keys too.

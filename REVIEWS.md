@@ -1,4 +1,5 @@
 # Reviews
+Bugs 1 to 4 below have since been fixed, and so have odd spaces outside values. README.md gives bug 5 as a limit.
 
 ## 2027-01-08, at bce01d0
 I read the code, and tried it through `bibcite` and a C++ caller of my own. There was no TeX or BibTeX to compare with.
