@@ -2,7 +2,7 @@
 A library for C++ that picks the works a paper cites out of one big BibTeX file. You pass the file's text, the citation keys, the journal's style and, if you like, a list of the names to keep in titles. You get:
 
 - **records** of the cited works, with `@string` names expanded, fields inherited through `crossref`, and authors and editors split into names
-- **a bibliography** of just those works that stands alone, with titles as written, in sentence case or in title case
+- **a bibliography** of just those works that stands alone, with every sound `@preamble`, and titles as written, in sentence case or in title case
 - **reports** of the cited keys that are missing, broken or defined twice
 - **mistakes** from anywhere in the file, with their lines. Reading goes on at the next entry.
 - **refused names** from the list
