@@ -1,4 +1,5 @@
 import ./src/catalog { Reason }
+import ./tests/helpers { fields_of, keys_of, messages_of, parts_of }
 
 test "the output has just the cited works, once each, and the preamble" {
   text = `@preamble{"\def\Z{Z}"} @string{ann = "Annals"} @misc{unused}`
@@ -23,9 +24,9 @@ test "the output has just the cited works, once each, and the preamble" {
 test "a key with no record is reported once, with the reason" {
   text = [`@misc{twice}`, `@misc{bad, title}`, `@misc{good}`, `@misc{Twice, title}`].join("\n")
   result = extract(text, ["nowhere", "bad", "good", "twice", "nowhere", ""], :as_written)
-  expect result.records.map(record => record.key) == ["good"]
+  expect keys_of(result) == ["good"]
   expect result.mistakes.map(mistake => mistake.line) == [2, 4]
-  expect result.reports.map(report => report.message()) == [
+  expect messages_of(result) == [
     "nowhere is missing",
     "bad is broken: line 2: expected = after 'title'",
     "twice is defined twice: lines 1, 4",
@@ -44,15 +45,14 @@ test "citing nothing gives an empty file" {
   expect extract(each("", `@misc{k}`), [], :as_written).bibliography == ""
 }
 
-fn fields_of(key: Str, entries: [Str]) -> List<Text> {
-  extract(entries.join("\n"), [key.bytes], :as_written).records[0].fields
-    .map((name, value) => "{name}={value}")
+fn fields_cited(key: Str, entries: [Str]) -> List<Text> {
+  fields_of(extract(entries.join("\n"), [key.bytes], :as_written).records[0])
 }
 
 test "a paper inherits what it lacks, and its own fields win even if they're empty" {
   paper = `@inproceedings{paper, title = "Own", crossref = "ICM", note = "", year = 1963}`
   volume = `@proceedings{icm, title = "Congress", year = 1962, note = "Rare", address = "Oslo"}`
-  expect fields_of("paper", each([paper, volume], [volume, paper]))
+  expect fields_cited("paper", each([paper, volume], [volume, paper]))
     == ["title=Own", "note=", "year=1963", "address=Oslo", "booktitle=Congress"]
 }
 
@@ -63,7 +63,7 @@ test "a nearer parent beats a farther one" {
     `@book{set, title = "Set", booktitle = "Set", year = 3, publisher = "Hermann"}`,
   ]
 
-  expect fields_of("paper", entries)
+  expect fields_cited("paper", entries)
     == ["title=Own", "year=2", "booktitle=Volume", "publisher=Hermann"]
   expect extract(entries.join("\n"), ["paper"], :as_written).records.size == 1
 }
@@ -76,12 +76,12 @@ test "a parent's title is only a booktitle for a part of a book that has none" {
     (`@inbook{k, year = 1`, `@inbook{p`, "year=1 title=T"),
   )
 
-  fields = fields_of("k", [child + `, crossref = "p"}`, parent + `, title = "T"}`])
+  fields = fields_cited("k", [child + `, crossref = "p"}`, parent + `, title = "T"}`])
   expect fields.join(" ") == expected
 }
 
 test "an empty crossref names no parent" {
-  expect fields_of("k", [`@misc{k, crossref = {}, year = 1}`]) == ["year=1"]
+  expect fields_cited("k", [`@misc{k, crossref = {}, year = 1}`]) == ["year=1"]
 }
 
 test "an entry is broken if it can't inherit" {
@@ -96,7 +96,7 @@ test "an entry is broken if it can't inherit" {
 
   result = extract(parents + "\n" + `@inbook{k, crossref = "p"}`, ["k"], :as_written)
   expect result.bibliography == ""
-  expect result.reports.map(report => report.message()) == ["k is broken: line 2: {why}".bytes]
+  expect messages_of(result) == ["k is broken: line 2: {why}".bytes]
 }
 
 test "a record has its authors and its inherited editors" {
@@ -114,20 +114,19 @@ test "the space after a command that prints a letter doesn't split a name in mid
     `A. S\o rensen and Stanis\l aw Ulam and \O ystein Ore and S. \L ojasiewicz and A. Mart\'\i nez`
   record = extract("@book\{k, author = \{{authors}}}", ["k"], :as_written).records[0]
   expect record.fields["author"] == authors
-  expect record.authors.names.map(name => "{name.given}|{name.particle}|{name.family}") == [
-    `A.||S\o rensen`,
-    `Stanis\l aw||Ulam`,
-    `\O ystein||Ore`,
-    `S.||\L ojasiewicz`,
-    `A.||Mart\'\i nez`,
+  expect parts_of(record.authors) == [
+    `A.||S\o rensen|`,
+    `Stanis\l aw||Ulam|`,
+    `\O ystein||Ore|`,
+    `S.||\L ojasiewicz|`,
+    `A.||Mart\'\i nez|`,
   ]
 }
 
 test "that space still ends a word before a capital or an 'and', and after braces" {
   text = `@book{k, editor = {Micha\l Kowalski and Nowak, Pawe\l and Micha\l{} van Dam}}`
   editors = extract(text, ["k"], :as_written).records[0].editors
-  expect editors.names.map(name => "{name.given}|{name.particle}|{name.family}")
-    == [`Micha\l||Kowalski`, `Pawe\l||Nowak`, `Micha\l{}|van|Dam`]
+  expect parts_of(editors) == [`Micha\l||Kowalski|`, `Pawe\l||Nowak|`, `Micha\l{}|van|Dam|`]
 }
 
 test "an entry whose names can't be split is broken" {
@@ -140,7 +139,7 @@ test "a parent's bad names only break an entry that inherits them" {
     + `@inbook{own, editor = "Tate", crossref = "v"}`
 
   result = extract(text, ["v", "heir", "own"], :as_written)
-  expect result.records.map(record => record.key) == ["own"]
+  expect keys_of(result) == ["own"]
   expect result.reports.map(report => report.reason)
     == List.filled(2, Reason.broken(Mistake { line: 1, fault: :bad_names("editor") }))
 }
@@ -173,14 +172,14 @@ test "a quoted value of a broken entry defines nothing" {
   ].join("\n")
 
   result = extract(text, ["kept", "ghost"], :as_written)
-  expect result.records.map(record => record.key) == ["kept"]
-  expect result.reports.map(report => report.message()) == ["ghost is missing"]
+  expect keys_of(result) == ["kept"]
+  expect messages_of(result) == ["ghost is missing"]
 }
 
 test "an entry that's closed before its journal is broken" {
   rest = each(" journal = ann,", "}, year = 1995,")
   text = [`@string{ann = "Annals"}`, `@article{k, title = {T},}`, rest, ` pages = 1}`].join("\n")
-  expect extract(text, ["k"], :as_written).reports.map(report => report.message())
+  expect messages_of(extract(text, ["k"], :as_written))
     == ["k is broken: line 2: the entry is closed before its last field"]
 }
 
@@ -201,8 +200,8 @@ test "stray braces that cut an entry short break it" {
   )
 
   result = extract(text + "\n" + `@book{c, title = {C}}`, ["a", "b", "c"], :as_written)
-  expect result.records.map(record => record.key) == ["c"]
-  expect result.reports.map(report => report.message()) == [
+  expect keys_of(result) == ["c"]
+  expect messages_of(result) == [
     "a is broken: line 1: the entry is closed before its last field",
     "b is broken: line 3: the entry is closed before its last field",
   ]
@@ -210,7 +209,7 @@ test "stray braces that cut an entry short break it" {
 
 test "a stray brace that lets a value's parenthesis close the entry breaks it" {
   text = `@book(k, title = {On f(x})}` + each(")", ", year = 1999)", ` # " and g")`)
-  expect extract(text, ["k"], :as_written).reports.map(report => report.message())
+  expect messages_of(extract(text, ["k"], :as_written))
     == ["k is broken: line 1: the entry is closed before its last field"]
 }
 
@@ -224,8 +223,8 @@ test "other text between entries is harmless" {
   ].join("\n")
 
   result = extract(text, ["a", "b", "c", "old"], :as_written)
-  expect result.records.map(record => record.key) == ["a", "b", "c"]
-  expect result.reports.map(report => report.message()) == ["old is missing"]
+  expect keys_of(result) == ["a", "b", "c"]
+  expect messages_of(result) == ["old is missing"]
   expect result.mistakes == []
 }
 
@@ -236,8 +235,8 @@ fn file_with_third_line(line: Str) -> Text {
 test "commenting out an entry's first line keeps the entry above it" {
   text = file_with_third_line(each(`%@book{dropped,`, `  %% @book(dropped,`))
   result = extract(text, ["kept", "dropped"], :as_written)
-  expect result.reports.map(report => report.message()) == ["dropped is missing"]
-  expect result.records[0].fields.map((name, value) => "{name}={value}") == ["title=New"]
+  expect messages_of(result) == ["dropped is missing"]
+  expect fields_of(result.records[0]) == ["title=New"]
   expect result.mistakes == []
 }
 
@@ -253,10 +252,10 @@ test "a % in place of an entry's @ keeps the entry above it" {
   ].join("\n")
 
   result = extract(text, ["a", "k", "b"], :as_written)
-  expect result.reports.map(report => report.message())
+  expect messages_of(result)
     == ["k is missing", "b is broken: line 5: the entry is closed before its last field"]
   expect result.mistakes == [Mistake { line: 5, fault: :closed_early }]
-  expect fields_of("a", [text]) == ["title=A"]
+  expect fields_cited("a", [text]) == ["title=A"]
 }
 
 test "a value that begins on a commented-out first line defines nothing" {
@@ -279,12 +278,12 @@ test "a field beneath any other comment breaks the entry above it" {
     [`@book{kept, title = {New}}`, "year = 1,", `%@book{dropped,`, `title = {Old}}`].join("\n"),
   )
 
-  expect extract(text, ["kept"], :as_written).reports.map(report => report.message())
+  expect messages_of(extract(text, ["kept"], :as_written))
     == ["kept is broken: line 1: the entry is closed before its last field"]
 }
 
 test "a commented-out first line is a plain comment inside an open entry" {
   lines = [`@article{new,`, `%@misc{old,`, `title = {T}}`]
-  expect fields_of("new", lines) == ["title=T"]
+  expect fields_cited("new", lines) == ["title=T"]
   expect extract(lines.join("\n"), ["old"], :as_written).reports[0].reason == :missing
 }

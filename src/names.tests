@@ -1,7 +1,6 @@
-fn parts_of(list: Str) -> List<Text> {
-  people = split(list) else panic("can't split {list}")
-  people.names.map(name => "{name.given}|{name.particle}|{name.family}|{name.suffix}")
-}
+import /tests/helpers { parts_of }
+
+fn parts_in(list: Str) -> List<Text> { parts_of(split(list) else panic("can't split {list}")) }
 
 test "a name is split into its parts" {
   (name, parts) = each(
@@ -24,22 +23,22 @@ test "a name is split into its parts" {
     (`{de} {Wiley and Sons, Inc.}`, `{de}||{Wiley and Sons, Inc.}|`),
   )
 
-  expect parts_of(name) == [parts]
+  expect parts_in(name) == [parts]
 }
 
 test "braces around an accent's letter don't hide a particle" {
-  expect parts_of("Thomas \{\\`\{a}} Kempis") == ["Thomas|\{\\`\{a}}|Kempis|"]
+  expect parts_in("Thomas \{\\`\{a}} Kempis") == ["Thomas|\{\\`\{a}}|Kempis|"]
 }
 
 test "a list is split at the word 'and'" {
-  expect parts_of("Hardy, G., AND Sandy Rand and Wright")
+  expect parts_in("Hardy, G., AND Sandy Rand and Wright")
     == ["G.||Hardy|", "Sandy||Rand|", "||Wright|"]
 
   expect split("") == People {}
 }
 
 test "'and others' isn't a name" {
-  expect parts_of("Hales and others") == ["||Hales|"]
+  expect parts_in("Hales and others") == ["||Hales|"]
   expect split("Hales and others")?.has_others == true
   expect split(`Hales and {others}`)?.has_others == false
 }
@@ -55,7 +54,7 @@ test "however an accent is written, its letter's case says whether a word is a p
     braced = "\\{accent.trim()}\{{letter}}"
     for word in [bare, braced, "\{{bare}}", "\{{braced}}"] {
       expected = if letter == letter.lower_ascii() { "Jo|{word}|Doe|" } else { "Jo {word}||Doe|" }
-      expect parts_of("Jo {word} Doe") == [expected]
+      expect parts_in("Jo {word} Doe") == [expected]
     }
   }
 }
@@ -67,8 +66,8 @@ test "a command that prints a letter splits as that letter does" {
       for tail in ["a", "z", "an", "andau", "and-Ek", `and\~a`, "a{letter}b"] {
         for setting in ["*", "A. *", "* Ulam", "A. * Ulam", "*, A.", "de * Ek, *, * and * *"] {
           list = setting.replace("*", head + letter + tail)
-          expect parts_of(list.replace(letter, command))
-            == parts_of(list).map(parts => parts.replace(letter, command))
+          expect parts_in(list.replace(letter, command))
+            == parts_in(list).map(parts => parts.replace(letter, command))
         }
       }
     }
@@ -77,7 +76,7 @@ test "a command that prints a letter splits as that letter does" {
 
 test "any other gap after a command ends a word" {
   word = each(`A\ll`, `A\Oe`, `A\relax`, `A\\l`, `A{\l}`, `A\l{}`, "Al")
-  expect parts_of("{word} van Dam") == ["{word}|van|Dam|"]
+  expect parts_in("{word} van Dam") == ["{word}|van|Dam|"]
   for rest in ["~van", `\ van`, `\,van`, " à", ` \"u`] {
     expect split("A\\l{rest} Dam")?.names.first()?.given == `A\l`
   }
@@ -86,7 +85,7 @@ test "any other gap after a command ends a word" {
 test "the word 'and' is never joined to a command" {
   word = each("and", "aND", "AND")
   gap = each(" ", "~", `\ `, `\,`)
-  expect parts_of("Pawe\\l {word}{gap}Ek") == [`||Pawe\l|`, "||Ek|"]
+  expect parts_in("Pawe\\l {word}{gap}Ek") == [`||Pawe\l|`, "||Ek|"]
   expect split("Pawe\\l {word}") is none and split("Pawe\\l {word}, Ek") is none
 }
 

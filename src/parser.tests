@@ -4,7 +4,7 @@ fn first_entry(text: Str) -> Entry {
   entry
 }
 
-fn title_of(text: Str) -> Text { first_entry(text).fields["title"] }
+fn first_title(text: Str) -> Text { first_entry(text).fields["title"] }
 
 fn Source.sound_keys(self) -> List<Text> {
   @definitions.filter(found => found.body is :sound(_)).map(found => found.key)
@@ -19,28 +19,28 @@ test "an entry has a line, a kind, a key and fields" {
 }
 
 test "braces nest, and hide quotes and commas" {
-  expect title_of(`@book{k, title = {a {b {c}, "d"} e}}`) == `a {b {c}, "d"} e`
-  expect title_of(`@book{k, title = "G{\"o}del, 100\% @ home"}`) == `G{\"o}del, 100\% @ home`
-  expect title_of(`@book(k, title = {(a)})`) == "(a)"
+  expect first_title(`@book{k, title = {a {b {c}, "d"} e}}`) == `a {b {c}, "d"} e`
+  expect first_title(`@book{k, title = "G{\"o}del, 100\% @ home"}`) == `G{\"o}del, 100\% @ home`
+  expect first_title(`@book(k, title = {(a)})`) == "(a)"
 }
 
 test "braces may nest to any depth" {
   nested = `{`.repeat(100_000) + `}`.repeat(100_000)
-  expect title_of(`@book{k, title = "` + nested + `"}`) == nested
+  expect first_title(`@book{k, title = "` + nested + `"}`) == nested
 }
 
 test "white space in a value is collapsed" {
-  expect title_of("@book\{k, title = \{ a\r\n\t b }}") == "a b"
+  expect first_title("@book\{k, title = \{ a\r\n\t b }}") == "a b"
 }
 
 test "an entry may have no fields, or the same field twice" {
   expect first_entry(each(`@misc{k}`, `@misc{k,}`, `@ misc ( k )`)).fields.is_empty()
-  expect title_of(`@misc{k, title = {a},, Title = "a"}`) == "a"
+  expect first_title(`@misc{k, title = {a},, Title = "a"}`) == "a"
 }
 
 test "a percent sign outside a value comments out the rest of its line" {
   text = "% @misc\{old, title = 1}\n@misc\{k, % title = 2,\n title = 3 % three\n}"
-  expect title_of(text) == "3"
+  expect first_title(text) == "3"
 }
 
 test "a mistake breaks just its own entry" {
@@ -124,18 +124,18 @@ test "an entry inside a note's quotes is read, and a stray brace breaks it" {
 
 test "strings are expanded and joined, whatever the case of their names" {
   strings = `@String{AMS = "Amer. Math. Soc."} @string(j = {J. }) @string{jams = J # ams,}`
-  expect title_of(strings + `@misc{k, title = Jams # { } # 7}`) == "J. Amer. Math. Soc. 7"
-  expect title_of(strings + `@misc{k, title = {jams # j}}`) == "jams # j"
+  expect first_title(strings + `@misc{k, title = Jams # { } # 7}`) == "J. Amer. Math. Soc. 7"
+  expect first_title(strings + `@misc{k, title = {jams # j}}`) == "jams # j"
 }
 
 test "months are predefined, and a file may define its own" {
-  expect title_of(`@misc{k, title = jan # "--" # DEC}`) == "January--December"
-  expect title_of(`@string{jan = "Januar"} @misc{k, title = jan}`) == "Januar"
+  expect first_title(`@misc{k, title = jan # "--" # DEC}`) == "January--December"
+  expect first_title(`@string{jan = "Januar"} @misc{k, title = jan}`) == "Januar"
 }
 
 test "an entry uses the latest definition above it" {
   text = `@string{s = "a"} @string{s = s # "b"} @misc{k, title = s} @string{s = "c"}`
-  expect title_of(text) == "ab"
+  expect first_title(text) == "ab"
 }
 
 test "an entry is broken if its string is undefined or broken" {

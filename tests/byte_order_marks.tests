@@ -2,6 +2,7 @@
 
 import /bibreader { extract }
 import /src/records { Report }
+import ./helpers { fields_of }
 
 const mark = "\u{feff}"
 
@@ -17,7 +18,7 @@ test "a joined file's commented-out first entry doesn't break the one above" {
   text = "@book\{a,\n  year = 1,\n}\n{mark}%@book\{old,\n  year = 2,\n}\n"
   result = extract(text, ["a", "old"], :sentence_case)
   expect result.reports == [Report { key: "old", reason: :missing }] and result.mistakes == []
-  expect result.records[0].fields.map((name, value) => "{name}={value}") == ["year=1"]
+  expect fields_of(result.records[0]) == ["year=1"]
 }
 
 // These make sound, broken, open and commented-out entries, cut into lines at every part.

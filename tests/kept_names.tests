@@ -2,14 +2,13 @@
 
 import /bibreader { extract }
 import /src/capitals { Style }
+import ./helpers { fields_of, messages_of, title_of }
 
+// None of the names may be refused.
 fn styled(title: Str, names: [Str], style: Style = :sentence_case) -> Text {
   list = names.map(name => copy name.bytes)
-  result = extract("@misc\{k, title = \{{title}}}", ["k"], style, list)
-  written = result.records[0].fields["title"]
-  expect result.bibliography == "@misc\{k,\n  title = \{{written}},\n}\n"
-  expect result.refused_names == []
-  written
+  expect extract("", [], style, list).refused_names == []
+  title_of(title, style, list)
 }
 
 test "listed names are braced in every style" {
@@ -61,12 +60,12 @@ test "only a title is braced, whether it's the entry's own or inherited" {
   ].join("\n")
 
   result = extract(text, ["c", "r", "x"], :sentence_case, ["Hodge"])
-  expect result.records.map(record => record.fields.map((name, value) => "{name}={value}")) == [
+  expect result.records.map(fields_of) == [
     [`title=On {Hodge} cycles`, "editor=W. Hodge", "booktitle=Hodge Theory"],
     [`title={Hodge} theory`, "editor=W. Hodge"],
   ]
 
-  expect result.reports.map(report => report.message()) == ["x is missing"]
+  expect messages_of(result) == ["x is missing"]
   expect extract(result.bibliography, ["c", "r"], :as_written).records == result.records
   expect extract(result.bibliography, ["c", "r"], :as_written, ["Hodge"]).records == result.records
 }

@@ -3,6 +3,7 @@
 
 import /bibreader { extract }
 import /src/capitals { Style }
+import ./helpers { title_of }
 
 table Token     | source: Str | compared: Str | may_touch: Bool | has_formula: Bool {
   small         | "a"         | "a"           | false           | false
@@ -77,10 +78,6 @@ fn pieces_of(title: [Token], names: [Text]) -> List<(Text, Bool)> {
   }
 
   pieces + [(source_of(title[done..]), false)]
-}
-
-fn title_of(typed: Str, style: Style, names: [List<u8>]) -> Text {
-  extract("@misc\{k, title = \{{typed}}}", ["k"], style, names).records[0].fields["title"]
 }
 
 fn compare(title: [Token], names: [List<Token>], style: Style) {

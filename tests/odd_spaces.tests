@@ -3,6 +3,7 @@
 import /bibreader { extract }
 import /src/names { Name }
 import ./characters { odd_spaces }
+import ./helpers { fields_of }
 
 test "a pasted chapter keeps its own fields, and gets the latest string" {
   text = [
@@ -16,7 +17,7 @@ test "a pasted chapter keeps its own fields, and gets the latest string" {
 
   result = extract(text, [each("ch", "c").bytes], :sentence_case)
   expect result.reports == [] and result.mistakes == []
-  expect result.records[0].fields.map((name, value) => "{name}={value}")
+  expect fields_of(result.records[0])
     == ["title=Chapter", "author=A. One", "series=New", "note=p.\u{a0}5", "booktitle=Volume"]
   expect result.records[0].authors.names
     == [Name { given: "A.", particle: "", family: "One", suffix: "" }]

@@ -1,16 +1,13 @@
 // Old keys, as a caller of `extract` sees them.
 
 import /bibreader { extract }
+import ./helpers { fields_of, keys_of, messages_of }
 
 // A line for each record, and then one for each report.
 fn answers(entries: [Str], keys: [Str], names: [List<u8>] = []) -> List<Text> {
   result = extract(entries.join("\n"), keys.map(key => copy key.bytes), :sentence_case, names)
-  records = result.records.map(record => {
-    fields = record.fields.map((name, value) => "{name}={value}")
-    "@{record.kind} {record.key}: {fields.join("; ")}"
-  })
-
-  records + result.reports.map(report => report.message().utf8_lossy())
+  result.records.map(record => "@{record.kind} {record.key}: {fields_of(record).join("; ")}")
+    + messages_of(result).map(message => message.utf8_lossy())
 }
 
 const serre = [
@@ -22,7 +19,7 @@ test "a work is written under the key that it's cited by" {
   key = each("MR0344216", "serre73", "serre:arith")
   result = extract(serre, [key.bytes], :sentence_case)
   expect result.reports == [] and result.mistakes == []
-  expect result.records.map(record => record.key) == [key]
+  expect keys_of(result) == [key]
   expect result.bibliography.lines() == [
     "@book\{{key},",
     `  author = {Serre, Jean-Pierre},`,

@@ -2,6 +2,7 @@
 
 import /bibreader { extract }
 import /src/mistakes { Mistake }
+import ./helpers { keys_of }
 
 const items: List<Text> = [
   "@article\{k,\n  title = \{On \{L}ie},\n  note = \"a\" # jan,\n  year = 1\n}",
@@ -85,7 +86,7 @@ test "it makes no difference what a broken entry's later values say" (
   keys: List<List<u8>> = ["before", "bad", "beside", "after"]
   tail = `} @misc{beside}` + below
   result = extract(above + botch.source + written + tail, keys, :as_written)
-  expect result.records.map(record => record.key) == ["before", "beside", "after"]
+  expect keys_of(result) == ["before", "beside", "after"]
   expect result == extract(above + botch.source + blanked + tail, keys, :as_written)
 }
 

@@ -3,14 +3,7 @@
 import /bibreader { extract }
 import /src/capitals { Style }
 import /src/names { People, split }
-
-fn title_of(typed: Str, style: Style, names: [List<u8>]) -> Text {
-  extract("@misc\{k, title = \{{typed}}}", ["k"], style, names).records[0].fields["title"]
-}
-
-fn parts_of(people: People) -> List<Text> {
-  people.names.map(name => "{name.given}|{name.particle}|{name.family}|{name.suffix}")
-}
+import ./helpers { parts_of, title_of }
 
 test "a listed name matches with a space after its accent" {
   expect title_of(`On R\' enyi Entropy`, :sentence_case, [`R\'enyi`]) == `On {R\' enyi} entropy`

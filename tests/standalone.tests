@@ -1,6 +1,6 @@
 // Whatever is typed into one entry, its neighbors survive and the output reads back the same.
 
-import /bibreader { extract }
+import /bibreader { Extract, extract }
 import /src/capitals { Style }
 import /src/parser { parse }
 
@@ -34,6 +34,13 @@ const scraps: List<Text> = [
 type Scrap = Int where 0 <= it < scraps.size
 type FieldName = title | author | crossref
 
+fn check_reads_back(first: Extract, keys: [List<u8>]) {
+  second = extract(first.bibliography, keys, :as_written)
+  expect second.records == first.records
+  expect second.bibliography == first.bibliography
+  expect second.mistakes == []
+}
+
 fn check_typed(field: FieldName, typed: Str, style: Style) {
   // Text that defines a neighbor's key again rightly costs that neighbor, so their keys are too
   // long for it to spell.
@@ -50,11 +57,7 @@ fn check_typed(field: FieldName, typed: Str, style: Style) {
   first = extract(text, keys, style)
   expect first.records[0].fields.values() == ["1"]
   expect first.records[1].fields.values() == [`{V}`, "January"]
-
-  second = extract(first.bibliography, keys + ["x", "y"], :as_written)
-  expect second.records == first.records
-  expect second.bibliography == first.bibliography
-  expect second.mistakes == []
+  check_reads_back(first, keys + ["x", "y"])
 }
 
 test "scraps of syntax" (field: FieldName, typed: List<Scrap>, style: Style) {
@@ -80,13 +83,10 @@ test "a header at the start of a line defines its key, even inside a value" {
 fn text_of(typed: [Scrap]) -> Text { typed.map(scrap => scraps[scrap]).join("") }
 
 // Whatever the file turns out to define is cited.
-fn check_reads_back(text: Str, style: Style) {
+fn check_file_reads_back(text: Str, style: Style) {
   keys = parse(text).definitions.map(definition => definition.key.bytes.upper_ascii())
   first = extract(text, keys, style)
-  second = extract(first.bibliography, keys, :as_written)
-  expect second.records == first.records
-  expect second.bibliography == first.bibliography
-  expect second.mistakes == []
+  check_reads_back(first, keys)
   expect parse(first.bibliography).definitions.size == first.records.size
 }
 
@@ -106,11 +106,7 @@ fn files_with(typed: Str) -> List<Text> {
 fn check_old_keys_read_back(ids: Str) {
   text = "@misc\{k, ids = \{{ids}}, year = 1}"
   keys = ids.split(',').map(part => copy part.trim().bytes) + ["k"]
-  first = extract(text, keys, :as_written)
-  second = extract(first.bibliography, keys, :as_written)
-  expect second.records == first.records
-  expect second.bibliography == first.bibliography
-  expect second.mistakes == []
+  check_reads_back(extract(text, keys, :as_written), keys)
 }
 
 test "scraps or any text as old keys" (typed: List<Scrap>, other: Text) {
@@ -133,17 +129,17 @@ test "every three scraps as an old key, which works just if it would as a presen
 }
 
 test "scraps in a key, a kind, a name, a preamble or a string" (typed: List<Scrap>, style: Style) {
-  for text in files_with(text_of(typed)) { check_reads_back(text, style) }
+  for text in files_with(text_of(typed)) { check_file_reads_back(text, style) }
 }
 
 test "any text in those places" (typed: Text, style: Style) {
-  for text in files_with(typed) { check_reads_back(text, style) }
+  for text in files_with(typed) { check_file_reads_back(text, style) }
 }
 
 test "every two scraps in those places" {
   for a in scraps {
     for b in scraps {
-      for text in files_with(a + b) { check_reads_back(text, :sentence_case) }
+      for text in files_with(a + b) { check_file_reads_back(text, :sentence_case) }
     }
   }
 }
