@@ -123,7 +123,7 @@ test "the space after a command that prints a letter doesn't split a name in mid
   ]
 }
 
-test "that space still ends a word before a capital or an 'and', and after braces" {
+test "a space after a letter's command ends a word before a capital or an 'and', and after braces" {
   text = `@book{k, editor = {Micha\l Kowalski and Nowak, Pawe\l and Micha\l{} van Dam}}`
   editors = extract(text, ["k"], :as_written).records[0].editors
   expect parts_of(editors) == [`Micha\l||Kowalski|`, `Pawe\l||Nowak|`, `Micha\l{}|van|Dam|`]
@@ -163,127 +163,4 @@ test "an own or inherited title is written in the style that's asked for" {
   result = extract(text, ["v", "k"], style)
   expect result.records.map(record => record.fields["title"]) == [expected, expected]
   expect result.bibliography.count(" title = \{{expected}},") == 2
-}
-
-test "a quoted value of a broken entry defines nothing" {
-  text = [
-    `@book{kept}`,
-    `@misc{bad, month = sept, note = "cite as @book{kept} or @book{ghost, year = 1}"}`,
-  ].join("\n")
-
-  result = extract(text, ["kept", "ghost"], :as_written)
-  expect keys_of(result) == ["kept"]
-  expect messages_of(result) == ["ghost is missing"]
-}
-
-test "an entry that's closed before its journal is broken" {
-  rest = each(" journal = ann,", "}, year = 1995,")
-  text = [`@string{ann = "Annals"}`, `@article{k, title = {T},}`, rest, ` pages = 1}`].join("\n")
-  expect messages_of(extract(text, ["k"], :as_written))
-    == ["k is broken: line 2: the entry is closed before its last field"]
-}
-
-test "stray braces that cut an entry short break it" {
-  text = each(
-    [
-      `@book{a, title = {On $\mathbb{Z}}}$ actions}, year = 1999}`,
-      `@book{b,`,
-      `  year = 19}95,`,
-      `  title = {B}`,
-      `}`,
-    ].join("\n"),
-    [
-      `@book{a, title = {On Banach}}`,
-      `  spaces}, year = 1999}`,
-      `@book{b, note = {x}} # {y}}`,
-    ].join("\n"),
-  )
-
-  result = extract(text + "\n" + `@book{c, title = {C}}`, ["a", "b", "c"], :as_written)
-  expect keys_of(result) == ["c"]
-  expect messages_of(result) == [
-    "a is broken: line 1: the entry is closed before its last field",
-    "b is broken: line 3: the entry is closed before its last field",
-  ]
-}
-
-test "a stray brace that lets a value's parenthesis close the entry breaks it" {
-  text = `@book(k, title = {On f(x})}` + each(")", ", year = 1999)", ` # " and g")`)
-  expect messages_of(extract(text, ["k"], :as_written))
-    == ["k is broken: line 1: the entry is closed before its last field"]
-}
-
-test "other text between entries is harmless" {
-  text = [
-    `@book{a, title = {A}} read this {twice}`,
-    `@book{b, title = {B}}},`,
-    `article{old, title = {Old}}`,
-    `% a stray } in a comment`,
-    `@book{c, title = {C}}`,
-  ].join("\n")
-
-  result = extract(text, ["a", "b", "c", "old"], :as_written)
-  expect keys_of(result) == ["a", "b", "c"]
-  expect messages_of(result) == ["old is missing"]
-  expect result.mistakes == []
-}
-
-fn file_with_third_line(line: Str) -> Text {
-  [`@book{kept, title = {New}}`, "", line, `  title = {Old},`, `}`].join("\n")
-}
-
-test "commenting out an entry's first line keeps the entry above it" {
-  text = file_with_third_line(each(`%@book{dropped,`, `  %% @book(dropped,`))
-  result = extract(text, ["kept", "dropped"], :as_written)
-  expect messages_of(result) == ["dropped is missing"]
-  expect fields_of(result.records[0]) == ["title=New"]
-  expect result.mistakes == []
-}
-
-test "a % in place of an entry's @ keeps the entry above it" {
-  text = [
-    `@book{a, title = {A}}`,
-    `%article{k,`,
-    `  title = {K},`,
-    `}`,
-    `@book{b, title = {B}},`,
-    `% see (Serre, 1973)`,
-    `  year = 1999}`,
-  ].join("\n")
-
-  result = extract(text, ["a", "k", "b"], :as_written)
-  expect messages_of(result)
-    == ["k is missing", "b is broken: line 5: the entry is closed before its last field"]
-  expect result.mistakes == [Mistake { line: 5, fault: :closed_early }]
-  expect fields_cited("a", [text]) == ["title=A"]
-}
-
-test "a value that begins on a commented-out first line defines nothing" {
-  dropped = each(
-    [`%@book{dropped, note = {a`, `% b`, `see @book{kept}}}`],
-    [`%@book{dropped, note =`, `% b`, `"see @book{kept}"}`],
-    [`%@book{drop%20ped, note = {a`, `b`, `see @book{kept}}}`],
-  )
-
-  result = extract(`@book{kept}` + "\n" + dropped.join("\n"), ["kept"], :as_written)
-  expect result.reports == [] and result.mistakes == []
-}
-
-test "a field beneath any other comment breaks the entry above it" {
-  text = each(
-    file_with_third_line(each("% an old title", `% see @book{dropped,`, "%@book", `%@{dropped,`)),
-    file_with_third_line(each(`%book {k,`, `%book(k,`, `%{k,`, `%book{,`, `%book{k`, `%book{a b,`)),
-    file_with_third_line(each("%book\{\n%k,", `%book{%k,`, `% \cite{a,`, `%old: @book{k,`)),
-    [`@book{kept, title = {New}} %@book{dropped,`, `title = {Old}}`].join("\n"),
-    [`@book{kept, title = {New}}`, "year = 1,", `%@book{dropped,`, `title = {Old}}`].join("\n"),
-  )
-
-  expect messages_of(extract(text, ["kept"], :as_written))
-    == ["kept is broken: line 1: the entry is closed before its last field"]
-}
-
-test "a commented-out first line is a plain comment inside an open entry" {
-  lines = [`@article{new,`, `%@misc{old,`, `title = {T}}`]
-  expect fields_cited("new", lines) == ["title=T"]
-  expect extract(lines.join("\n"), ["old"], :as_written).reports[0].reason == :missing
 }

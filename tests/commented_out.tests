@@ -1,6 +1,68 @@
 // Putting % before an entry's first line does just what erasing the entry would.
 
 import /bibreader { extract }
+import /src/mistakes { Mistake }
+import ./helpers { fields_of, messages_of }
+
+fn file_with_third_line(line: Str) -> Text {
+  [`@book{kept, title = {New}}`, "", line, `  title = {Old},`, `}`].join("\n")
+}
+
+test "commenting out an entry's first line keeps the entry above it" {
+  text = file_with_third_line(each(`%@book{dropped,`, `  %% @book(dropped,`))
+  result = extract(text, ["kept", "dropped"], :as_written)
+  expect messages_of(result) == ["dropped is missing"]
+  expect fields_of(result.records[0]) == ["title=New"]
+  expect result.mistakes == []
+}
+
+test "a % in place of an entry's @ keeps the entry above it" {
+  text = [
+    `@book{a, title = {A}}`,
+    `%article{k,`,
+    `  title = {K},`,
+    `}`,
+    `@book{b, title = {B}},`,
+    `% see (Serre, 1973)`,
+    `  year = 1999}`,
+  ].join("\n")
+
+  result = extract(text, ["a", "k", "b"], :as_written)
+  expect messages_of(result)
+    == ["k is missing", "b is broken: line 5: the entry is closed before its last field"]
+  expect result.mistakes == [Mistake { line: 5, fault: :closed_early }]
+  expect fields_of(extract(text, ["a"], :as_written).records[0]) == ["title=A"]
+}
+
+test "a value that begins on a commented-out first line defines nothing" {
+  dropped = each(
+    [`%@book{dropped, note = {a`, `% b`, `see @book{kept}}}`],
+    [`%@book{dropped, note =`, `% b`, `"see @book{kept}"}`],
+    [`%@book{drop%20ped, note = {a`, `b`, `see @book{kept}}}`],
+  )
+
+  result = extract(`@book{kept}` + "\n" + dropped.join("\n"), ["kept"], :as_written)
+  expect result.reports == [] and result.mistakes == []
+}
+
+test "a field beneath any other comment breaks the entry above it" {
+  text = each(
+    file_with_third_line(each("% an old title", `% see @book{dropped,`, "%@book", `%@{dropped,`)),
+    file_with_third_line(each(`%book {k,`, `%book(k,`, `%{k,`, `%book{,`, `%book{k`, `%book{a b,`)),
+    file_with_third_line(each("%book\{\n%k,", `%book{%k,`, `% \cite{a,`, `%old: @book{k,`)),
+    [`@book{kept, title = {New}} %@book{dropped,`, `title = {Old}}`].join("\n"),
+    [`@book{kept, title = {New}}`, "year = 1,", `%@book{dropped,`, `title = {Old}}`].join("\n"),
+  )
+
+  expect messages_of(extract(text, ["kept"], :as_written))
+    == ["kept is broken: line 1: the entry is closed before its last field"]
+}
+
+test "a commented-out first line is a plain comment inside an open entry" {
+  text = [`@article{new,`, `%@misc{old,`, `title = {T}}`].join("\n")
+  expect fields_of(extract(text, ["new"], :as_written).records[0]) == ["title=T"]
+  expect extract(text, ["old"], :as_written).reports[0].reason == :missing
+}
 
 table Marker | source: Str {
   single     | "%"

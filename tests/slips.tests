@@ -2,7 +2,7 @@
 
 import /bibreader { extract }
 import /src/mistakes { Mistake }
-import ./helpers { keys_of }
+import ./helpers { keys_of, messages_of }
 
 const items: List<Text> = [
   "@article\{k,\n  title = \{On \{L}ie},\n  note = \"a\" # jan,\n  year = 1\n}",
@@ -40,6 +40,17 @@ test "a byte is lost, added or mistyped" {
 test "an item is cut short" {
   item = each(items).bytes
   for size in 0..item.size { check_neighbors(item[..size]) }
+}
+
+test "a quoted value of a broken entry defines nothing" {
+  text = [
+    `@book{kept}`,
+    `@misc{bad, month = sept, note = "cite as @book{kept} or @book{ghost, year = 1}"}`,
+  ].join("\n")
+
+  result = extract(text, ["kept", "ghost"], :as_written)
+  expect keys_of(result) == ["kept"]
+  expect messages_of(result) == ["ghost is missing"]
 }
 
 // How an entry begins, up to and including its mistake.

@@ -2,6 +2,59 @@
 
 import /bibreader { extract }
 import /src/mistakes { Mistake }
+import ./helpers { keys_of, messages_of }
+
+test "an entry that's closed before its journal is broken" {
+  rest = each(" journal = ann,", "}, year = 1995,")
+  text = [`@string{ann = "Annals"}`, `@article{k, title = {T},}`, rest, ` pages = 1}`].join("\n")
+  expect messages_of(extract(text, ["k"], :as_written))
+    == ["k is broken: line 2: the entry is closed before its last field"]
+}
+
+test "stray braces that cut an entry short break it" {
+  text = each(
+    [
+      `@book{a, title = {On $\mathbb{Z}}}$ actions}, year = 1999}`,
+      `@book{b,`,
+      `  year = 19}95,`,
+      `  title = {B}`,
+      `}`,
+    ].join("\n"),
+    [
+      `@book{a, title = {On Banach}}`,
+      `  spaces}, year = 1999}`,
+      `@book{b, note = {x}} # {y}}`,
+    ].join("\n"),
+  )
+
+  result = extract(text + "\n" + `@book{c, title = {C}}`, ["a", "b", "c"], :as_written)
+  expect keys_of(result) == ["c"]
+  expect messages_of(result) == [
+    "a is broken: line 1: the entry is closed before its last field",
+    "b is broken: line 3: the entry is closed before its last field",
+  ]
+}
+
+test "a stray brace that lets a value's parenthesis close the entry breaks it" {
+  text = `@book(k, title = {On f(x})}` + each(")", ", year = 1999)", ` # " and g")`)
+  expect messages_of(extract(text, ["k"], :as_written))
+    == ["k is broken: line 1: the entry is closed before its last field"]
+}
+
+test "other text between entries is harmless" {
+  text = [
+    `@book{a, title = {A}} read this {twice}`,
+    `@book{b, title = {B}}},`,
+    `article{old, title = {Old}}`,
+    `% a stray } in a comment`,
+    `@book{c, title = {C}}`,
+  ].join("\n")
+
+  result = extract(text, ["a", "b", "c", "old"], :as_written)
+  expect keys_of(result) == ["a", "b", "c"]
+  expect messages_of(result) == ["old is missing"]
+  expect result.mistakes == []
+}
 
 table Delimiters | opener: Str | closer: Str {
   braces         | `{`         | `}`
