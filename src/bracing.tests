@@ -29,7 +29,7 @@ test "no letter, digit, group or command may touch a match" {
   expect braced(title, ["Lie"]) == title
 }
 
-test "nor may a group that prints no letter" {
+test "a group that prints no letter may not touch a match" {
   group = each(`{\textquoteleft}`, `{\noopsort{a}}`)
   for title in ["{group}Lie", "Lie{group}"] { expect braced(title, ["Lie"]) == title }
 }
@@ -68,7 +68,7 @@ test "a match keeps the title's spelling" {
   expect braced("({title})", [name]) == "(\{{title}})"
 }
 
-test "other spellings don't match" {
+test "a name doesn't match another spelling of its letters" {
   title = each("Erdős", `ERD\H{O}S`, `erd\H os`, `Erd{\H} os`, `Pe\ na`)
   expect braced(title, [`Erd\H{o}s`, `Pe\~na`]) == title
 }

@@ -85,7 +85,7 @@ test "a group that prints no letter doesn't take a word's capital" {
   expect recapitalize(title, :title_case) == title
 }
 
-test "the word after a colon is raised through such a group" {
+test "the word after a colon is raised through a letterless group" {
   title = `Erratum: {\textquoteleft}on Knots{\textquoteright}`
   expect recapitalize(title, :sentence_case) == `Erratum: {\textquoteleft}On knots{\textquoteright}`
   expect recapitalize(title, :title_case) == `Erratum: {\textquoteleft}On Knots{\textquoteright}`
@@ -299,7 +299,7 @@ test "a formula's letters don't stop a word being a numeral" (setting: Setting, 
   }
 }
 
-test "any other letter stops a word being a numeral, even in braces" {
+test "a letter other than I, V or X stops a word being a numeral, even in braces" {
   (word, expected) = each(
     ("XIVth", "xivth"),
     ("xI", "xi"),
@@ -355,7 +355,7 @@ test "a letterless group acts as an apostrophe" (typed: List<Scrap>, group: Lett
   check_as_apostrophe(typed.map(scrap => scraps[scrap]).join(""), letterless_groups[group])
 }
 
-test "so it is between every two scraps, at a title's start, middle and end" {
+test "a letterless group acts as an apostrophe between every two scraps, anywhere in a title" {
   group = each(letterless_groups)
   for before in scraps {
     for after in scraps {
@@ -366,7 +366,7 @@ test "so it is between every two scraps, at a title's start, middle and end" {
   }
 }
 
-test "any other command or group still begins the word" {
+test "a command or group that isn't letterless begins its word" {
   markup = each(
     `{\textquot}`,
     `{\TextQuote}`,

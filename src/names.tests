@@ -74,7 +74,7 @@ test "a command that prints a letter splits as that letter does" {
   }
 }
 
-test "any other gap after a command ends a word" {
+test "a gap after a command ends a word, unless it's a space between a letter's command and a to z" {
   word = each(`A\ll`, `A\Oe`, `A\relax`, `A\\l`, `A{\l}`, `A\l{}`, "Al")
   expect parts_in("{word} van Dam") == ["{word}|van|Dam|"]
   for rest in ["~van", `\ van`, `\,van`, " à", ` \"u`] {

@@ -16,7 +16,7 @@ test "an old key that couldn't be written as a key is skipped" {
   expect keys_in("a, {unfit}, z") == ["a", "z"]
 }
 
-test "any other punctuation may be in an old key" {
+test "punctuation that a key may have may be in an old key" {
   key = each("a%b", "@", "@book", "@(b", "a@book(b)", `"b"`, "#", "*", `\b`)
   expect keys_in(key) == [key.bytes]
 }

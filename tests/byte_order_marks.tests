@@ -59,14 +59,14 @@ test "marks at the start of any lines change no answer" (drawn: List<(MarkCount,
   check_marks(drawn)
 }
 
-test "so it is with every three lines" {
+test "marks at the start of every three lines change no answer" {
   first = each(0..lines.size)
   for second in 0..lines.size {
     for third in 0..lines.size { check_marks([(1, first), (1, second), (1, third)]) }
   }
 }
 
-test "a mark anywhere else is kept, and reads back" {
+test "a mark that doesn't begin a line is kept, and reads back" {
   keys = ["{mark}k".into_bytes()]
   result = extract("@misc\{{mark}k,\n {mark}note = \{{mark}a\n {mark}b}}", keys, :as_written)
   expect result.records[0].fields["{mark}note"] == "{mark}a {mark}b"

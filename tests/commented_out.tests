@@ -45,7 +45,7 @@ test "a value that begins on a commented-out first line defines nothing" {
   expect result.reports == [] and result.mistakes == []
 }
 
-test "a field beneath any other comment breaks the entry above it" {
+test "a field beneath a plain comment breaks the entry above it" {
   text = each(
     file_with_third_line(each("% an old title", `% see @book{dropped,`, "%@book", `%@{dropped,`)),
     file_with_third_line(each(`%book {k,`, `%book(k,`, `%{k,`, `%book{,`, `%book{k`, `%book{a b,`)),

@@ -88,14 +88,14 @@ test "odd spaces for plain ones change no answer" (drawn: List<Item>, spaces: Sp
   check_spacing(drawn.map(item => items[item]), spaces)
 }
 
-test "so it is with each odd space, in every two items" {
+test "each odd space changes no answer in every two items" {
   space = each(0..odd_spaces.size)
   for first in items {
     for second in items { check_spacing([first, second], [space]) }
   }
 }
 
-test "and after a value that's cut short" (drawn: List<SoundItem>, spaces: Spaces) {
+test "odd spaces change no answer after a cut value" (drawn: List<SoundItem>, spaces: Spaces) {
   for cut in [`@book{*,_title_=_{Cut sho`, `@book{*,_title_=_"Cut sho`] {
     check_spacing(["{cut}"] + drawn.map(item => sound_items[item]), spaces)
   }
@@ -111,7 +111,7 @@ test "a value keeps its odd spaces" {
   expect extract(result.bibliography, ["k"], :as_written) == result
 }
 
-test "so one doesn't make a line of a value begin an entry" {
+test "an odd space doesn't make a line of a value begin an entry" {
   space = each(odd_spaces)
   for line in ["{space}@book\{a}", " {space} @book(a)", "@{space}book\{a}", "@book{space}\{a}"] {
     for value in ["\{see\n{line}}", "\"see\n{line}\"", "\{} # % \{\n\{see\n{line}} % }\n"] {
@@ -131,7 +131,7 @@ test "a later mistake doesn't close a value that's cut short, and hide the entri
   check_spacing([cut, `@book{*}`, later], [0])
 }
 
-test "no other character beyond ASCII ends a key" {
+test "beyond ASCII, only an odd space ends a key" {
   for code in 0x80..0x3100 {
     c = Char.of(u32(code)) else panic("the surrogates come later")
     key = "a{c}b"

@@ -9,7 +9,7 @@ test "a listed name matches with a space after its accent" {
   expect title_of(`On R\' enyi Entropy`, :sentence_case, [`R\'enyi`]) == `On {R\' enyi} entropy`
 }
 
-test "an author's name isn't split there" {
+test "an author's name isn't split at the space after an accent sign" {
   list = `Henri Poincar\' e and Andr\' e Weil and J. Hern\' andez`
   record = extract("@misc\{k, author = \{{list}}}", ["k"], :sentence_case).records[0]
   expect record.fields["author"] == list
@@ -61,13 +61,13 @@ fn unspaced_parts(list: Str, accent: Str) -> List<Text>? {
   parts_of(try split(list)).map(parts => parts.replace("{accent} ", accent))
 }
 
-test "the space changes no case, match or split" (before: Scraps, name: Scraps, after: Scraps) {
+test "an accent's space changes no answer" (before: Scraps, name: Scraps, after: Scraps) {
   for accent in accents {
     check_spacing("{text_of(before)}({text_of(name)}){text_of(after)}.", text_of(name), accent)
   }
 }
 
-test "so it is between every two scraps" {
+test "an accent's space changes no case, match or split between every two scraps" {
   accent = each(accents)
   for before in scraps {
     for after in scraps {
@@ -77,14 +77,14 @@ test "so it is between every two scraps" {
   }
 }
 
-test "the word 'and' still separates people" {
+test "the word 'and' separates people even after an accent sign" {
   accent = each(accents)
   for gap in ["and ", "AND~", `and\ `] {
     expect split("Jo{accent} {gap}Ek").map(parts_of) == ["||Jo{accent}|", "||Ek|"]
   }
 }
 
-test "a space after any other sign still parts the words of a name" {
+test "a space after a sign that isn't an accent parts the words of a name" {
   word = each(`Jo\&`, `Jo\\'`, "Jo'", "J.", `Jo{\'}`, `Jo\'{}`)
   expect split("{word} de Ek").map(parts_of) == ["{word}|de|Ek|"]
 }

@@ -60,11 +60,15 @@ fn check_typed(field: FieldName, typed: Str, style: Style) {
   check_reads_back(first, keys + ["x", "y"])
 }
 
-test "scraps of syntax" (field: FieldName, typed: List<Scrap>, style: Style) {
+test "scraps in a field cost no neighbor, and read back" (
+  field: FieldName,
+  typed: List<Scrap>,
+  style: Style,
+) {
   check_typed(field, text_of(typed), style)
 }
 
-test "every three scraps" {
+test "every three scraps in a field cost no neighbor, and read back" {
   field = each(FieldName.all)
   for a in scraps {
     for b in scraps {
@@ -73,7 +77,13 @@ test "every three scraps" {
   }
 }
 
-test "any text" (field: FieldName, typed: Text, style: Style) { check_typed(field, typed, style) }
+test "any text in a field costs no neighbor, and reads back" (
+  field: FieldName,
+  typed: Text,
+  style: Style,
+) {
+  check_typed(field, typed, style)
+}
 
 test "a header at the start of a line defines its key, even inside a value" {
   result = extract("@inbook\{k, title = \{\n@a\{after}}\n@book\{after}", ["after"], :as_written)
@@ -109,12 +119,12 @@ fn check_old_keys_read_back(ids: Str) {
   check_reads_back(extract(text, keys, :as_written), keys)
 }
 
-test "scraps or any text as old keys" (typed: List<Scrap>, other: Text) {
+test "scraps or any text as old keys read back" (typed: List<Scrap>, other: Text) {
   check_old_keys_read_back(text_of(typed))
   check_old_keys_read_back(other)
 }
 
-test "every three scraps as an old key, which works just if it would as a present key" {
+test "every three scraps read back as an old key, and work just if they would as a present key" {
   for a in scraps {
     for b in scraps {
       for c in scraps {
@@ -128,15 +138,15 @@ test "every three scraps as an old key, which works just if it would as a presen
   }
 }
 
-test "scraps in a key, a kind, a name, a preamble or a string" (typed: List<Scrap>, style: Style) {
+test "scraps in any part of an item read back" (typed: List<Scrap>, style: Style) {
   for text in files_with(text_of(typed)) { check_file_reads_back(text, style) }
 }
 
-test "any text in those places" (typed: Text, style: Style) {
+test "any text in any part of an item reads back" (typed: Text, style: Style) {
   for text in files_with(typed) { check_file_reads_back(text, style) }
 }
 
-test "every two scraps in those places" {
+test "every two scraps in any part of an item read back" {
   for a in scraps {
     for b in scraps {
       for text in files_with(a + b) { check_file_reads_back(text, :sentence_case) }
@@ -181,7 +191,7 @@ test "a list changes only titles, and a second pass adds no braces" (
   check_listed(parts.map(part => text_of(part.0)).join(" "), names + others, style)
 }
 
-test "so it is with every two scraps around a name" {
+test "a list changes only titles, and only once, with every two scraps around a name" {
   for a in scraps {
     for b in scraps {
       typed = "{a}Word{b}"

@@ -41,7 +41,7 @@ test "a stray brace that lets a value's parenthesis close the entry breaks it" {
     == ["k is broken: line 1: the entry is closed before its last field"]
 }
 
-test "other text between entries is harmless" {
+test "text between entries is harmless if it can't be the rest of one" {
   text = [
     `@book{a, title = {A}} read this {twice}`,
     `@book{b, title = {B}}},`,
