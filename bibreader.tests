@@ -1,5 +1,5 @@
 import ./src/catalog { Reason }
-import ./tests/helpers { fields_of, keys_of, messages_of, parts_of }
+import ./tests/helpers { fields_of, keys_of, messages_of, mistake_lines_of, parts_of, title_of }
 
 test "the output has just the cited works, once each, and the preamble" {
   text = `@preamble{"\def\Z{Z}"} @string{ann = "Annals"} @misc{unused}`
@@ -25,7 +25,7 @@ test "a key with no record is reported once, with the reason" {
   text = [`@misc{twice}`, `@misc{bad, title}`, `@misc{good}`, `@misc{Twice, title}`].join("\n")
   result = extract(text, ["nowhere", "bad", "good", "twice", "nowhere", ""], :as_written)
   expect keys_of(result) == ["good"]
-  expect result.mistakes.map(mistake => mistake.line) == [2, 4]
+  expect mistake_lines_of(result) == [2, 4]
   expect messages_of(result) == [
     "nowhere is missing",
     "bad is broken: line 2: expected = after 'title'",
@@ -39,6 +39,43 @@ test "a key that isn't UTF-8 is missing, even if the file has it" (head: List<u8
   text = concat([`@book{`, key, "}\n", `@book{`, key.utf8_lossy(), `}`])
   expect extract(text, [key, key.upper_ascii()], :as_written).reports
     == [Report { key, reason: :missing }]
+}
+
+test "a damaged key still counts as a definition" {
+  text = [`@book{Serre, year = 1}`, `@book{Serre 1973, year = 2}`].join("\n")
+  result = extract(text, ["Serre"], :sentence_case)
+  expect messages_of(result) == ["Serre is defined twice: lines 1, 2"]
+  expect mistake_lines_of(result) == [2]
+}
+
+test "neither a * nor a \\cite in an entry brings in another work" {
+  text = [`@book{a, note = {See \cite{b}}}`, `@book{b, year = 1}`].join("\n")
+  result = extract(text, ["a", "*"], :sentence_case)
+  expect keys_of(result) == ["a"] and fields_of(result.records[0]) == [`note=See \cite{b}`]
+  expect messages_of(result) == ["* is missing"] and result.mistakes == []
+}
+
+test "a preamble with a mistake is left out, and costs no record" {
+  text = [`@preamble{"\def\Z{Z}" "x"}`, `@preamble{"\def\Q{Q}"}`, `@misc{k, note = {\Z}}`]
+  result = extract(text.join("\n"), ["k"], :sentence_case)
+  expect keys_of(result) == ["k"] and result.reports == [] and mistake_lines_of(result) == [1]
+  expect result.bibliography.lines()
+    == [`@preamble{{\def\Q{Q}}}`, "", `@misc{k,`, `  note = {\Z},`, "}"]
+}
+
+test "a string that begins a line inside a comment is live, unless it has a % before it" {
+  (start, journal) = each(("", "Old"), ("%", "New"))
+  text = [
+    `@string{j = "New"}`,
+    `@comment{`,
+    start + `@string{j = "Old"}`,
+    `}`,
+    `@misc{k, journal = j}`,
+  ].join("\n")
+
+  result = extract(text, ["k"], :sentence_case)
+  expect fields_of(result.records[0]) == ["journal={journal}"]
+  expect result.reports == [] and result.mistakes == []
 }
 
 test "citing nothing gives an empty file" {
@@ -129,6 +166,21 @@ test "a space after a letter's command ends a word before a capital or an 'and',
   expect parts_of(editors) == [`Micha\l||Kowalski|`, `Pawe\l||Nowak|`, `Micha\l{}|van|Dam|`]
 }
 
+test "an unknown command or a space before a braced letter misleads the split, unless braced" {
+  (author, parts) = each(
+    (`{\Dbar}uro Kurepa`, `|{\Dbar}uro|Kurepa|`),
+    (`{{\Dbar}uro} Kurepa`, `{{\Dbar}uro}||Kurepa|`),
+    (`I. M. Gel\cprime fand`, `I. M. Gel\cprime||fand|`),
+    (`I. M. Gel{\cprime}fand`, `I. M.||Gel{\cprime}fand|`),
+    (`Jo \v {s}t Doe`, `Jo \v {s}t||Doe|`),
+    (`Jo \v{s}t Doe`, `Jo|\v{s}t|Doe|`),
+  )
+
+  result = extract("@misc\{k, author = \{{author}}}", ["k"], :sentence_case)
+  expect parts_of(result.records[0].authors) == [parts]
+  expect result.reports == [] and result.mistakes == []
+}
+
 test "an entry whose names can't be split is broken" {
   expect extract(`@book{k, author = "Tate and"}`, ["k"], :as_written).reports[0].message()
     == "k is broken: line 1: a name in 'author' has no surname, or more than two commas"
@@ -163,4 +215,16 @@ test "an own or inherited title is written in the style that's asked for" {
   result = extract(text, ["v", "k"], style)
   expect result.records.map(record => record.fields["title"]) == [expected, expected]
   expect result.bibliography.count(" title = \{{expected}},") == 2
+}
+
+test "a hyphen ends a title's word, and a TeX command doesn't" {
+  (title, style, expected) = each(
+    (`On the $n$-th prime`, Style.title_case, `On the $n$-Th Prime`),
+    (`On the $n$-{th} prime`, Style.title_case, `On the $n$-{th} Prime`),
+    (`On \S IV, III\dots`, Style.sentence_case, `On \S Iv, iii\dots`),
+    (`On Navier{\textendash}Stokes Flow`, Style.sentence_case, `On navier{\textendash}stokes flow`),
+    ("On Navier--Stokes Flow", Style.sentence_case, `On {Navier}--{Stokes} flow`),
+  )
+
+  expect title_of(title, style, ["Navier", "Stokes"]) == expected
 }

@@ -29,6 +29,12 @@ echo '@book{a, title = {A}}' | expect_exit 1 as-written $(printf 'x g\366del a G
 printf '@book{a,\n  title = {A},\n}\n' | diff - dist/output.bib
 printf 'error: %s is missing\n' $(printf 'x g\366del g\374del') | diff - dist/errors.txt
 
+# A preamble with a mistake is only warned of.
+printf '%s\n' '@preamble{"\def\Z{Z}" "x"}' '@preamble{"\def\Q{Q}"}' '@misc{k, note = {\Z}}' |
+  expect_exit 0 sentence k
+printf '%s\n' '@preamble{{\def\Q{Q}}}' '' '@misc{k,' '  note = {\Z},' '}' | diff - dist/output.bib
+echo "warning: line 1: the entry isn't closed" | diff - dist/errors.txt
+
 # This is README.md's example.
 expect_exit 1 sentence wiles95 tate67 serre73 weil49 < examples/library.bib
 diff examples/cited.bib dist/output.bib

@@ -2,7 +2,7 @@
 
 import /bibreader { extract }
 import /src/records { Report }
-import ./helpers { fields_of }
+import ./helpers { fields_of, mistake_lines_of }
 
 const mark = "\u{feff}"
 
@@ -11,7 +11,7 @@ test "a joined file's first string is read after a file that's cut short" {
   later = [`@string{j = "New"}`, `@book{b, journal = j}`].join("\n")
   result = extract("{earlier}\n{mark}{later}", ["b"], :sentence_case)
   expect result.records[0].fields["journal"] == "New"
-  expect result.mistakes.map(mistake => mistake.line) == [2]
+  expect mistake_lines_of(result) == [2]
 }
 
 test "a joined file's commented-out first entry doesn't break the one above" {

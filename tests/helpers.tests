@@ -27,3 +27,7 @@ pub fn keys_of(result: Extract) -> List<Text> { result.records.map(record => rec
 pub fn messages_of(result: Extract) -> List<List<u8>> {
   result.reports.map(report => report.message())
 }
+
+pub fn mistake_lines_of(result: Extract) -> List<Int> {
+  result.mistakes.map(mistake => mistake.line)
+}

@@ -3,7 +3,7 @@
 import /bibreader { extract }
 import /src/names { Name }
 import ./characters { odd_spaces }
-import ./helpers { fields_of }
+import ./helpers { fields_of, messages_of, parts_of }
 
 test "a pasted chapter keeps its own fields, and gets the latest string" {
   text = [
@@ -109,6 +109,20 @@ test "a value keeps its odd spaces" {
   expect result.records[0].fields.values() == [value, value]
   expect result.bibliography.starts_with("@preamble\{\{{value}}}")
   expect extract(result.bibliography, ["k"], :as_written) == result
+}
+
+test "an odd space isn't a plain one in a crossref, an author or a listed name's match" {
+  text = [
+    `@book{v, year = 1}`,
+    "@misc\{a, crossref = \{v\u{a0}}}",
+    "@misc\{b, author = \{J.\u{a0}Tate}, title = \{On de\u{a0}Rham Forms}}",
+  ].join("\n")
+
+  result = extract(text, ["a", "b"], :sentence_case, ["de Rham"])
+  expect messages_of(result) == ["a is broken: line 2: it inherits from v\u{a0}, which is missing"]
+  expect result.mistakes == []
+  expect result.records[0].fields["title"] == "On de\u{a0}rham forms"
+  expect parts_of(result.records[0].authors) == ["||J.\u{a0}Tate|"]
 }
 
 test "an odd space doesn't make a line of a value begin an entry" {

@@ -1,7 +1,7 @@
 // Old keys, as a caller of `extract` sees them.
 
 import /bibreader { extract }
-import ./helpers { fields_of, keys_of, messages_of }
+import ./helpers { fields_of, keys_of, messages_of, mistake_lines_of }
 
 // A line for each record, and then one for each report.
 fn answers(entries: [Str], keys: [Str], names: [List<u8>] = []) -> List<Text> {
@@ -71,8 +71,17 @@ test "an entry that can't be read has no old keys, and one with bad names has" {
     "q is broken: line 2: a name in 'author' has no surname, or more than two commas",
   ]
 
-  mistakes = extract(entries.join("\n"), ["p", "q", "r"], :sentence_case).mistakes
-  expect mistakes.map(mistake => mistake.line) == [1]
+  expect mistake_lines_of(extract(entries.join("\n"), ["p", "q", "r"], :sentence_case)) == [1]
+}
+
+test "an old key of an entry with a mistake may give another entry" {
+  text = [`@book{a, ids = {x}, month = sept}`, `@book{x, year = 2}`].join("\n")
+  broken = extract(text, ["x"], :sentence_case)
+  expect fields_of(broken.records[0]) == ["year=2"]
+  expect broken.reports == [] and mistake_lines_of(broken) == [1]
+
+  mended = extract(text.replace("sept", "sep"), ["x"], :sentence_case)
+  expect messages_of(mended) == ["x is defined twice: lines 1, 2"] and mended.mistakes == []
 }
 
 test "each of a work's keys that's cited gets one record" {
