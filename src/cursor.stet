@@ -3,7 +3,7 @@
 import ./mistakes { Fault, Mistake }
 import ./spaces { Delimiters }
 
-pub const blanks = Delimiters(ascii_set(" \t\r\n\u{c}"))
+pub const white_space = Delimiters(ascii_set(" \t\r\n\u{c}"))
 pub const line_ends = ascii_set("\r\n")
 
 pub data Cursor { rest: [u8], line: Int }
@@ -29,13 +29,13 @@ pub fn Cursor.accept(edit self, byte: u8) -> Bool {
   true
 }
 
-// Skips white space, and comments from % to the end of the line.
-pub fn Cursor.skip_blanks(edit self) {
+// A comment runs from % to the end of the line.
+pub fn Cursor.skip_space_and_comments(edit self) {
   @skip_white_space()
   while @is_at('%') { @skip_line() }
 }
 
-pub fn Cursor.skip_white_space(edit self) { @advance(blanks.skip(@rest)) }
+pub fn Cursor.skip_white_space(edit self) { @advance(white_space.skip(@rest)) }
 
 pub fn Cursor.skip_to_line_end(edit self) { @advance(@rest.find_in(line_ends) else @rest.size) }
 

@@ -1,7 +1,7 @@
 // Reads the entries of a bibliography, and goes on at the next one after a mistake.
 
 import ./byte_order_marks { byte_order_mark, without_leading_marks }
-import ./cursor { Cursor, blanks, line_ends }
+import ./cursor { Cursor, white_space, line_ends }
 import ./mistakes { Fault, Mistake }
 import ./sections {
   braced_key_ends, find_header, find_later_line, kind_letters, openers, section_ends,
@@ -107,7 +107,9 @@ fn skip_free_word(edit cursor: Cursor, is_dropped: Bool) {
   loop {
     skip_piece(edit cursor, is_dropped)
     byte = cursor.rest.first() else return
-    if byte == '%' or blanks.skip(cursor.rest) > 0 or starts_with_header(cursor.rest) { return }
+    if byte == '%' or white_space.skip(cursor.rest) > 0 or starts_with_header(cursor.rest) {
+      return
+    }
   }
 }
 
@@ -135,16 +137,16 @@ fn skip_header_and_key(edit cursor: Cursor) {
   cursor.advance(opener + 1)
 
   var ahead = cursor
-  skip_gap(edit ahead)
+  skip_space_and_plain_comments(edit ahead)
   key_size = braced_key_ends.find(ahead.rest) else return
   ahead.advance(key_size)
-  skip_gap(edit ahead)
+  skip_space_and_plain_comments(edit ahead)
   if ahead.accept(',') { cursor = ahead }
 }
 
 // Skips white space and comments. If it looked past the next commented-out entry, a run of those
 // would take quadratic time.
-fn skip_gap(edit cursor: Cursor) {
+fn skip_space_and_plain_comments(edit cursor: Cursor) {
   cursor.skip_white_space()
   while cursor.is_at('%') and not starts_with_commented_header(cursor.rest) { cursor.skip_line() }
 }
@@ -162,7 +164,7 @@ fn skip_piece(edit cursor: Cursor, is_dropped: Bool) {
 fn skip_value(edit cursor: Cursor) -> Bool {
   var ahead = cursor
   if not (ahead.accept('=') or ahead.accept('#')) { return false }
-  skip_gap(edit ahead)
+  skip_space_and_plain_comments(edit ahead)
   closer: u8 = if ahead.accept('{') { '}' } else if ahead.accept('"') { '"' } else { return false }
   _ = skip_past(edit ahead, closer)
   cursor = ahead
@@ -186,9 +188,9 @@ fn read_header(edit cursor: Cursor) -> Header {
   claim if succeeds and result.closer is not none { is_label(result.kind) }
 
   line = cursor.line
-  cursor.skip_blanks()
+  cursor.skip_space_and_comments()
   kind = cursor.read_text(cursor.rest.skip(0, kind_letters)).lower_ascii()
-  cursor.skip_blanks()
+  cursor.skip_space_and_comments()
   closer: u8? = if cursor.accept('{') { '}' } else if cursor.accept('(') { ')' } else { none }
   Header { line, kind, closer: if kind.is_empty() { none } else { closer } }
 }
@@ -203,7 +205,7 @@ fn skip_comment(edit cursor: Cursor, header: Header) {
 fn Source.read_string(edit self, edit cursor: Cursor, header: Header) {
   claim if (old self).is_well_formed() { @is_well_formed() }
 
-  cursor.skip_blanks()
+  cursor.skip_space_and_comments()
   name = read_name(edit cursor)
   value = {
     read_equals(edit cursor, name)
@@ -247,10 +249,10 @@ fn Source.read_definition(edit self, edit cursor: Cursor, header: Header, edit u
 fn read_key(edit cursor: Cursor, header: Header) -> Text {
   claim if succeeds { is_label(result) }
 
-  cursor.skip_blanks()
+  cursor.skip_space_and_comments()
   ends = if header.closer == ')' { parenthesized_key_ends } else { braced_key_ends }
   key = if starts_with_header(cursor.rest) { "" } else { cursor.read_until(ends) }
-  cursor.skip_blanks()
+  cursor.skip_space_and_comments()
 
   // With neither a brace before it nor a comma after it, the word is unlikely to be a key.
   if header.closer is none and not cursor.is_at(',') { fail header.mistake(:missing_opener) }
@@ -299,7 +301,7 @@ fn skip_to_stray_brace(edit ahead: Cursor, closer: u8) -> Bool {
   size = ahead.rest.size
   var has_text = false, has_brace = false
   loop {
-    gap = ahead.rest[..blanks.skip(ahead.rest)]
+    gap = ahead.rest[..white_space.skip(ahead.rest)]
     begins_word = not gap.is_empty() or ahead.rest.size == size
     begins_line = gap.find_in(line_ends) is not none
     ahead.advance(gap.size)
@@ -332,25 +334,25 @@ fn starts_with_field(bytes: [u8], closer: u8, strings: Strings) -> Bool {
   gap = bytes[..bytes.size - ahead.rest.size]
   if find_later_line(gap, starts_with_commented_header) is not none { return false }
   name_size = name_ends.find(ahead.rest) else return false
-  ahead.advance(blanks.skip(ahead.rest, name_size))
+  ahead.advance(white_space.skip(ahead.rest, name_size))
   if name_size == 0 or not ahead.accept('=') { return false }
   has_comma or starts_with_value(ahead, closer, strings)
 }
 
 // A bare word only counts if it names a string, and is followed as one in an entry would be.
 fn starts_with_value(take ahead: Cursor, closer: u8, strings: Strings) -> Bool {
-  ahead.skip_blanks()
+  ahead.skip_space_and_comments()
   if ahead.rest.first() is some('{' | '"' | '0'..='9') { return true }
   name = read_name(edit ahead) catch _ { return false }
-  ahead.skip_blanks()
+  ahead.skip_space_and_comments()
   strings.has(name) and (ahead.is_at(',') or ahead.is_at('#') or ahead.is_at(closer))
 }
 
-// Skips blanks and commas, and returns whether there was a comma.
+// Skips commas, white space and comments, and returns whether there was a comma.
 fn skip_commas(edit cursor: Cursor) -> Bool {
-  cursor.skip_blanks()
+  cursor.skip_space_and_comments()
   has_comma = cursor.is_at(',')
-  while cursor.accept(',') { cursor.skip_blanks() }
+  while cursor.accept(',') { cursor.skip_space_and_comments() }
   has_comma
 }
 
@@ -375,6 +377,6 @@ fn read_field(edit cursor: Cursor, edit fields: Fields, strings: Strings) {
 fn read_equals(edit cursor: Cursor, name: Str) {
   line = cursor.line
   if name.is_empty() { fail cursor.mistake(:missing_field_name) }
-  cursor.skip_blanks()
+  cursor.skip_space_and_comments()
   if not cursor.accept('=') { fail Mistake { line, fault: :missing_equals(name) } }
 }

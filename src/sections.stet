@@ -2,21 +2,21 @@
 // read by itself, so a brace that's left open can't swallow the entries below it, and a file full
 // of them is still read in one pass.
 
-import ./cursor { Cursor, blanks, line_ends }
+import ./cursor { Cursor, white_space, line_ends }
 import ./spaces { Delimiters }
 import ./values { skip_past }
 
 pub const kind_letters = ascii_set_where(c => c is 'a'..='z' | 'A'..='Z' | '0'..='9' | '_' | '-')
 pub const openers = ascii_set("\{(")
 pub const braced_key_ends = Delimiters(ascii_set(" \t\r\n\u{c},=\{}"))
-const line_blanks = Delimiters(ascii_set(" \t\u{c}"))
-const comment_marks = Delimiters(ascii_set("% \t\u{c}"))
+const space_in_line = Delimiters(ascii_set(" \t\u{c}"))
+const percents_and_space = Delimiters(ascii_set("% \t\u{c}"))
 
 pub fn starts_with_header(bytes: [u8]) -> Bool {
   if not bytes.starts_with("@") { return false }
-  kind_start = blanks.skip(bytes, 1)
+  kind_start = white_space.skip(bytes, 1)
   kind_end = bytes.skip(kind_start, kind_letters)
-  kind_end > kind_start and bytes.get(blanks.skip(bytes, kind_end)) is some('{' | '(')
+  kind_end > kind_start and bytes.get(white_space.skip(bytes, kind_end)) is some('{' | '(')
 }
 
 pub fn find_header(bytes: [u8]) -> Size? {
@@ -29,7 +29,7 @@ pub fn find_header(bytes: [u8]) -> Size? {
 
 pub fn starts_with_commented_header(bytes: [u8]) -> Bool {
   if not bytes.starts_with("%") { return false }
-  text = bytes[comment_marks.skip(bytes)..]
+  text = bytes[percents_and_space.skip(bytes)..]
   starts_with_header(text) or starts_with_kind_and_key(text)
 }
 
@@ -37,9 +37,9 @@ pub fn starts_with_commented_header(bytes: [u8]) -> Bool {
 fn starts_with_kind_and_key(bytes: [u8]) -> Bool {
   kind_end = bytes.skip(0, kind_letters)
   if kind_end == 0 or bytes.get(kind_end) != '{' { return false }
-  rest = bytes[line_blanks.skip(bytes, kind_end + 1)..]
+  rest = bytes[space_in_line.skip(bytes, kind_end + 1)..]
   key_end = braced_key_ends.find(rest) else return false
-  key_end > 0 and rest[0] != '%' and rest.get(line_blanks.skip(rest, key_end)) == ','
+  key_end > 0 and rest[0] != '%' and rest.get(space_in_line.skip(rest, key_end)) == ','
 }
 
 // Returns where each section ends. A value keeps its odd spaces, so a header that has one in it or
@@ -76,11 +76,11 @@ fn is_oddly_spaced(text: [u8], header: Size) -> Bool {
 fn passes_in_value(edit ahead: Cursor, left: Size) -> Bool {
   while ahead.rest.size > left {
     if ahead.accept('=') or ahead.accept('#') {
-      ahead.skip_blanks()
+      ahead.skip_space_and_comments()
       closer: u8 = if ahead.accept('{') { '}' } else if ahead.accept('"') { '"' } else { continue }
-      if skip_past(edit ahead, closer) { ahead.skip_blanks() } else { ahead.rest = [] }
+      if skip_past(edit ahead, closer) { ahead.skip_space_and_comments() } else { ahead.rest = [] }
     } else if starts_with_commented_header(ahead.rest) {
-      ahead.advance(comment_marks.skip(ahead.rest))
+      ahead.advance(percents_and_space.skip(ahead.rest))
     } else if ahead.is_at('%') {
       ahead.skip_to_line_end()
     } else {
@@ -95,7 +95,7 @@ fn passes_in_value(edit ahead: Cursor, left: Size) -> Bool {
 pub fn find_later_line(bytes: [u8], is_wanted: fn([u8]) -> Bool) -> Size? {
   var at = 0
   while bytes[at..].find_in(line_ends) is some(line_size) {
-    at = blanks.skip(bytes, at + line_size + 1)
+    at = white_space.skip(bytes, at + line_size + 1)
     if is_wanted(bytes[at..]) { return at }
   }
 

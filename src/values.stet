@@ -42,7 +42,7 @@ pub fn read_value(edit cursor: Cursor, strings: Strings) -> Text {
 
   var value = read_piece(edit cursor, strings)
   loop {
-    cursor.skip_blanks()
+    cursor.skip_space_and_comments()
     if not cursor.accept('#') { return value }
     piece = read_piece(edit cursor, strings)
     proof open_braces_add_up(value, piece)
@@ -54,7 +54,7 @@ pub fn read_value(edit cursor: Cursor, strings: Strings) -> Text {
 fn read_piece(edit cursor: Cursor, strings: Strings) -> Text {
   claim if succeeds and are_balanced(strings) { is_balanced(result) }
 
-  cursor.skip_blanks()
+  cursor.skip_space_and_comments()
   if cursor.accept('{') { return read_delimited(edit cursor, '}') }
   if cursor.accept('"') { return read_delimited(edit cursor, '"') }
 

@@ -24,11 +24,11 @@ pub spec fn first_line(record: Record) -> [u8] { "@".bytes + record.kind + `{` +
 
 spec fn field_line(name: [u8], value: [u8]) -> [u8] { "  ".bytes + name + ` = {` + value + "}," }
 
-const blanks = ascii_set(" \t\r\n\u{c}")
+const white_space = ascii_set(" \t\r\n\u{c}")
 
 // The lines that begin with an @, after any indentation.
 pub spec fn opening_lines(text: [u8]) -> [[u8]] {
-  text.parts('\n').filter(line => line.get(line.skip(0, blanks)) == '@')
+  text.parts('\n').filter(line => line.get(line.skip(0, white_space)) == '@')
 }
 
 pub fn write(preambles: [Text], records: [Record]) -> Text {

@@ -13,7 +13,7 @@ proof fn cut_at_line_end(before: [u8], after: [u8]) {
 proof fn single_line(line: [u8]) {
   require is_one_line(line)
 
-  claim opening_lines(line) == if line.get(line.skip(0, blanks)) == '@' { [line] } else { [] }
+  claim opening_lines(line) == if line.get(line.skip(0, white_space)) == '@' { [line] } else { [] }
 }
 
 proof fn fields_open_nothing(fields: [MapEntry<Text, Text>], rest: [u8]) {
@@ -29,7 +29,7 @@ proof fn fields_open_nothing(fields: [MapEntry<Text, Text>], rest: [u8]) {
     fields_open_nothing(fields[..fields.size - 1], line + "\n" + rest)
     cut_at_line_end(line, rest)
     prove line[0] == ' ' and line[1] == ' ' and line[2] == last.key[0]
-    prove line.skip(0, blanks) == 2
+    prove line.skip(0, white_space) == 2
   }
 }
 
