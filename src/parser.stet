@@ -4,9 +4,10 @@ import ./byte_order_marks { byte_order_mark, without_leading_marks }
 import ./cursor { Cursor, white_space, line_ends }
 import ./mistakes { Fault, Mistake }
 import ./sections {
-  braced_key_ends, find_header, find_later_line, kind_letters, openers, section_ends,
+  braced_key_ends, find_header, find_later_line, kind_letters, section_ends,
   starts_with_commented_header, starts_with_header,
 }
+import ./skipping { skip_commented_first_line, skip_entry_piece, skip_free_word }
 import ./spaces { Delimiters, with_plain_spaces }
 import ./values {
   Strings, are_balanced, collapse_spaces, name_ends, read_name, read_value, skip_past,
@@ -98,77 +99,6 @@ fn Source.read_section(edit self, take cursor: Cursor) {
       skip_free_word(edit cursor, is_dropped)
     }
   }
-}
-
-// Text between entries is a comment, and so is what's left of a broken entry. It's skipped by whole
-// words and braced groups, so that an @ in an e-mail address or a leftover value begins nothing. In
-// an entry that's dropped, a value in quotes is skipped whole too.
-fn skip_free_word(edit cursor: Cursor, is_dropped: Bool) {
-  loop {
-    skip_piece(edit cursor, is_dropped)
-    byte = cursor.rest.first() else return
-    if byte == '%' or white_space.skip(cursor.rest) > 0 or starts_with_header(cursor.rest) {
-      return
-    }
-  }
-}
-
-// Skips the line, and the rest of any value that begins on it. If that ends on another line that's
-// commented out, the rest of that one is skipped in the same way.
-fn skip_commented_first_line(edit cursor: Cursor) {
-  var next_line = copy cursor, is_in_comment = true
-  next_line.skip_line()
-  skip_header_and_key(edit cursor)
-  loop {
-    while next_line.rest.size > cursor.rest.size {
-      is_in_comment = next_line.is_at('%')
-      next_line.skip_line()
-    }
-
-    if not is_in_comment or cursor.rest.size == next_line.rest.size { return }
-    if cursor.is_at('%') { cursor.skip_line() } else { skip_piece(edit cursor, true) }
-  }
-}
-
-// A % or a quote inside a key is just a part of it. Without a comma after it, the word may be text
-// that follows the entry, so it's left.
-fn skip_header_and_key(edit cursor: Cursor) {
-  opener = cursor.rest.find_in(openers) else panic("a header has an opening brace")
-  cursor.advance(opener + 1)
-
-  var ahead = cursor
-  skip_space_and_plain_comments(edit ahead)
-  key_size = braced_key_ends.find(ahead.rest) else return
-  ahead.advance(key_size)
-  skip_space_and_plain_comments(edit ahead)
-  if ahead.accept(',') { cursor = ahead }
-}
-
-// Skips white space and comments. If it looked past the next commented-out entry, a run of those
-// would take quadratic time.
-fn skip_space_and_plain_comments(edit cursor: Cursor) {
-  cursor.skip_white_space()
-  while cursor.is_at('%') and not starts_with_commented_header(cursor.rest) { cursor.skip_line() }
-}
-
-// Steps over a braced group, a dropped entry's value, or else one byte.
-fn skip_piece(edit cursor: Cursor, is_dropped: Bool) {
-  if cursor.accept('{') {
-    _ = skip_past(edit cursor, '}')
-  } else if not (is_dropped and skip_value(edit cursor)) {
-    cursor.advance(1)
-  }
-}
-
-// Steps over an = or a # and the text in braces or quotes after it, if those come next.
-fn skip_value(edit cursor: Cursor) -> Bool {
-  var ahead = cursor
-  if not (ahead.accept('=') or ahead.accept('#')) { return false }
-  skip_space_and_plain_comments(edit ahead)
-  closer: u8 = if ahead.accept('{') { '}' } else if ahead.accept('"') { '"' } else { return false }
-  _ = skip_past(edit ahead, closer)
-  cursor = ahead
-  true
 }
 
 // Reads what follows an @.
@@ -318,7 +248,7 @@ fn skip_to_stray_brace(edit ahead: Cursor, closer: u8) -> Bool {
       else => has_text = true
     }
 
-    if byte == '%' { ahead.skip_to_line_end() } else { skip_piece(edit ahead, true) }
+    if byte == '%' { ahead.skip_to_line_end() } else { skip_entry_piece(edit ahead) }
   }
 }
 

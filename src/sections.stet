@@ -4,7 +4,7 @@
 
 import ./cursor { Cursor, white_space, line_ends }
 import ./spaces { Delimiters }
-import ./values { skip_past }
+import ./values { accept_opener, skip_past }
 
 pub const kind_letters = ascii_set_where(c => c is 'a'..='z' | 'A'..='Z' | '0'..='9' | '_' | '-')
 pub const openers = ascii_set("\{(")
@@ -72,12 +72,13 @@ fn is_oddly_spaced(text: [u8], header: Size) -> Bool {
 }
 
 // Moves at least as far as the place where `left` bytes are left, and returns whether that's inside
-// a value that ends as one in an entry would.
+// a value that ends as one in an entry would. Unlike `skip_dropped_value` in skipping.stet, this
+// takes the entry to be open, so any comment may come before a value, and the value has to close.
 fn passes_in_value(edit ahead: Cursor, left: Size) -> Bool {
   while ahead.rest.size > left {
     if ahead.accept('=') or ahead.accept('#') {
       ahead.skip_space_and_comments()
-      closer: u8 = if ahead.accept('{') { '}' } else if ahead.accept('"') { '"' } else { continue }
+      closer = accept_opener(edit ahead) else continue
       if skip_past(edit ahead, closer) { ahead.skip_space_and_comments() } else { ahead.rest = [] }
     } else if starts_with_commented_header(ahead.rest) {
       ahead.advance(percents_and_space.skip(ahead.rest))

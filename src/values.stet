@@ -55,14 +55,18 @@ fn read_piece(edit cursor: Cursor, strings: Strings) -> Text {
   claim if succeeds and are_balanced(strings) { is_balanced(result) }
 
   cursor.skip_space_and_comments()
-  if cursor.accept('{') { return read_delimited(edit cursor, '}') }
-  if cursor.accept('"') { return read_delimited(edit cursor, '"') }
+  if accept_opener(edit cursor) is some(closer) { return read_delimited(edit cursor, closer) }
 
   word = read_name(edit cursor)
   proof no_braces_are_balanced(word)
   if word.is_empty() { fail cursor.mistake(:missing_value) }
   if word.bytes.all(byte => byte.is_digit()) { return word }
   strings.get(word) else fail cursor.mistake(:undefined_string(word))
+}
+
+// Steps over a brace or a quote if one comes next, and returns what will close it.
+pub fn accept_opener(edit cursor: Cursor) -> u8? {
+  if cursor.accept('{') { '}' } else if cursor.accept('"') { '"' } else { none }
 }
 
 // Even when this fails, it moves past all that it looked at. Otherwise reading would go on inside
