@@ -35,6 +35,14 @@ pub fn Cursor.skip_space_and_comments(edit self) {
   while @is_at('%') { @skip_line() }
 }
 
+// Skips commas, white space and comments, and returns whether there was a comma.
+pub fn Cursor.skip_commas(edit self) -> Bool {
+  @skip_space_and_comments()
+  has_comma = @is_at(',')
+  while @accept(',') { @skip_space_and_comments() }
+  has_comma
+}
+
 pub fn Cursor.skip_white_space(edit self) { @advance(white_space.skip(@rest)) }
 
 pub fn Cursor.skip_to_line_end(edit self) { @advance(@rest.find_in(line_ends) else @rest.size) }

@@ -1,20 +1,17 @@
 // Reads the entries of a bibliography, and goes on at the next one after a mistake.
+// skipping.stet gets past the text between them, and early_close.stet checks where each one ends.
 
 import ./byte_order_marks { byte_order_mark, without_leading_marks }
-import ./cursor { Cursor, white_space, line_ends }
+import ./cursor { Cursor }
+import ./early_close { LookAhead }
 import ./mistakes { Fault, Mistake }
 import ./sections {
-  braced_key_ends, find_header, find_later_line, kind_letters, section_ends,
-  starts_with_commented_header, starts_with_header,
+  braced_key_ends, kind_letters, section_ends, starts_with_commented_header, starts_with_header,
 }
-import ./skipping { skip_commented_first_line, skip_entry_piece, skip_free_word }
+import ./skipping { skip_commented_first_line, skip_free_word }
 import ./spaces { Delimiters, with_plain_spaces }
-import ./values {
-  Strings, are_balanced, collapse_spaces, name_ends, read_name, read_value, skip_past,
-}
-import ./well_formed {
-  are_fields, has_no_delimiter, is_balanced, is_entry_kind, is_label, is_value,
-}
+import ./values { Strings, are_balanced, collapse_spaces, read_name, read_value, skip_past }
+import ./well_formed { are_fields, is_balanced, is_entry_kind, is_label, is_value }
 
 // Values by their lower-case names, in the order that they were written.
 pub type Fields = Map<Text, Text>
@@ -79,14 +76,14 @@ fn read_sections(text: [u8]) -> Source {
 fn Source.read_section(edit self, take cursor: Cursor) {
   claim if (old self).is_well_formed() { @is_well_formed() }
 
-  var is_dropped = false               // Whether the latest item was broken or commented out.
-  var unseen: Size = cursor.rest.size  // How much lies beyond every search for a stray brace.
+  var is_dropped = false  // Whether the latest item was broken or commented out.
+  var look_ahead = LookAhead(cursor.rest)
   loop {
     cursor.skip_white_space()
     if cursor.rest.is_empty() { return }
     if cursor.accept('@') {
       is_dropped = false
-      @read_item(edit cursor, edit unseen) catch mistake {
+      @read_item(edit cursor, edit look_ahead) catch mistake {
         is_dropped = true
         @mistakes.push(mistake)
       }
@@ -102,7 +99,7 @@ fn Source.read_section(edit self, take cursor: Cursor) {
 }
 
 // Reads what follows an @.
-fn Source.read_item(edit self, edit cursor: Cursor, edit unseen: Size) {
+fn Source.read_item(edit self, edit cursor: Cursor, edit look_ahead: LookAhead) {
   claim if (old self).is_well_formed() { @is_well_formed() }
 
   header = read_header(edit cursor)
@@ -110,7 +107,7 @@ fn Source.read_item(edit self, edit cursor: Cursor, edit unseen: Size) {
     "comment" => skip_comment(edit cursor, header)
     "string" => @read_string(edit cursor, header)
     "preamble" => @preambles.push(collapse_spaces(read_last_value(edit cursor, header, @strings)))
-    else => @read_definition(edit cursor, header, edit unseen)
+    else => @read_definition(edit cursor, header, edit look_ahead)
   }
 }
 
@@ -154,20 +151,25 @@ fn read_last_value(edit cursor: Cursor, header: Header, strings: Strings) -> Tex
 
   closer = header.closer else fail header.mistake(:missing_opener)
   value = read_value(edit cursor, strings)
-  _ = skip_commas(edit cursor)
+  _ = cursor.skip_commas()
   if not cursor.accept(closer) { fail header.mistake(:unclosed_entry) }
   value
 }
 
 // Once its key is known, an entry with a mistake is still recorded, so that a citation of it is
 // reported as broken and not as missing.
-fn Source.read_definition(edit self, edit cursor: Cursor, header: Header, edit unseen: Size) {
+fn Source.read_definition(
+  edit self,
+  edit cursor: Cursor,
+  header: Header,
+  edit look_ahead: LookAhead,
+) {
   proved require header.closer is none or is_entry_kind(header.kind)
 
   claim if (old self).is_well_formed() { @is_well_formed() }
 
   key = read_key(edit cursor, header)
-  fields = read_fields(edit cursor, header, @strings, edit unseen) catch mistake {
+  fields = read_fields(edit cursor, header, @strings, edit look_ahead) catch mistake {
     @definitions.push(Definition { key, line: header.line, body: :broken(mistake) })
     fail mistake
   }
@@ -192,98 +194,30 @@ fn read_key(edit cursor: Cursor, header: Header) -> Text {
   key
 }
 
-fn read_fields(edit cursor: Cursor, header: Header, strings: Strings, edit unseen: Size) -> Fields {
+fn read_fields(
+  edit cursor: Cursor,
+  header: Header,
+  strings: Strings,
+  edit look_ahead: LookAhead,
+) -> Fields {
   claim if succeeds and are_balanced(strings) { are_fields(result) }
   claim if header.closer is none { fails }
 
   closer = header.closer else fail header.mistake(:missing_opener)
   var fields = Fields()
   loop {
-    has_comma = skip_commas(edit cursor)
+    has_comma = cursor.skip_commas()
     if cursor.accept(closer) { break }
     if cursor.rest.is_empty() { fail header.mistake(:unclosed_entry) }
     if not has_comma { fail cursor.mistake(:missing_comma) }
     read_field(edit cursor, edit fields, strings)
   }
 
-  // One closing brace too many would otherwise turn the rest of the entry into a comment.
-  if starts_with_field(cursor.rest, closer, strings)
-      or has_stray_brace(cursor.rest, closer, edit unseen) {
+  if look_ahead.finds_early_close(cursor.rest, closer, strings) {
     fail cursor.mistake(:closed_early)
   }
 
   fields
-}
-
-// Quotes in a note hide an entry from this search, but the entry is still read. Its own search
-// stops at any header, or a run of such entries would take quadratic time.
-fn has_stray_brace(bytes: [u8], closer: u8, edit unseen: Size) -> Bool {
-  size = if bytes.size > unseen { find_header(bytes) else bytes.size } else { bytes.size }
-  var ahead = Cursor { rest: bytes[..size], line: 1 }
-  is_found = skip_to_stray_brace(edit ahead, closer)
-  unseen = min(unseen, bytes.size - size + ahead.rest.size)
-  is_found
-}
-
-// Looks, as far as the next item, for a brace that closes nothing and follows text that may have
-// been cut off from an entry. That text is read as the rest of a broken entry would be.
-fn skip_to_stray_brace(edit ahead: Cursor, closer: u8) -> Bool {
-  size = ahead.rest.size
-  var has_text = false, has_brace = false
-  loop {
-    gap = ahead.rest[..white_space.skip(ahead.rest)]
-    begins_word = not gap.is_empty() or ahead.rest.size == size
-    begins_line = gap.find_in(line_ends) is not none
-    ahead.advance(gap.size)
-    byte = ahead.rest.first() else return false
-    match byte {
-      '@' if begins_word or starts_with_header(ahead.rest) => return false
-      '%' if begins_line and starts_with_commented_header(ahead.rest) => return false
-      '%' | ',' => {}
-      '}' if has_text => return true
-      '}' => has_brace = true
-
-      // In @book(k, title = {f(x})}), it's the value's own ) that closed the entry.
-      ')' | '#' if closer == ')' and has_brace and not has_text => return true
-      else => has_text = true
-    }
-
-    if byte == '%' { ahead.skip_to_line_end() } else { skip_entry_piece(edit ahead) }
-  }
-}
-
-// Free text can have an = too, so this also wants a comma before the name, or a value after it.
-// A field beneath a commented-out first line doesn't count, since it belongs to that line's entry.
-fn starts_with_field(bytes: [u8], closer: u8, strings: Strings) -> Bool {
-  var ahead = Cursor { rest: bytes, line: 1 }
-  var has_comma = skip_commas(edit ahead)
-  while ahead.accept(closer) or ahead.accept('}') {
-    if skip_commas(edit ahead) { has_comma = true }
-  }
-
-  gap = bytes[..bytes.size - ahead.rest.size]
-  if find_later_line(gap, starts_with_commented_header) is not none { return false }
-  name_size = name_ends.find(ahead.rest) else return false
-  ahead.advance(white_space.skip(ahead.rest, name_size))
-  if name_size == 0 or not ahead.accept('=') { return false }
-  has_comma or starts_with_value(ahead, closer, strings)
-}
-
-// A bare word only counts if it names a string, and is followed as one in an entry would be.
-fn starts_with_value(take ahead: Cursor, closer: u8, strings: Strings) -> Bool {
-  ahead.skip_space_and_comments()
-  if ahead.rest.first() is some('{' | '"' | '0'..='9') { return true }
-  name = read_name(edit ahead) catch _ { return false }
-  ahead.skip_space_and_comments()
-  strings.has(name) and (ahead.is_at(',') or ahead.is_at('#') or ahead.is_at(closer))
-}
-
-// Skips commas, white space and comments, and returns whether there was a comma.
-fn skip_commas(edit cursor: Cursor) -> Bool {
-  cursor.skip_space_and_comments()
-  has_comma = cursor.is_at(',')
-  while cursor.accept(',') { cursor.skip_space_and_comments() }
-  has_comma
 }
 
 fn read_field(edit cursor: Cursor, edit fields: Fields, strings: Strings) {
