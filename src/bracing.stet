@@ -4,8 +4,9 @@ part bracing_proofs
 
 import unicode
 import ./bracing_rules as rules
+import ./commands { Command, find_commands }
 import ./name_list { NameList, compared_as, empty_prefix, spelling }
-import ./protection { Command, Protection, find_commands, find_protection }
+import ./protection { Protection, find_protection }
 import ./well_formed { as_ascii, braces_around_keep_value, is_value, only_ascii_counts }
 
 pub spec fn is_braced(before: Str, after: Str, names: NameList) -> Bool {

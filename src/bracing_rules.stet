@@ -3,7 +3,7 @@
 
 import unicode
 import ./name_list { NameList, spelling }
-import ./protection { is_escaped, is_exposed, is_formula_text }
+import ./protection_rules { is_escaped, is_exposed, is_formula_text }
 
 // The rest of a title, with braces around its matches. Where those overlap, the one that begins
 // first wins, and then the longest.

@@ -5,9 +5,8 @@ part capitals_proofs
 
 import unicode
 import ./letterless { find_letterless }
-import ./protection {
-  Protection, find_protection, formula_goes_past_letter, group_is_protected, is_exposed,
-}
+import ./protection { Protection, find_protection, formula_goes_past_letter, group_is_protected }
+import ./protection_rules { is_exposed }
 import ./spaces { is_odd_space }
 import ./title_rules {
   has_one_letter, is_fixed_letter, is_in_letterless_group, is_inner_letter, is_letterless_around,

@@ -1,6 +1,9 @@
 // Finds the groups that print no letter, such as {\textquotedblleft} and {\noopsort{a}}.
 
-import ./protection { Command, are_group_ends, find_commands, find_group_ends }
+part letterless_proofs
+
+import ./commands { Command, find_commands }
+import ./protection_rules { depth, end_of_level, group_end }
 import ./title_rules {
   is_in_letterless_group, is_letterless_around, is_only_quote, is_only_sort_key,
 }
@@ -52,4 +55,31 @@ fn holds_sort_key(title: [Char], ends: [Size], start: Size) -> Bool {
   }
 
   ends[key] + 1 == ends[start]
+}
+
+// Returns where the innermost group around each place is closed, or else the title's end. It goes
+// backward, so that a deep nest of groups is still read just once.
+fn find_group_ends(title: [Char], commands: [Command]) -> List<Size> {
+  proved require commands.size == title.size + 1
+  proved require every at, command in commands { command.describes(title, at) }
+
+  claim are_group_ends(result, title)
+
+  var ends: List<Size> = List.filled(title.size + 1, title.size)
+  for at, c in reverse title {
+    invariant every done in at..=title.size { ends[done] == group_end(title, done) }
+
+    proof inner_level_ends_first(title, at + 1, depth(title, at, ['{'], ['}']))
+    ends[at] = match c {
+      '{' if commands[at] != :backslash => {
+        // The group around this one goes on after this one's end, unless this one never closes.
+        inner_end = ends[at + 1]
+        if inner_end < title.size { ends[inner_end + 1] } else { title.size }
+      }
+      '}' if commands[at] != :backslash => at
+      else => ends[at + 1]
+    }
+  }
+
+  ends
 }

@@ -3,7 +3,8 @@
 part name_list_proofs
 
 import unicode
-import ./protection { Command, find_commands, follows_accent_sign, follows_name, is_escaped }
+import ./commands { Command, find_commands }
+import ./protection_rules { follows_accent_sign, follows_name, is_escaped }
 import ./values { collapse_spaces }
 
 pub spec fn is_refused(name: [u8]) -> Bool {

@@ -3,7 +3,7 @@
 
 import unicode
 import ./capitals { Style }
-import ./protection {
+import ./protection_rules {
   group_end, is_exposed, is_formula_text, is_in_braces, is_in_command, is_in_formula, opens_group,
 }
 
