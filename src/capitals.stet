@@ -25,25 +25,27 @@ pub fn recapitalize(title: Str, style: Style) -> Text {
   claim if is_value(title) { is_value(result) } by { marks_decide(title, result) }
 
   if style == :as_written { return title }
-  chars = title.char_list()
-  protection = protection_of(chars)
-  proof letterless_groups_stand_apart(chars)
-  changes = propose_changes(chars, protection, style)
-  Text.from_chars(List.filled_by(chars.size, at => {
-    if protection[at] == :exposed { changes[at].apply(chars[at]) } else { chars[at] }
+  scanned = Title(title.char_list())
+  proof letterless_groups_stand_apart(scanned.chars)
+  changes = scanned.propose_changes(style)
+  Text.from_chars(List.filled_by(scanned.chars.size, at => {
+    c = scanned.chars[at]
+    if scanned.protection[at] == :exposed { changes[at].apply(c) } else { c }
   }))
 }
 
-fn protection_of(title: [Char]) -> List<Protection> {
-  claim describes(result, title)
+// `is_letterless` says which characters are inside a group that prints no letter.
+type Title { chars: List<Char>, protection: List<Protection>, is_letterless: List<Bool> }
+  claim @protection.size == @chars.size and @is_letterless.size == @chars.size
+  claim every at, found in @protection { found.is_right(@chars, at) }
+  claim every at, is_inside in @is_letterless { is_inside == is_in_letterless_group(@chars, at) }
 
-  proof letterless_groups_stand_apart(title)
-  var protection = find_protection(title)
-  for at, is_letterless in find_letterless(title) {
-    if is_letterless { protection[at] = :letterless }
-  }
+fn Title.new(take chars: List<Char>) -> Title {
+  claim result.chars == old chars
 
-  protection
+  protection = find_protection(chars)
+  is_letterless = find_letterless(chars)
+  Title { chars, protection, is_letterless }
 }
 
 fn Change.apply(self, c: Char) -> Char {
@@ -69,37 +71,35 @@ type Place = opening | after_full_stop | middle
 // A word runs from its first letter or digit to its last.
 data Word { start: Size, end: Size, place: Place }
 
-fn words_of(title: [Char], protection: [Protection]) -> List<Word> {
-  proved require describes(protection, title)
-
-  claim every word in result { word.start < word.end <= title.size }
-  claim every word in result { not is_inner_letter(title, word.start) }
-  claim covers(result, title, title.size)
-  claim every word in result { is_unbroken(title, word.start, word.end) }
+fn Title.words(self) -> List<Word> {
+  claim every word in result { word.start < word.end <= @chars.size }
+  claim every word in result { not is_inner_letter(@chars, word.start) }
+  claim covers(result, @chars, @chars.size)
+  claim every word in result { is_unbroken(@chars, word.start, word.end) }
   claim every later, word in result {
     every earlier in result[..later] { earlier.end <= word.start }
   }
 
-  proof letterless_groups_stand_apart(title)
+  proof letterless_groups_stand_apart(@chars)
   var words = List<Word>(), place = Place.opening, is_in_word = false
-  for at, c in title {
-    invariant if at > 0 and is_word_char(title, at - 1) { is_in_word }
+  for at, c in @chars {
+    invariant if at > 0 and is_word_char(@chars, at - 1) { is_in_word }
 
     // Each letter and digit so far is in a word, and no word has a break in it.
-    invariant covers(words, title, at)
-    invariant every word in words { is_unbroken(title, word.start, word.end) }
+    invariant covers(words, @chars, at)
+    invariant every word in words { is_unbroken(@chars, word.start, word.end) }
     invariant if is_in_word {
-      words.size > 0 and is_unbroken(title, words[words.size - 1].start, at)
+      words.size > 0 and is_unbroken(@chars, words[words.size - 1].start, at)
     }
 
     prove if ends_word(c) { not unicode.is_letter(c) and not unicode.is_digit(c) }
-    if protection[at] == :letterless { continue }
+    if @is_letterless[at] { continue }
     if unicode.is_letter(c) or unicode.is_digit(c) {
       if not is_in_word { words.push(Word { start: at, end: at, place }) }
       words[words.size - 1].end = at + 1
       is_in_word = true
       place = :middle
-    } else if protection[at] == :exposed {
+    } else if @protection[at] == :exposed {
       match c {
         ':' | '?' | '!' => place = :opening
         '.' => place = :after_full_stop
@@ -117,47 +117,42 @@ fn ends_word(c: Char) -> Bool {
 
 fn is_space(c: Char) -> Bool { c is ' ' | '~' or is_odd_space(c) }
 
-fn propose_changes(title: [Char], protection: [Protection], style: Style) -> List<Change> {
-  require protection.size == title.size
-  proved require describes(protection, title)
-
-  claim result.size == title.size
-  claim every at in 0..title.size {
-    if is_fixed_letter(title, at) { result[at] == :keep }
+fn Title.propose_changes(self, style: Style) -> List<Change> {
+  claim result.size == @chars.size
+  claim every at in 0..@chars.size {
+    if is_fixed_letter(@chars, at) { result[at] == :keep }
   }
 
-  claim every at, change in result { change.suits(title, protection, at, style) }
-  claim every word in words_of(title, protection) {
-    if is_fixed(title, protection, word) {
+  claim every at, change in result { change.suits(self, at, style) }
+  claim every word in @words() {
+    if @is_fixed(word) {
       every at in word.start..word.end { result[at] == :keep }
     }
   }
 
-  proof letterless_groups_stand_apart(title)
-  prove every at in 1..title.size {
-    if is_inner_letter(title, at) and is_spelling(title, protection, at) {
-      is_spelling(title, protection, at - 1)
-    }
+  proof letterless_groups_stand_apart(@chars)
+  prove every at in 1..@chars.size {
+    if is_inner_letter(@chars, at) and @is_spelling(at) { @is_spelling(at - 1) }
   } by {
-    formula_goes_past_letter(title, at - 1)
+    formula_goes_past_letter(@chars, at - 1)
   }
 
   var changes =
-    List.filled(title.size, if style == :sentence_case { Change.lower } else { Change.keep })
-  words = words_of(title, protection)
+    List.filled(@chars.size, if style == :sentence_case { Change.lower } else { Change.keep })
+  words = @words()
   for index, word in words {
-    if is_symbol(title, protection, word) or is_roman_numeral(title, protection, word) {
+    if @is_symbol(word) or @is_roman_numeral(word) {
       for at in word.start..word.end { changes[at] = :keep }
     } else {
-      changes[word.start] = change_of_initial(title, word, index == words.size - 1, style)
+      changes[word.start] = change_of_initial(@chars, word, index == words.size - 1, style)
     }
   }
 
-  prove every at in 0..title.size {
-    if is_fixed_letter(title, at) { changes[at] == :keep }
+  prove every at in 0..@chars.size {
+    if is_fixed_letter(@chars, at) { changes[at] == :keep }
   } by {
     if words.first_where(word => word.start <= at < word.end) is some(word) {
-      word_is_fixed(title, protection, word, at)
+      @word_is_fixed(word, at)
     }
   }
 
@@ -185,20 +180,18 @@ fn change_of_initial(title: [Char], word: Word, is_last: Bool, style: Style) -> 
 
 // A lone letter, as in p-adic, 3D or Type A, means something else in the other case. The small
 // article "a" is the exception, since it may have to be raised.
-fn is_symbol(title: [Char], protection: [Protection], word: Word) -> Bool {
-  proved require describes(protection, title) and word.start < word.end <= title.size
+fn Title.is_symbol(self, word: Word) -> Bool {
+  proved require word.start < word.end <= @chars.size
 
-  claim if has_one_letter(title, word.start, word.end) { result }
+  claim if has_one_letter(@chars, word.start, word.end) { result }
   claim if result {
-    every at in word.start + 1..word.end {
-      not (is_spelling(title, protection, at - 1) and is_spelling(title, protection, at))
-    }
+    every at in word.start + 1..word.end { not (@is_spelling(at - 1) and @is_spelling(at)) }
   }
 
-  if is_article(title, word) { return false }
+  if is_article(@chars, word) { return false }
   for first in word.start..word.end {
-    if is_spelling(title, protection, first) {
-      return every at in first + 1..word.end { not is_spelling(title, protection, at) }
+    if @is_spelling(first) {
+      return every at in first + 1..word.end { not @is_spelling(at) }
     }
   }
 
@@ -214,18 +207,16 @@ fn is_article(title: [Char], word: Word) -> Bool {
 }
 
 // L, C, D and M aren't counted, since with them ordinary words such as "mix" would be numerals.
-fn is_roman_numeral(title: [Char], protection: [Protection], word: Word) -> Bool {
-  is_spelled_with(title, protection, word, ['I', 'V', 'X'])
-    or is_spelled_with(title, protection, word, ['i', 'v', 'x'])
+fn Title.is_roman_numeral(self, word: Word) -> Bool {
+  @is_spelled_with(word, ['I', 'V', 'X']) or @is_spelled_with(word, ['i', 'v', 'x'])
 }
 
-fn is_spelled_with(title: [Char], protection: [Protection], word: Word, letters: [Char]) -> Bool {
-  every at in word.start..word.end {
-    letters.has(title[at]) or not is_spelling(title, protection, at)
-  }
+fn Title.is_spelled_with(self, word: Word, letters: [Char]) -> Bool {
+  every at in word.start..word.end { letters.has(@chars[at]) or not @is_spelling(at) }
 }
 
-// The letters of a formula, as in III$_\lambda$ or B$_n$, are no part of a word's spelling.
-fn is_spelling(title: [Char], protection: [Protection], at: Int) -> Bool {
-  unicode.is_letter(title[at]) and protection[at] is not :formula | :letterless
+// The letters of a formula, as in III$_\lambda$ or B$_n$, are no part of a word's spelling. Nor are
+// those of a letterless group, as in {\textquoteleft}K.
+fn Title.is_spelling(self, at: Int) -> Bool {
+  unicode.is_letter(@chars[at]) and @protection[at] != :formula and not @is_letterless[at]
 }

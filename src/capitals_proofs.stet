@@ -2,17 +2,7 @@
 
 part of capitals
 
-spec fn describes(protection: [Protection], title: [Char]) -> Bool {
-  protection.size == title.size and every at, found in protection {
-    if is_in_letterless_group(title, at) {
-      found == :letterless and not is_exposed(title, at)
-    } else {
-      found.is_right(title, at)
-    }
-  }
-}
-
-// Nothing in one is exposed, and none begins or ends between two letters.
+// Nothing in such a group is exposed, and none begins or ends between two letters.
 proof fn letterless_groups_stand_apart(title: [Char]) {
   claim every at in 0..title.size {
     if is_in_letterless_group(title, at) { not is_exposed(title, at) }
@@ -50,21 +40,21 @@ spec fn is_unbroken(title: [Char], start: Int, end: Int) -> Bool {
 }
 
 // No style may change a Roman numeral, or a word of one letter other than a small "a".
-spec fn is_fixed(title: [Char], protection: [Protection], word: Word) -> Bool {
-  require word.start < word.end <= title.size, protection.size == title.size
+spec fn Title.is_fixed(self, word: Word) -> Bool {
+  require word.start < word.end <= @chars.size
 
-  is_roman_numeral(title, protection, word) or has_one_letter(title, word.start, word.end)
+  @is_roman_numeral(word) or has_one_letter(@chars, word.start, word.end)
 }
 
-proof fn word_is_fixed(title: [Char], protection: [Protection], word: Word, at: Int) {
-  require word.start <= at < word.end <= title.size, describes(protection, title)
-  require is_unbroken(title, word.start, word.end), is_fixed_letter(title, at)
+proof fn Title.word_is_fixed(self, word: Word, at: Int) {
+  require word.start <= at < word.end <= @chars.size
+  require is_unbroken(@chars, word.start, word.end), is_fixed_letter(@chars, at)
 
-  claim is_fixed(title, protection, word)
+  claim @is_fixed(word)
 
-  prove every end in at + 1..=title.size {
+  prove every end in at + 1..=@chars.size {
     every start in 0..=at {
-      if is_symbol_or_numeral(title, start, end) { is_fixed(title, protection, word) }
+      if is_symbol_or_numeral(@chars, start, end) { @is_fixed(word) }
     }
   } by {
     // The word has no break in it, so it lies between the two that surround its letter.
@@ -72,12 +62,13 @@ proof fn word_is_fixed(title: [Char], protection: [Protection], word: Word, at: 
   }
 }
 
-spec fn Change.suits(self, title: [Char], protection: [Protection], at: Int, style: Style) -> Bool {
-  require 0 <= at < title.size, protection.size == title.size
+spec fn Change.suits(self, title: Title, at: Int, style: Style) -> Bool {
+  require 0 <= at < title.chars.size
 
-  if not is_inner_letter(title, at) { return true }
+  if not is_inner_letter(title.chars, at) { return true }
   if style != :sentence_case { return self == :keep }
   self == :lower
-    or protection[at] is :formula | :letterless
-    or title[at] is 'I' | 'V' | 'X' | 'i' | 'v' | 'x'
+    or title.protection[at] == :formula
+    or title.is_letterless[at]
+    or title.chars[at] is 'I' | 'V' | 'X' | 'i' | 'v' | 'x'
 }

@@ -10,16 +10,13 @@ import ./protection_rules {
   is_in_formula, is_in_name, is_top_level, marks_before, open_dollars, opens_group,
 }
 
-// `markup` is a TeX command or a group in braces, outside any formula. Recapitalizing then marks
-// what's inside a group that prints no letter as `letterless`.
-pub type Protection = exposed | formula | markup | letterless
+// `markup` is a TeX command or a group in braces, outside any formula.
+pub type Protection = exposed | formula | markup
 
 pub spec fn Protection.is_right(self, title: [Char], at: Int) -> Bool {
   require 0 <= at < title.size
 
-  (self == :exposed) == is_exposed(title, at)
-    and (self == :formula) == is_formula_text(title, at)
-    and self != :letterless
+  (self == :exposed) == is_exposed(title, at) and (self == :formula) == is_formula_text(title, at)
 }
 
 // Returns what protects each character.
