@@ -75,11 +75,11 @@ export fn extract(text: [u8], keys: [List<u8>], style: Style, names: [List<u8>] 
 
   source = parse(text)
   catalog = Catalog(source.definitions)
-  kept = NameList(names)
+  list = NameList(names)
   var records = List<Record>(), reports = List<Report>(), seen = Set<List<u8>>()
   for at, key in keys {
     invariant every done in keys[..at] { seen.has(folded(done)) }
-    invariant every record in records { record.is_true_to(catalog.all, style, kept) }
+    invariant every record in records { record.is_true_to(catalog.all, style, list) }
     invariant every report in reports { report.is_true_to(catalog.all) }
     invariant every other: List<u8> {
       records.any(record => folded(record.key) == folded(other))
@@ -94,7 +94,7 @@ export fn extract(text: [u8], keys: [List<u8>], style: Style, names: [List<u8>] 
 
     if seen.has(folded(key)) { continue }
     seen.add(folded(key))
-    records.push(record_for(catalog, key, style, kept)) catch reason {
+    records.push(record_for(catalog, key, style, list)) catch reason {
       reports.push(Report { key, reason })
     }
   }
@@ -122,7 +122,7 @@ pub proof fn any_key_gives_the_same_work(
   if extract(text, older, style, names) returns first
       and extract(text, newer, style, names) returns second
       and parse(text) returns source
-      and NameList(names) returns kept {
-    true_records_agree(first.records, second.records, source.definitions, style, kept)
+      and NameList(names) returns list {
+    true_records_agree(first.records, second.records, source.definitions, style, list)
   }
 }

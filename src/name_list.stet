@@ -1,4 +1,5 @@
-// The names that are to be kept in titles, such as Riemann, PDEs and de Rham.
+// The listed names, which keep their case in titles, such as Riemann, PDEs and de Rham. The names
+// of authors and editors are in people.stet.
 
 part name_list_proofs
 

@@ -8,7 +8,7 @@ import ./catalog { Catalog, Reason, entry_cited, is_old_key_of, meant_by, old_ke
 import ./inheritance { ancestors_of, inherit, is_dropped, lineage, value_of }
 import ./mistakes { Fault, Mistake }
 import ./name_list { NameList }
-import ./names { People, is_sound_list }
+import ./people { People, is_sound_list }
 import ./parser { Definition, Entry, Fields, are_well_formed }
 import ./title_rules { is_styled }
 import ./well_formed { are_fields, is_entry_kind, is_label }
@@ -20,8 +20,8 @@ pub data Record { key: Text, kind: Text, fields: Fields, authors: People, editor
 pub data Report { key: List<u8>, reason: Reason }
 
 // Whether the key names an entry, and the record is that entry with what it inherits.
-pub spec fn Record.is_true_to(self, all: [Definition], style: Style, kept: NameList) -> Bool {
-  entry_cited(all, @key) is some(entry) and @completes(entry, all, style, kept)
+pub spec fn Record.is_true_to(self, all: [Definition], style: Style, names: NameList) -> Bool {
+  entry_cited(all, @key) is some(entry) and @completes(entry, all, style, names)
 }
 
 spec fn Record.completes(
@@ -29,19 +29,19 @@ spec fn Record.completes(
   entry: Entry,
   all: [Definition],
   style: Style,
-  kept: NameList,
+  names: NameList,
 ) -> Bool {
   @kind == entry.kind
-    and @has_own_fields(entry, style, kept)
+    and @has_own_fields(entry, style, names)
     and lineage(all, entry) is some(ancestors)
-    and @has_just_fields_of(entry, ancestors, style, kept)
+    and @has_just_fields_of(entry, ancestors, style, names)
     and @has_people_of_its_fields()
 }
 
-spec fn Record.has_own_fields(self, entry: Entry, style: Style, kept: NameList) -> Bool {
+spec fn Record.has_own_fields(self, entry: Entry, style: Style, names: NameList) -> Bool {
   every name, own in entry.fields {
     is_dropped(name)
-      or (@fields.get(name) is some(value) and stands_for(name, own, value, style, kept))
+      or (@fields.get(name) is some(value) and stands_for(name, own, value, style, names))
   }
 }
 
@@ -50,28 +50,28 @@ spec fn Record.has_just_fields_of(
   entry: Entry,
   ancestors: [Entry],
   style: Style,
-  kept: NameList,
+  names: NameList,
 ) -> Bool {
   every name: Text {
     match value_of(name, entry, ancestors) {
       some(given) =>
-        @fields.get(name) is some(value) and stands_for(name, given, value, style, kept)
+        @fields.get(name) is some(value) and stands_for(name, given, value, style, names)
       none => not @fields.has(name)
     }
   }
 }
 
-spec fn stands_for(name: Text, given: Text, value: Text, style: Style, kept: NameList) -> Bool {
+spec fn stands_for(name: Text, given: Text, value: Text, style: Style, names: NameList) -> Bool {
   if name != "title" { return value == given }
-  braced = brace_names(given, kept)
-  is_braced(given, braced, kept)
+  braced = brace_names(given, names)
+  is_braced(given, braced, names)
     and value == recapitalize(braced, style)
     and is_styled(braced, value, style)
 }
 
 spec fn Record.has_people_of_its_fields(self) -> Bool {
-  names.split(@fields.get("author") else "") == @authors
-    and names.split(@fields.get("editor") else "") == @editors
+  people.split(@fields.get("author") else "") == @authors
+    and people.split(@fields.get("editor") else "") == @editors
 }
 
 // Whether each record of an old key in the one list matches that of its present key in the other.
@@ -114,12 +114,12 @@ spec fn can_complete(entry: Entry, all: [Definition]) -> Bool {
     and is_sound_list(value_of("editor", entry, ancestors) else "")
 }
 
-pub fn record_for(catalog: Catalog, key: [u8], style: Style, kept: NameList) -> Record {
+pub fn record_for(catalog: Catalog, key: [u8], style: Style, names: NameList) -> Record {
   spec definitions = meant_by(catalog.all, key)
 
   claim succeeds == is_usable(key, catalog.all)
   claim if succeeds {
-    result.key == key and result.is_true_to(catalog.all, style, kept)
+    result.key == key and result.is_true_to(catalog.all, style, names)
   }
 
   claim if succeeds and are_well_formed(catalog.all) { result.is_well_formed() }
@@ -128,14 +128,14 @@ pub fn record_for(catalog: Catalog, key: [u8], style: Style, kept: NameList) -> 
 
   entry = catalog.find_cited(key)
   spelling = key.utf8() else panic("the file's keys are UTF-8, whatever their ASCII case")
-  complete(spelling, entry, catalog, style, kept) catch fault {
+  complete(spelling, entry, catalog, style, names) catch fault {
     fail Reason.broken(Mistake { line: entry.line, fault })
   }
 }
 
-fn complete(key: Str, entry: Entry, catalog: Catalog, style: Style, kept: NameList) -> Record {
+fn complete(key: Str, entry: Entry, catalog: Catalog, style: Style, names: NameList) -> Record {
   claim if succeeds {
-    result.key == key and result.completes(entry, catalog.all, style, kept)
+    result.key == key and result.completes(entry, catalog.all, style, names)
   }
 
   claim if succeeds and entry.is_well_formed() and are_well_formed(catalog.all) {
@@ -144,7 +144,7 @@ fn complete(key: Str, entry: Entry, catalog: Catalog, style: Style, kept: NameLi
 
   var fields = inherit(entry, ancestors_of(entry, catalog))
   if fields.get("title") is some(title) {
-    fields["title"] = recapitalize(brace_names(title, kept), style)
+    fields["title"] = recapitalize(brace_names(title, names), style)
   }
 
   authors = people_in(fields, "author")
@@ -156,9 +156,9 @@ fn people_in(fields: Fields, name: Str) -> People {
   spec list = fields.get(name) else ""
 
   claim succeeds == is_sound_list(list)
-  claim if succeeds { names.split(list) == result }
+  claim if succeeds { people.split(list) == result }
 
-  names.split(fields.get(name) else "") else fail Fault.bad_names(name)
+  people.split(fields.get(name) else "") else fail Fault.bad_names(name)
 }
 
 export fn Report.message(self) -> List<u8> {

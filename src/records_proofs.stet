@@ -7,10 +7,10 @@ pub proof fn true_records_agree(
   newer: [Record],
   all: [Definition],
   style: Style,
-  kept: NameList,
+  names: NameList,
 ) {
-  require every record in older { record.is_true_to(all, style, kept) }
-  require every record in newer { record.is_true_to(all, style, kept) }
+  require every record in older { record.is_true_to(all, style, names) }
+  require every record in newer { record.is_true_to(all, style, names) }
 
   claim agree_on_works(older, newer, all)
 
@@ -19,7 +19,7 @@ pub proof fn true_records_agree(
       if is_old_key_of(all, by_old.key, by_present.key) { by_old.is_same_work(by_present) }
     }
   } by {
-    old_key_gives_same_record(by_old, by_present, all, style, kept)
+    old_key_gives_same_record(by_old, by_present, all, style, names)
   }
 }
 
@@ -28,10 +28,10 @@ proof fn old_key_gives_same_record(
   by_present: Record,
   all: [Definition],
   style: Style,
-  kept: NameList,
+  names: NameList,
 ) {
-  claim if by_old.is_true_to(all, style, kept)
-      and by_present.is_true_to(all, style, kept)
+  claim if by_old.is_true_to(all, style, names)
+      and by_present.is_true_to(all, style, names)
       and is_old_key_of(all, by_old.key, by_present.key) {
     by_old.is_same_work(by_present)
   } by {

@@ -2,7 +2,7 @@
 
 import /bibreader { Extract, extract }
 import /src/capitals { Style }
-import /src/names { People }
+import /src/people as names { People }
 import /src/records { Record }
 
 // What a title comes out as, in both the record and the bibliography.

@@ -1,7 +1,7 @@
 // Outside a value, and in `ids`, an odd space counts as a plain one.
 
 import /bibreader { extract }
-import /src/names { Name }
+import /src/people { Name }
 import ./characters { odd_spaces }
 import ./helpers { fields_of, messages_of, parts_of }
 

@@ -156,12 +156,12 @@ inline Extract extract(std::string_view text, const std::vector<std::string>& ke
                        const std::vector<std::string>& names, std::size_t memory_limit = 0) {
   const auto key_lists = detail::borrow(keys), name_lists = detail::borrow(names);
   const bibreader_U8ListSlice cited{key_lists.data(), key_lists.size()};
-  const bibreader_U8ListSlice kept{name_lists.data(), name_lists.size()};
+  const bibreader_U8ListSlice listed{name_lists.data(), name_lists.size()};
   const bibreader_Bytes bytes{reinterpret_cast<const std::uint8_t*>(text.data()), text.size()};
 
   detail::Heap heap(memory_limit);
   const bibreader_Extract raw = heap.run(
-      [&] { return bibreader_extract(bytes, cited, static_cast<bibreader_Style>(style), kept); });
+      [&] { return bibreader_extract(bytes, cited, static_cast<bibreader_Style>(style), listed); });
   return detail::convert(raw, heap);
 }
 

@@ -2,7 +2,7 @@
 
 import /bibreader { extract }
 import /src/capitals { Style }
-import /src/names { People, split }
+import /src/people { People, split }
 import ./helpers { parts_of, title_of }
 
 test "a listed name matches with a space after its accent" {
