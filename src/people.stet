@@ -1,6 +1,12 @@
 // Splits a list of authors or editors into names, and each name into BibTeX's four parts.
 
+part people_proofs
+
 import unicode
+import ./people_rules {
+  depth_at, is_lettered_accent_and_space, is_sound_list, is_sound_name, is_space_in_word,
+  tokens_before, tokens_in, word_start,
+}
 
 // In "van der Waerden, Jr., Bartel", these are "Bartel", "van der", "Waerden" and "Jr.". They keep
 // their braces and TeX commands.
@@ -12,113 +18,6 @@ pub data People { names: List<Name> = [], has_others: Bool = false }
 const accent_letters = ascii_set("bcdHkrtuv")
 const accent_signs = ascii_set("`'^\"~=.")
 const command_letters = ascii_set_where(c => c is 'a'..='z' | 'A'..='Z')
-
-// Whether each name in the list has a surname, and few enough commas to tell its parts apart.
-pub spec fn is_sound_list(list: [u8]) -> Bool {
-  names = tokens_in(list).split_where(token => token.equals_no_case_ascii("and"))
-  list.size == 0 or every name in names { is_sound_name(name) }
-}
-
-spec fn is_sound_name(tokens: [[u8]]) -> Bool {
-  last_word = tokens.find_last_where(token => token != ",") else return false
-  tokens[0] != "," and tokens[..last_word + 1].count(token => token == ",") <= 2
-}
-
-// The words and commas of a list. These rules go by position, where the code reads ahead.
-spec fn tokens_in(list: [u8]) -> [[u8]] {
-  tokens_before(list, list.size) + word_before(list, list.size)
-}
-
-// The commas before a position, and the words that a separator before it has ended.
-spec fn tokens_before(list: [u8], end: Int) -> [[u8]] {
-  require 0 <= end <= list.size
-
-  if end == 0 { return [] }
-  at = end - 1
-  if not is_separator_at(list, at) { return tokens_before(list, at) }
-  ended = tokens_before(list, at) + word_before(list, at)
-  if list[at] == ',' and list.get(at - 1) != '\\' { ended + [","] } else { ended }
-}
-
-spec fn word_before(list: [u8], end: Int) -> [[u8]] {
-  require 0 <= end <= list.size
-
-  start = word_start(list, end)
-  if start < end { [list[start..end]] } else { [] }
-}
-
-spec fn word_start(list: [u8], end: Int) -> Int {
-  require 0 <= end <= list.size
-  claim 0 <= result <= end
-
-  if end == 0 or is_separator_at(list, end - 1) { end } else { word_start(list, end - 1) }
-}
-
-spec fn is_separator_at(list: [u8], at: Int) -> Bool {
-  require 0 <= at < list.size
-
-  depth_at(list, at) == 0 and match list[at] {
-    ',' => true
-    ' ' => not is_spaced_accent(list, at - 2) and not is_space_in_word(list, at)
-    '~' => list.get(at - 1) != '\\'
-    '\\' => list.get(at + 1) is some(' ' | ',')
-    else => false
-  }
-}
-
-spec fn depth_at(list: [u8], at: Int) -> Int {
-  require 0 <= at <= list.size
-
-  list[..at].count(byte => byte == '{') - list[..at].count(byte => byte == '}')
-}
-
-spec fn is_spaced_accent(list: [u8], at: Int) -> Bool {
-  0 <= at < list.size - 2
-    and list[at] == '\\'
-    and accent_letters.has(list[at + 1])
-    and list[at + 2] == ' '
-}
-
-// As in S\o rensen and Poincar\' e.
-spec fn is_space_in_word(list: [u8], at: Int) -> Bool {
-  require 0 <= at < list.size
-
-  if is_and_at(list, at + 1) { return false }
-  if is_accent_sign_at(list, at - 1) { return not is_word_end(list, at + 1) }
-  (is_letter_command_at(list, at - 2, at) or is_letter_command_at(list, at - 3, at))
-    and list.get(at + 1) is some('a'..='z')
-}
-
-spec fn is_accent_sign_at(list: [u8], at: Int) -> Bool {
-  list.get(at) is some(sign) and accent_signs.has(sign) and backslashes_before(list, at) % 2 == 1
-}
-
-spec fn is_letter_command_at(list: [u8], start: Int, end: Int) -> Bool {
-  0 <= start < end <= list.size
-    and backslashes_before(list, start + 1) % 2 == 1
-    and prints_letter(list[start + 1..end])
-}
-
-spec fn backslashes_before(list: [u8], at: Int) -> Int {
-  claim result >= 0 and list.get(at - result - 1) != '\\'
-  claim every earlier in at - result..at { list.get(earlier) == '\\' }
-
-  if at > 0 and list.get(at - 1) == '\\' { backslashes_before(list, at - 1) + 1 } else { 0 }
-}
-
-spec fn is_and_at(list: [u8], at: Int) -> Bool {
-  list.slice(at, at + 3) is some(word)
-    and word.equals_no_case_ascii("and")
-    and is_word_end(list, at + 3)
-}
-
-spec fn is_word_end(list: [u8], at: Int) -> Bool {
-  match list.get(at) {
-    none | some(' ' | '~' | ',') => true
-    some('\\') => list.get(at + 1) is some(' ' | ',')
-    else => false
-  }
-}
 
 pub fn split(list: Str) -> People? {
   claim (result is not none) == is_sound_list(list)
@@ -139,18 +38,6 @@ pub fn split(list: Str) -> People? {
   }
 
   people
-}
-
-// The code splits texts and the claim splits their bytes, which comes to the same.
-proof fn same_names(texts: [Str], bytes: [[u8]]) {
-  require texts == bytes
-  decreases texts.size
-  claim texts.split_where(token => token.equals_no_case_ascii("and"))
-    == bytes.split_where(token => token.equals_no_case_ascii("and"))
-
-  if texts.find_where(token => token.equals_no_case_ascii("and")) is some(end) {
-    same_names(texts[end + 1..], bytes[end + 1..])
-  }
 }
 
 // Returns the words and commas. Nothing inside braces separates words.
@@ -176,12 +63,6 @@ fn tokens_of(list: Str) -> List<Str> {
 
   if start < list.size { tokens.push(list[start..]) }
   tokens
-}
-
-spec fn is_inside_unit(list: [u8], at: Int) -> Bool {
-  (list.get(at - 1) == '\\' and list.get(at) is some(' ' | ',' | '~'))
-    or is_spaced_accent(list, at - 1)
-    or is_spaced_accent(list, at - 2)
 }
 
 // Returns how many of the next bytes belong together, and whether they separate words.

@@ -8,7 +8,8 @@ import ./catalog { Catalog, Reason, entry_cited, is_old_key_of, meant_by, old_ke
 import ./inheritance { ancestors_of, inherit, is_dropped, lineage, value_of }
 import ./mistakes { Fault, Mistake }
 import ./name_list { NameList }
-import ./people { People, is_sound_list }
+import ./people { People }
+import ./people_rules { is_sound_list }
 import ./parser { Definition, Entry, Fields, are_well_formed }
 import ./title_rules { is_styled }
 import ./well_formed { are_fields, is_entry_kind, is_label }
