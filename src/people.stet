@@ -4,8 +4,8 @@ part people_proofs
 
 import unicode
 import ./people_rules {
-  depth_at, is_lettered_accent_and_space, is_sound_list, is_sound_name, is_space_in_word,
-  tokens_before, tokens_in, word_start,
+  backslashes_before, depth_at, is_lettered_accent_and_space, is_separator_at, is_sound_list,
+  is_sound_name, is_space_in_word, tokens_before, tokens_in, word_start,
 }
 
 // In "van der Waerden, Jr., Bartel", these are "Bartel", "van der", "Waerden" and "Jr.". They keep
@@ -45,70 +45,87 @@ fn tokens_of(list: Str) -> List<Str> {
   claim result == tokens_in(list)
 
   var tokens = List<Str>(), depth = 0, start = 0, at = 0
+  var is_escaped = false  // Whether an odd number of backslashes come just before `at`.
   while at < list.size {
-    invariant 0 <= at <= list.size and not is_inside_unit(list, at)
+    invariant 0 <= at <= list.size and not is_inside_command(list, at)
     invariant start == word_start(list, at) and tokens == tokens_before(list, at)
     invariant depth == depth_at(list, at)
+    invariant is_escaped == (backslashes_before(list, at) % 2 == 1)
 
-    (size, is_separator) = next_unit(list.bytes[at..])
-    if list[at] == '{' { depth += 1 } else if list[at] == '}' { depth -= 1 }
-    if is_separator and depth == 0 and not continues_word(list, at) {
-      if at > start { tokens.push(list[start..at]) }
-      if list[at] == ',' { tokens.push(",") }
-      start = at + size
+    if separator_size(list.bytes[at..]) is some(size) {
+      if depth == 0 {
+        if at > start { tokens.push(list[start..at]) }
+        if list[at] == ',' { tokens.push(",") }
+        start = at + size
+      }
+
+      at += size
+    } else if list[at] == '\\' {
+      end = command_end(list, at, is_escaped)
+      proof word_goes_on(list, at, end)
+      at = end
+    } else {
+      if list[at] == '{' { depth += 1 } else if list[at] == '}' { depth -= 1 }
+      at += 1
     }
 
-    at += size
+    is_escaped = list[at - 1] == '\\' and not is_escaped
   }
 
   if start < list.size { tokens.push(list[start..]) }
   tokens
 }
 
-// Returns how many of the next bytes belong together, and whether they separate words.
-fn next_unit(bytes: [u8]) -> (Size, Bool) {
+// Returns the size of the space, tie or comma that comes next, if one does.
+fn separator_size(bytes: [u8]) -> Size? {
   match bytes {
-    [' ' | '~' | ',', ..] => (1, true)
-    ['\\', ' ' | ',', ..] => (2, true)  // These are TeX's spaces, as in D.\,E.\ Knuth.
-    ['\\', '~', ..] => (2, false)  // Pe\~na
-    ['\\', letter, ' ', ..] if accent_letters.has(letter) => (3, false)  // Erd\H os
-    else => (1, false)
+    [' ' | '~' | ',', ..] => 1
+    ['\\', ' ' | ',', ..] => 2  // These are TeX's spaces, as in D.\,E.\ Knuth.
+    else => none
   }
 }
 
-// TeX drops the space in S\o rensen and Poincar\' e. It would drop the one in Micha\l Kowalski too,
-// but there it's meant.
-fn continues_word(list: [u8], at: Int) -> Bool {
-  require 0 <= at < list.size
+// Returns where a TeX command ends, along with the space after it if that's part of its word.
+fn command_end(list: [u8], start: Size, is_escaped: Bool) -> Size {
+  proved require list.get(start) == '\\' and list.get(start + 1) is not some(' ' | ',')
+  proved require is_escaped == (backslashes_before(list, start) % 2 == 1)
 
-  claim result == (list[at] == ' ' and is_space_in_word(list, at))
+  claim start < result <= list.size and not is_inside_command(list, result)
+  claim is_plain_part_of_word(list, start, result)
+  claim every at in start + 1..result { list[at] != '\\' }
 
-  if list[at] != ' ' { return false }
-  name = short_command_ending(list[..at]) else return false
-  rest = list[at + 1..]
-  if starts_with_and(rest) { return false }
-  if name is [sign] and accent_signs.has(sign) { return not starts_with_word_end(rest) }
-  prints_letter(name) and rest is ['a'..='z', ..]
+  name = command_name(list[start + 1..])
+  name_end = start + 1 + name.size
+  if joins_next_space(name, list[name_end..], is_escaped) { name_end + 1 } else { name_end }
 }
 
-// Returns the name of the command that the bytes end with, if that has one or two characters.
-fn short_command_ending(bytes: [u8]) -> [u8]? {
-  name_start = match bytes {
-    [.., '\\', _] => bytes.size - 1
-    [.., '\\', _, _] => bytes.size - 2
-    else => return none
+// Reads the name of a TeX command from the bytes after its backslash. That's an accent sign, or
+// else a run of letters, which is empty for any other sign.
+fn command_name(bytes: [u8]) -> [u8] {
+  if is_accent_sign(bytes.first_items(1)) {
+    bytes[..1]
+  } else {
+    bytes[..bytes.skip(0, command_letters)]
   }
-
-  // In \\l the command is \\.
-  backslashes = name_start - 1 - (bytes[..name_start].find_last_where(byte => byte != '\\') else -1)
-  if backslashes % 2 == 1 { bytes[name_start..] } else { none }
 }
+
+// Whether a space follows the command's name, and is part of the same word. TeX drops every such
+// space, but the one in Micha\l Kowalski is meant.
+fn joins_next_space(name: [u8], after_name: [u8], is_escaped: Bool) -> Bool {
+  next = after_name.strip_prefix(" ") else return false
+  if is_lettered_accent(name) { return true }  // Erd\H os
+
+  // In \\l or \\' the command is \\. Only a lettered accent, as in \\H, counts all the same.
+  if is_escaped or starts_with_and(next) { return false }
+  if is_accent_sign(name) { return starts_with_word(next) }  // Poincar\' e
+  prints_letter(name) and next is ['a'..='z', ..]            // S\o rensen
+}
+
+fn starts_with_word(bytes: [u8]) -> Bool { not bytes.is_empty() and separator_size(bytes) is none }
 
 fn starts_with_and(bytes: [u8]) -> Bool {
-  bytes.first_items(3).equals_no_case_ascii("and") and starts_with_word_end(bytes[3..])
+  bytes.first_items(3).equals_no_case_ascii("and") and not starts_with_word(bytes[3..])
 }
-
-fn starts_with_word_end(bytes: [u8]) -> Bool { bytes.is_empty() or next_unit(bytes).1 }
 
 fn parse_name(tokens: [Str]) -> Name? {
   claim (result is not none) == is_sound_name(tokens)
@@ -146,17 +163,20 @@ fn is_lower_case(word: Str) -> Bool {
     if unicode.is_letter(c) { return unicode.is_lower(c) }
     if c == '{' and not rest.starts_with(`\`) { return false }
     if c == '\\' {
-      is_sign = rest.get(0) is some(byte) and accent_signs.has(byte)
-      command = rest[..if is_sign { 1 } else { rest.skip(0, command_letters) }]
-      if prints_letter(command.lower_ascii()) { continue }
-      rest = rest[command.size..]
-      if is_sign { rest = rest.trim_prefix(" ") }
+      name = command_name(rest)
+      if prints_letter(name.lower_ascii()) { continue }
+      rest = rest[name.size..]
+      if is_accent_sign(name) { rest = rest.trim_prefix(" ") }
       rest = rest.trim_prefix(`{`)
     }
   }
 
   false
 }
+
+fn is_accent_sign(name: [u8]) -> Bool { name is [sign] and accent_signs.has(sign) }
+
+fn is_lettered_accent(name: [u8]) -> Bool { name is [letter] and accent_letters.has(letter) }
 
 // These commands print a letter, whose case is that of their name.
 fn prints_letter(name: [u8]) -> Bool {

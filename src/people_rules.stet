@@ -42,7 +42,7 @@ pub spec fn word_start(list: [u8], end: Int) -> Int {
   if end == 0 or is_separator_at(list, end - 1) { end } else { word_start(list, end - 1) }
 }
 
-spec fn is_separator_at(list: [u8], at: Int) -> Bool {
+pub spec fn is_separator_at(list: [u8], at: Int) -> Bool {
   require 0 <= at < list.size
 
   depth_at(list, at) == 0 and match list[at] {
@@ -94,7 +94,7 @@ spec fn is_letter_name(name: [u8]) -> Bool {
     or name is "I" | "J" | "L" | "O" | "AA" | "AE" | "DH" | "DJ" | "OE" | "SS" | "TH"
 }
 
-spec fn backslashes_before(list: [u8], at: Int) -> Int {
+pub spec fn backslashes_before(list: [u8], at: Int) -> Int {
   claim result >= 0 and list.get(at - result - 1) != '\\'
   claim every earlier in at - result..at { list.get(earlier) == '\\' }
 
