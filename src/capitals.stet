@@ -12,7 +12,7 @@ import ./title_rules {
   has_one_letter, is_fixed_letter, is_in_letterless_group, is_inner_letter, is_letterless_around,
   is_styled, is_symbol_or_numeral, is_word_break, is_word_char,
 }
-import ./well_formed { marks_decide, is_value }
+import ./well_formed { is_value, skeleton_decides }
 
 // How a journal capitalizes titles: "On the theory of knots" is sentence case, and "On the Theory
 // of Knots" is title case.
@@ -22,7 +22,7 @@ type Change = keep | lower | raise
 
 pub fn recapitalize(title: Str, style: Style) -> Text {
   claim is_styled(title, result, style)
-  claim if is_value(title) { is_value(result) } by { marks_decide(title, result) }
+  claim if is_value(title) { is_value(result) } by { skeleton_decides(title, result) }
 
   if style == :as_written { return title }
   scanned = Title(title.char_list())

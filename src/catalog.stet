@@ -18,7 +18,7 @@ pub type Catalog {
     points_to(@by_present_key.get(key) else [], @all, named(@all, key))
   }
   claim every key: List<u8> {
-    points_to(@by_old_key.get(key) else [], @all, once_named(@all, key))
+    points_to(@by_old_key.get(key) else [], @all, formerly_named(@all, key))
   }
 
 spec fn points_to(positions: [Size], all: [Definition], found: [Definition]) -> Bool {
@@ -48,7 +48,7 @@ spec fn sole_entry(found: [Definition]) -> Entry? {
 }
 
 // The definitions that have the key as an old one, and not as their present one too.
-pub spec fn once_named(all: [Definition], folded_key: [u8]) -> [Definition] {
+pub spec fn formerly_named(all: [Definition], folded_key: [u8]) -> [Definition] {
   all.filter(found => {
     folded(found.key) != folded_key
       and found.body is :sound(entry)
@@ -63,7 +63,7 @@ pub spec fn meant_by(all: [Definition], key: [u8]) -> [Definition] {
     identical(result, named(all, folded(key)))
   }
 
-  named(all, folded(key)) + once_named(all, folded(key))
+  named(all, folded(key)) + formerly_named(all, folded(key))
 }
 
 pub spec fn entry_cited(all: [Definition], key: [u8]) -> Entry? { sole_entry(meant_by(all, key)) }

@@ -1,13 +1,13 @@
 // Odd spaces, such as the no-break and thin ones that come with text pasted from a web page.
 
-import ./well_formed { is_balanced, marks_decide }
+import ./well_formed { is_balanced, skeleton_decides }
 
 pub fn is_odd_space(c: Char) -> Bool {
   c is '\u{a0}' | '\u{1680}' | '\u{2000}'..='\u{200a}' | '\u{202f}' | '\u{205f}' | '\u{3000}'
 }
 
 pub fn with_plain_spaces(text: Str) -> Text {
-  claim is_balanced(result) == is_balanced(text) by { marks_decide(text, result) }
+  claim is_balanced(result) == is_balanced(text) by { skeleton_decides(text, result) }
 
   if text.is_ascii() { return text }
   Text.from_chars(text.char_list().map(c => if is_odd_space(c) { ' ' } else { c }))
