@@ -124,11 +124,6 @@ fn Title.propose_changes(self, style: Style) -> List<Change> {
   }
 
   claim every at, change in result { change.suits(self, at, style) }
-  claim every word in @words() {
-    if @is_fixed(word) {
-      every at in word.start..word.end { result[at] == :keep }
-    }
-  }
 
   proof letterless_groups_stand_apart(@chars)
   prove every at in 1..@chars.size {
@@ -141,6 +136,13 @@ fn Title.propose_changes(self, style: Style) -> List<Change> {
     List.filled(@chars.size, if style == :sentence_case { Change.lower } else { Change.keep })
   words = @words()
   for index, word in words {
+    // The step toward keeping each fixed letter. It also covers a sign such as Ⅳ inside its word.
+    invariant every done in words[..index] {
+      if @is_fixed(done) {
+        every at in done.start..done.end { changes[at] == :keep }
+      }
+    }
+
     if @is_symbol(word) or @is_roman_numeral(word) {
       for at in word.start..word.end { changes[at] = :keep }
     } else {

@@ -134,6 +134,10 @@ test "Roman numerals are left as written, and words that resemble them aren't" {
   expect recapitalize(title, style) == expected
 }
 
+test "a sign that has a case is kept inside a numeral, and lowered inside another word" {
+  expect recapitalize("On IⅣI and AⅣB", :sentence_case) == "On IⅣI and aⅳb"
+}
+
 test "a space after \\begin and \\end doesn't expose a formula" {
   expect recapitalize(`On \begin {math}AB = BA\end {math} In Rings`, :sentence_case)
     == `On \begin {math}AB = BA\end {math} in rings`

@@ -105,22 +105,22 @@ spec fn offer_of(name: Text, ancestor: Entry, heir: Entry) -> Text? {
 pub fn inherit(entry: Entry, ancestors: [read Entry]) -> Fields {
   claim every name: Text { result.get(name) == value_of(name, entry, ancestors) }
 
-  // An entry's own field always beats an inherited one.
+  // The next three follow from that one, but don't go through `value_of`, so they'd catch a
+  // slip in it. This is SPEC.md's rule that an entry's own field always beats an inherited one.
   claim every name, value in entry.fields { is_dropped(name) or result.get(name) == value }
 
-  // No ancestor's field is left out, and nothing points to a parent or lists old keys any more.
+  // No ancestor's field is left out.
   claim every ancestor in ancestors {
     every name, _ in ancestor.fields { is_dropped(name) or result.has(name) }
   }
 
-  claim not result.has("crossref") and not result.has("ids")
-
-  // Nothing is made up.
+  // Nothing is made up, and nothing points to a parent or lists old keys any more.
   claim every name, value in result {
-    entry.fields.get(name) == value or any ancestor in ancestors {
-      ancestor.fields.get(name) == value
-        or (name == "booktitle" and ancestor.fields.get("title") == value)
-    }
+    not is_dropped(name)
+      and (entry.fields.get(name) == value or any ancestor in ancestors {
+        ancestor.fields.get(name) == value
+          or (name == "booktitle" and ancestor.fields.get("title") == value)
+      })
   }
 
   claim if entry.is_well_formed() and ancestors.all(ancestor => ancestor.is_well_formed()) {

@@ -22,6 +22,8 @@ pub spec fn Protection.is_right(self, title: [Char], at: Int) -> Bool {
 // Returns what protects each character.
 pub fn find_protection(title: [Char]) -> List<Protection> {
   claim result.size == title.size
+
+  // The next claim implies this one, which states SPEC.md's rule without `is_exposed`.
   claim every at in 0..title.size {
     if is_in_braces(title, at) or is_in_formula(title, at) { result[at] != :exposed }
   }

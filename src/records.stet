@@ -39,6 +39,8 @@ spec fn Record.completes(
     and @has_people_of_its_fields()
 }
 
+// `has_just_fields_of` covers this. It's here to say of the record itself, without `value_of`,
+// SPEC.md's rule that an entry's own field always beats an inherited one.
 spec fn Record.has_own_fields(self, entry: Entry, style: Style, names: NameList) -> Bool {
   every name, own in entry.fields {
     is_dropped(name)
