@@ -85,8 +85,10 @@ fn Title.words(self) -> List<Word> {
   for at, c in @chars {
     invariant if at > 0 and is_word_char(@chars, at - 1) { is_in_word }
 
-    // Each letter and digit so far is in a word, and no word has a break in it.
+    // Each letter and digit so far is in a word.
     invariant covers(words, @chars, at)
+
+    // No word has a break in it, and nor has what the latest one may still grow over.
     invariant every word in words { is_unbroken(@chars, word.start, word.end) }
     invariant if is_in_word {
       words.size > 0 and is_unbroken(@chars, words[words.size - 1].start, at)
