@@ -36,7 +36,9 @@ These are the ones that neither SPEC.md nor README.md gives.
 - As in BibTeX, `\{` and `\}` count as braces, and `\"` ends a value in quotes.
 - An entry is broken if it isn't UTF-8, if it gives one field two different values, or if a field follows its closing brace with no commented-out first line between them. Such a field is a name and an `=`, with a comma before them or a value after them, and only comments, commas and more closing braces may come first.
 - An entry is also broken, on the line where it closed, if the text after it has a `}` that it didn't open, after anything but blanks, commas and closing braces. That text runs to the next `@type{` or `@type(`, word that begins with `@`, or commented-out first line, and leaves out `%` comments. Braces and quoted values hide a `%` or an `@` in it, as they do after a mistake. But if they hid the entry itself from an earlier one, its text ends at any `@type{` or `@type(`.
+- A stray `}` after an `@string` or a `@preamble` is ignored.
 - An entry in parentheses is broken too if such a `}` comes first and a `)` or a `#` next, as in `@book(k, title = {f(x})})`, since rule 8 needs that.
+- Every value but `ids` keeps its odd spaces.
 - A byte order mark that begins a line is ignored even in a value, and so is a run of them. Anywhere else, as after indentation, one is text.
 - Types and field names are put in lower case. White space in a value is collapsed to single spaces, and trimmed.
 - An entry uses the latest `@string` of that name above it, ignoring case, and is broken if there's none or that one is broken. `jan` to `dec` start out as the months' English names.
@@ -52,12 +54,12 @@ These are the ones that neither SPEC.md nor README.md gives.
 
 ### Authors and editors
 - Commas at the end of a person's name don't count. A parent's bad name breaks only the entries that inherit that field.
-- In a name, the space after `\aa`, `\ae`, `\dh`, `\dj`, `\i`, `\j`, `\l`, `\o`, `\oe`, `\ss` or `\th`, or one of those all in capitals, doesn't end a word if a small letter from a to z comes next, unless that begins the word `and`. The name's parts keep that space.
+- In a name, the space after `\aa`, `\ae`, `\dh`, `\dj`, `\i`, `\j`, `\l`, `\o`, `\oe`, `\ss` or `\th`, or one of those all in capitals, doesn't end a word if a small letter from a to z comes next, unless that begins the word `and`. The name's parts keep that space. Only those commands, in either case, give a word the case of their first letter. Any other is passed over, and the next letter decides whether the word is a particle.
 - The accent signs are `\'`, `` \` ``, `\^`, `\"`, `\~`, `\=` and `\.`. A plain space after one makes no difference to a title's case, to whether a listed name matches, or to how a person's name is split, except that the word `and` after it still separates people. The output keeps the space, and so does a name's part unless its word ends there.
 
 ### Recapitalizing
 - Recapitalizing spares a letter that may be a command's argument, as in `\Bbb R`. It spares `{\"O}`, which BibTeX would change.
-- A formula's mark also counts as unmatched if it closes before its opening one, or is a `$` or `$$` with no partner in its outermost braces.
+- A formula's mark also counts as unmatched if it closes before its opening one, or is a `$` or `$$` with no partner in its outermost braces. A `$` in a `\verb` counts as a mark.
 - A word of a title ends at a plain or odd space, `~`, `-`, U+2010 to U+2015, U+2212 or `/`, unless that's in braces or a formula, or is part of a TeX command or the space after its name or accent sign.
 - A letterless group may have a space after its command's name, and may be inside other groups. An unmatched formula mark in one still leaves the whole title as written.
 - Both styles raise the first word of a title and the word after `:`, `?` or `!`, unless it's a Roman numeral. Both leave the initial after a full stop, and a word of one letter (`p-adic`, `K3`, `3D`, `B$_n$`) other than the article, which is a small "a" before any kind of space.
